@@ -1,0 +1,28 @@
+test "blank lines separate stanzas, and field names ignore case" {
+  stanzas = parse("\nFiles: *\nLICENSE:MIT  \n \t\n\nLicense: GPL-2\n")
+  expect stanzas.map(stanza => stanza.line) == [2, 6]
+  expect stanzas[0].fields.keys() == ["files", "license"]
+  expect stanzas[0].fields["license"].text() == "MIT"
+}
+
+test "folded lines continue a field, and a period is an empty line" {
+  field = parse("License: MIT\n one\n .\n\ttwo: 2\n# a comment\n   indented")[0].fields["license"]
+  expect field.first_line == "MIT"
+  expect field.more_lines == ["one", "", "two: 2", "  indented"]
+}
+
+test "a byte-order mark and CR LF are ignored" {
+  expect parse("\u{feff}A: 1\r\n 2\r\n\r\nB: 3\r\n") == parse("A: 1\n 2\n\nB: 3\n")
+}
+
+test "damage is refused with its line" {
+  expect parse(" orphan") fails Malformed { line: 1, .. }
+  expect parse("License: MIT\n one\n\n two") fails Malformed { line: 4, .. }
+  expect parse("Files: *\nno colon") fails Malformed { line: 2, .. }
+  expect parse("Files: *\nsee https://example.org") fails Malformed { line: 2, .. }
+  expect parse(": value") fails Malformed { line: 1, .. }
+}
+
+test "two stanzas that were run together are refused" {
+  expect parse("Files: *\nLicense: MIT\nfiles: secret.c") fails Malformed { line: 3, .. }
+}
