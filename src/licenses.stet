@@ -1,0 +1,110 @@
+// License names, and the expressions that join them with "and" and "or".
+
+// Two names stand for the same license if their keys are equal.
+pub data Name { written: Text, key: Text }
+
+pub type Expression = single(Name) | combination(Parts) | choice(Parts)
+pub type Parts = List<Expression> where it.size > 0
+
+// Ignores case, and the ".0" that may end a version. An exception is part of the name.
+pub fn Name.new(words: [Str]) -> Name {
+  Name {
+    written: words.join(" "),
+    key: words.map(word => without_zero_version(word).lower_ascii()).join(" "),
+  }
+}
+
+fn without_zero_version(word: Str) -> Text {
+  var base = word.trim_suffix("+")
+  plus = word[base.size..]
+  while base.strip_suffix(".0") is some(shorter) and shorter.bytes.last() is some('0'..='9') {
+    base = shorter
+  }
+
+  "{base}{plus}"
+}
+
+// Returns none if the text is empty, or isn't an expression.
+pub fn parse(text: Str) -> Expression? {
+  spaced = text.replace(",", " , ").replace("(", " ( ").replace(")", " ) ")
+  var input = Tokens { words: spaced.words().list() }
+  expression = input.expression() catch _ { return none }
+  if input.at == input.words.size { expression } else { none }
+}
+
+// From the loosest to the tightest. The format doesn't rank ", and" against ", or", so this takes
+// the order that asks for the most licenses.
+table Operator | words: [Str] | is_choice: Bool {
+  comma_and    | [",", "and"] | false
+  comma_or     | [",", "or"]  | true
+  plain_or     | ["or"]       | true
+  plain_and    | ["and"]      | false
+}
+
+type Tokens { words: List<Str>, at: Size = 0 }
+type Unexpected {}
+
+fn Tokens.expression(edit self, level: Size = 0) -> Expression {
+  max_depth 1000  // The vendor chooses how deep the parentheses go.
+
+  operator = Operator.all.get(level) else {
+    if not @eat(["("]) { return :single(@name()) }
+    inner = @expression()
+    if not @eat([")"]) { fail Unexpected {} }
+    return inner
+  }
+
+  var parts: Parts = [@expression(level + 1)]
+  while @eat(operator.words) { parts.push(@expression(level + 1)) }
+  if parts.size == 1 { return parts[0] }
+  if operator.is_choice { :choice(parts) } else { :combination(parts) }
+}
+
+fn Tokens.name(edit self) -> Name {
+  start = @at
+  while @words.get(@at) is some(word) and word.lower_ascii() is not "and" | "or" | "," | "(" | ")" {
+    @at += 1
+  }
+
+  if @at == start { fail Unexpected {} }
+  Name.new(@words[start..@at])
+}
+
+fn Tokens.eat(edit self, wanted: [Str]) -> Bool {
+  for offset, word in wanted {
+    next = @words.get(@at + offset) else return false
+    if not next.equals_no_case_ascii(word) { return false }
+  }
+
+  @at += wanted.size
+  true
+}
+
+pub fn Expression.names(self) -> List<Name> {
+  match self {
+    :single(name) => [name]
+    :combination(parts) | :choice(parts) => parts.flat_map(part => part.names())
+  }
+}
+
+// The same for expressions that differ only in spelling, in order, or in needless parentheses.
+pub fn Expression.key(self) -> Text {
+  match self {
+    :single(name) => name.key
+    :combination(_) => joined(@operand_keys(is_choice: false), " and ")
+    :choice(_) => joined(@operand_keys(is_choice: true), " or ")
+  }
+}
+
+fn Expression.operand_keys(self, is_choice: Bool) -> List<Text> {
+  match (self, is_choice) {
+    (:combination(parts), false) | (:choice(parts), true) =>
+      parts.flat_map(part => part.operand_keys(is_choice))
+    else => [@key()]
+  }
+}
+
+fn joined(keys: [Text], operator: Str) -> Text {
+  distinct = Set.of(keys).keys().sorted()
+  if distinct.size == 1 { distinct[0] } else { "({distinct.join(operator)})" }
+}
