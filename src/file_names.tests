@@ -1,0 +1,32 @@
+fn matches(pattern: Str, path: Str) -> Bool {
+  (Pattern.parse(pattern) else panic("the test's pattern is valid")).matches(path)
+}
+
+test "a list is sorted, and has each file once, in one spelling" {
+  expect parse_list(".\n./\nsrc/\n./src/b.c\r\n\n/src//b.c \nsrc/./a b.c\n.hidden")
+    == [".hidden", "src/a b.c", "src/b.c"]
+}
+
+test "a list that's empty or climbs out of a folder is refused" {
+  expect parse_list(each("", "\n\n", "src/\n")) fails Malformed { .. }
+  expect parse_list("a..b\nsrc/../vendor/a.c") fails Malformed { line: 2, .. }
+}
+
+test "wildcards match slashes and leading dots" {
+  expect matches("*", ".git/config")
+  expect matches("*.c", "deep/down/a.c")
+  expect matches("a?b", "a/b")
+  expect matches("caf?.txt", "café.txt")
+  expect matches("./src/*", "src/a.c")
+}
+
+test "a pattern matches the whole path, in its exact case" {
+  expect not matches(each("src", "src/", "a.c", "SRC/*", "src/a.", "src/a.c?"), "src/a.c")
+}
+
+test "brackets and escaped wildcards are literal" {
+  expect not matches("a.[ch]", "a.c") and matches("a.[ch]", "a.[ch]")
+  expect not matches(`a\*`, "ab") and matches(`a\*`, "a*")
+  expect matches(`a\\*`, `a\b`)
+  expect Pattern.parse(each(`a\b`, `a\`, `a\\\`)) is none
+}
