@@ -1,5 +1,6 @@
 // A copyright document, and the stanza in it that governs a file.
 import ./file_names { Pattern }
+import ./glossary { Glossary }
 import ./stanzas { Malformed, Stanza }
 import ./terms { Terms }
 
@@ -31,6 +32,10 @@ pub fn parse(text: Str) -> Document {
       document.definitions.push(terms)
     }
   }
+
+  texts = Glossary.new(document)
+  if edit document.header is some(header) { texts.add_wordings(edit header) }
+  for edit stanza in document.stanzas { texts.add_wordings(edit stanza.terms) }
 
   document
 }

@@ -1,5 +1,5 @@
 // What one stanza says about the files that it covers.
-import ./licenses { Expression }
+import ./licenses { Expression, Name }
 import ./stanzas { Field, Stanza }
 
 pub type License = unstated | unreadable | stated(Expression)
@@ -11,6 +11,20 @@ pub data Terms {
   text: Text,           // the lines below the title
   copyright: Text,
   other_fields: Text,
+  wordings: List<Frozen<Wording>> = [],  // from the whole document, sorted by fingerprint
+  unworded: List<Name> = [],  // the licenses that it names, and that the document never spells out
+}
+
+// The text of a license. Two fingerprints are equal if only the spacing and folding differ.
+pub data Wording { title: Text, text: Text, fingerprint: Text }
+
+pub fn Terms.names(self) -> List<Name> {
+  if @license is :stated(expression) { expression.names() } else { [] }
+}
+
+// The same for two stanzas if they name the same licenses, and join them in the same way.
+pub fn Terms.license_key(self) -> Text {
+  if @license is :stated(expression) { expression.key() } else { @license_title }
 }
 
 pub fn Terms.read(stanza: Stanza) -> Terms {
