@@ -55,12 +55,12 @@ fn read_patterns(field: Str, line: Int) -> List<Pattern> {
   })
 }
 
-pub spec fn FilesStanza.covers(self, path: Str) -> Bool {
+spec fn FilesStanza.covers(self, path: Str) -> Bool {
   any pattern in @patterns { pattern.matches(path) }
 }
 
 // The rule, in the spec's words. `governor` is an index into `stanzas`.
-pub spec fn Document.is_governor(self, governor: Size?, path: Str) -> Bool {
+spec fn Document.is_governor(self, governor: Size?, path: Str) -> Bool {
   index = governor else return every stanza in @stanzas { not stanza.covers(path) }
   index < @stanzas.size
     and @stanzas[index].covers(path)

@@ -1,0 +1,72 @@
+// Decides, for each file of a release, whether it's approved and whether it needs review.
+import ./document { Document }
+import ./licenses { Name }
+import ./policy { Policy }
+import ./terms { Terms }
+
+pub data Release { paths: List<Text>, document: Document }
+
+pub type Verdict =
+  | approved(elected: List<Name>)
+  | uncovered
+  | no_license
+  | unreadable_license
+  | unapproved(unlisted: List<Name>)
+
+// Files that have the same stanza, and so get the same answer.
+pub data Group { stanza: Size?, paths: List<Text>, verdict: Verdict }
+
+pub data Audit { groups: List<Group> }
+
+pub fn Group.is_approved(self) -> Bool { @verdict is :approved(_) }
+pub fn Group.needs_review(self) -> Bool { not @is_approved() }
+
+pub fn Audit.needs_review(self) -> Bool { @groups.any(group => group.needs_review()) }
+
+pub fn Audit.count_files(self, is_counted: fn(Group) -> Bool) -> Int {
+  @groups.sum(group => if is_counted(group) { group.paths.size } else { 0 })
+}
+
+pub fn audit(release: Release, policy: Policy) -> Audit {
+  // No file drops out, and each is judged by the stanza that governs it.
+  claim every path in release.paths {
+    any group in result.groups { group.paths.has(path) }
+  }
+
+  claim every group in result.groups {
+    every path in group.paths { release.document.governor(path) == group.stanza }
+  }
+
+  // A file is approved exactly if it's covered, and the list allows its stanza's license.
+  claim every group in result.groups {
+    group.is_approved()
+      == (group.stanza is some(index)
+        and release.document.stanzas[index].terms.license is :stated(expression)
+        and policy.allows(expression))
+  }
+
+  var groups = List<Group>()
+  for stanza, paths in release.paths.group_by(path => release.document.governor(path)) {
+    verdict = if stanza is some(index) {
+      judge(release.document.stanzas[index].terms, policy)
+    } else {
+      Verdict.uncovered
+    }
+
+    groups.push(Group { stanza, paths, verdict })
+  }
+
+  Audit { groups }
+}
+
+fn judge(terms: Terms, policy: Policy) -> Verdict {
+  match terms.license {
+    :unstated => :no_license
+    :unreadable => :unreadable_license
+    :stated(expression) => if policy.elect(expression) is some(elected) {
+      :approved(elected)
+    } else {
+      :unapproved(expression.names().filter(name => not policy.approved_keys.has(name.key)))
+    }
+  }
+}

@@ -1,0 +1,24 @@
+import ./helpers { release_of }
+
+fn verdict_of(copyright: Str) -> Verdict {
+  audit(release_of("a.c", copyright), policy.parse("MIT")).groups[0].verdict
+}
+
+test "files are grouped by the stanza that governs them" {
+  release = release_of("z lib/a lib/b doc/c", "Files: lib/*\nLicense: MIT\n\nFiles: z\nLicense: X")
+  result = audit(release, policy.parse("MIT"))
+  expect result.groups.map(group => (group.stanza, group.paths.join(" "), group.is_approved()))
+    == [(none, "doc/c", false), (0, "lib/a lib/b", true), (1, "z", false)]
+  expect result.needs_review()
+}
+
+test "an uncovered file is never approved" {
+  expect verdict_of(each("", "Format: 1.0\nLicense: MIT", "Files: b.c\nLicense: MIT")) is :uncovered
+}
+
+test "a faulty last stanza doesn't let an earlier one approve the file" {
+  earlier = "Files: *\nLicense: MIT\n\nFiles: a.c\n"
+  expect verdict_of(earlier) is :no_license
+  expect verdict_of(earlier + "License: MIT or") is :unreadable_license
+  expect verdict_of(earlier + "License: MIT and X") is :unapproved([Name { written: "X", .. }])
+}
