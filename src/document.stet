@@ -2,7 +2,7 @@
 import ./file_names { Pattern }
 import ./glossary { Glossary }
 import ./stanzas { Malformed, Stanza }
-import ./terms { Terms }
+import ./terms { Terms, collapse_spaces }
 
 pub data FilesStanza { patterns: List<Pattern>, terms: Terms }
 
@@ -17,7 +17,8 @@ pub fn parse(text: Str) -> Document {
   var document = Document {}
   for index, stanza in stanzas.parse(text) {
     if index == 0 {
-      document.package_name = stanza.fields.get("upstream-name").map(field => field.text())
+      document.package_name =
+        stanza.fields.get("upstream-name").map(field => collapse_spaces(field.text()))
     }
 
     terms = Terms.read(stanza)
@@ -54,6 +55,8 @@ fn read_patterns(field: Str, line: Int) -> List<Pattern> {
     message: "in the pattern {word}, a backslash has to come before *, ? or a backslash",
   })
 }
+
+pub fn Document.package_title(self) -> Text { @package_name else "an unnamed package" }
 
 spec fn FilesStanza.covers(self, path: Str) -> Bool {
   any pattern in @patterns { pattern.matches(path) }

@@ -18,6 +18,10 @@ pub data Terms {
 // The text of a license. Two fingerprints are equal if only the spacing and folding differ.
 pub data Wording { title: Text, text: Text, fingerprint: Text }
 
+pub fn Terms.label(self) -> Str {
+  if @license_title.is_empty() { "(no license named)" } else { @license_title }
+}
+
 pub fn Terms.names(self) -> List<Name> {
   if @license is :stated(expression) { expression.names() } else { [] }
 }

@@ -1,0 +1,28 @@
+// Plain-text layout for the reports.
+
+// A vendor's text is always indented, so that it can't pass for one of the report's own headings.
+pub fn indented(text: Str, width: Size) -> Text {
+  margin = " ".repeat(width)
+  var output = ""
+  for line in text.split('\n') {
+    output.add(if line.is_empty() { "\n" } else { "{margin}{line}\n" })
+  }
+
+  output
+}
+
+pub fn heading(title: Str) -> Text { "\n{title}\n{"=".repeat(title.char_count())}\n" }
+
+// Replaces the characters that could hide or reorder text on a reviewer's screen.
+pub fn printable(text: Str) -> Text {
+  var output = ""
+  for c in text.chars {
+    is_safe = c is '\n' | '\t' | '\u{c}' or not c.is_unsafe_to_print()
+    output.push_char(if is_safe { c } else { '\u{fffd}' })
+  }
+
+  output
+}
+
+expect indented("a\n\n b", 2) == "  a\n\n   b\n"
+expect printable("a\t\u{1b}[2K\r\u{202e}é\n") == "a\t\u{fffd}[2K\u{fffd}\u{fffd}é\n"
