@@ -5,6 +5,7 @@ import system
 import ./audit { Release }
 import ./document
 import ./file_names
+import ./notice
 import ./policy
 import ./review_list
 import ./stanzas { Malformed }
@@ -13,7 +14,7 @@ import ./stanzas { Malformed }
 data Options { command: Command }
 
 type Command =
-  | review(Review)  // write the review list
+  | review(Review)  // write the review list and the notice
 
 data Review {
   files: cli.File,      // the vendor's file list, with a path on each line
@@ -52,7 +53,11 @@ fn review(options: Review) -> u8 {
   approved = read_input(options.approved.path()).parse(policy.parse)
   result = audit.audit(release, approved)
 
-  reports = [Report { name: "review.txt", text: review_list.render(release, result) }]
+  reports = [
+    Report { name: "review.txt", text: review_list.render(release, result) },
+    Report { name: "NOTICE.txt", text: notice.render(release, result) },
+  ]
+
   inputs: List<Path> = [options.files.path(), options.copyright.path(), options.approved.path()]
   save_reports(options.out.path(), reports, inputs) catch io.Error(e) {
     fail Failure.write_failed("{e}")

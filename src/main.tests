@@ -1,5 +1,5 @@
 // These tests run the real main on a simulated machine.
-import server/scenarios { CommandResult, read_file, run_command, write_file }
+import server/scenarios { CommandResult, check_concurrent, read_file, run_command, write_file }
 
 const inputs = "--files files --copyright copyright --approved approved"
 
@@ -27,6 +27,8 @@ fn refusal(message: Str) -> CommandResult {
 test "a release with nothing to review exits with 0" with scenarios {
   with_tool(() => {
     expect review_command() == CommandResult { stdout: "2 files: 0 not approved, 0 to review.\n" }
+    expect read_file("out/NOTICE.txt") is some(notice_text)
+      and notice_text.contains("You may use it.")
   })
 }
 
@@ -80,5 +82,15 @@ test "a report never overwrites an input" with scenarios {
 test "a report that can't be written exits with 3" with scenarios {
   with_tool(() => {
     expect run_command("review {inputs} --out files").exit_code == 3
+  })
+}
+
+test "two reviews at once don't mix their reports" with scenarios {
+  with_tool(() => {
+    write_file("other", "README\n")
+    check_concurrent(
+      "review {inputs} --out out",
+      "review --files other --copyright copyright --approved approved --out out",
+    )
   })
 }

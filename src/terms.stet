@@ -22,6 +22,10 @@ pub fn Terms.label(self) -> Str {
   if @license_title.is_empty() { "(no license named)" } else { @license_title }
 }
 
+pub fn Terms.is_empty(self) -> Bool {
+  @license is :unstated and @copyright.is_empty() and @other_fields.is_empty()
+}
+
 pub fn Terms.names(self) -> List<Name> {
   if @license is :stated(expression) { expression.names() } else { [] }
 }
