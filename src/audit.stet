@@ -21,6 +21,7 @@ pub data Audit { groups: List<Group> }
 pub fn Group.is_approved(self) -> Bool { @verdict is :approved(_) }
 pub fn Group.needs_review(self) -> Bool { not @is_approved() }
 
+pub fn Audit.is_approved(self) -> Bool { @groups.all(group => group.is_approved()) }
 pub fn Audit.needs_review(self) -> Bool { @groups.any(group => group.needs_review()) }
 
 pub fn Audit.count_files(self, is_counted: fn(Group) -> Bool) -> Int {

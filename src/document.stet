@@ -58,6 +58,13 @@ fn read_patterns(field: Str, line: Int) -> List<Pattern> {
 
 pub fn Document.package_title(self) -> Text { @package_name else "an unnamed package" }
 
+// This can only be known if both documents name their package.
+pub fn Document.is_other_package(self, other: Document) -> Bool {
+  @package_name is some(ours)
+    and other.package_name is some(theirs)
+    and not ours.equals_no_case_ascii(theirs)
+}
+
 spec fn FilesStanza.covers(self, path: Str) -> Bool {
   any pattern in @patterns { pattern.matches(path) }
 }

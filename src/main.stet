@@ -5,8 +5,10 @@ import system
 import ./audit { Release }
 import ./document
 import ./file_names
+import ./layout
 import ./notice
 import ./policy
+import ./record { Record }
 import ./review_list
 import ./stanzas { Malformed }
 
@@ -15,6 +17,7 @@ data Options { command: Command }
 
 type Command =
   | review(Review)  // write the review list and the notice
+  | accept(Accept)  // record this release as the one to compare the next with
 
 data Review {
   files: cli.File,      // the vendor's file list, with a path on each line
@@ -23,11 +26,19 @@ data Review {
   out: cli.File,        // the folder to write the reports in
 }
 
+data Accept {
+  files: cli.File,         // the vendor's file list
+  copyright: cli.File,     // the vendor's copyright document
+  approved: cli.File,      // the approved licenses
+  accepted: cli.File,      // the record to create or replace
+  allow_unapproved: Bool,  // accept it even if some files aren't approved
+}
+
 Options is cli.Cli { command as "COMMAND" }
 Review is cli.Cli { out as "--out FOLDER" }
 
 // Each case holds the message for the user.
-type Failure = bad_input(Text) | write_failed(Text)
+type Failure = refused(Text) | bad_input(Text) | write_failed(Text)
 
 data Input { name: Text, text: Text }
 data Report { name: Str, text: Text }
@@ -79,16 +90,69 @@ fn save_reports(folder: Path, reports: [Report], inputs: [Path]) {
   for report in reports { io.save("{folder}/{report.name}", report.text) }
 }
 
+fn accept(options: Accept) -> u8 {
+  // A release with unapproved files is recorded only if the reviewer allows it.
+  claim before save_record(_, _, recorded) {
+    last audit.audit(release: recorded) returned checked
+      and (options.allow_unapproved
+        or every group in checked.groups { group.verdict is :approved(_) })
+  }
+
+  claim never uses files except [files.read, save_record]
+
+  file_list = read_input(options.files.path())
+  copyright = read_input(options.copyright.path())
+  release = parse_release(file_list, copyright)
+  result = audit.audit(release, read_input(options.approved.path()).parse(policy.parse))
+  if not result.is_approved() and not options.allow_unapproved {
+    fail Failure.refused("this release isn't all approved. Review it, or add --allow-unapproved")
+  }
+
+  saved = Record { file_list: file_list.text, copyright: copyright.text }
+  save_record(options.accepted.path(), saved, release) catch io.Error(e) {
+    fail Failure.write_failed("{e}")
+  }
+
+  count = release.paths.size.with_noun("file", "files")
+  Console.print(layout.printable("Accepted {release.document.package_title()}, with {count}."))
+  0
+}
+
+// Replaces only a record of the same package, so that a wrong path destroys nothing.
+fn save_record(path: Path, saved: Record, release: Release) {
+  io.update(path, existing => {
+    if existing is some(contents) {
+      earlier = decode_record(path, contents).document
+      if earlier.is_other_package(release.document) {
+        fail Failure.bad_input("{path} is the record of another package, {earlier.package_title()}")
+      }
+    }
+
+    saved.encode().into_bytes()
+  })
+}
+
+fn decode_record(path: Path, contents: [u8]) -> Release {
+  record.decode_release(contents)
+    else fail Failure.bad_input("{path} isn't a record of an accepted release, or is damaged")
+}
+
 fn report_error(exit_code: u8, message: Str) -> u8 {
   io.report(exit_code, "license-audit: {system.unquoted_line(message)}")
 }
 
+fn run(command: Command) -> u8 {
+  match command {
+    :review(options) => review(options)
+    :accept(options) => accept(options)
+  }
+}
+
 fn main() -> u8 {
   options = cli.read<Options>("license-audit") catch e { return cli.report(e) }
-  match options.command {
-    :review(review_options) => review(review_options)
-  } catch failure {
+  run(options.command) catch failure {
     match failure {
+      :refused(message) => report_error(1, message)
       :bad_input(message) => report_error(2, message)
       :write_failed(message) => report_error(3, message)
     }

@@ -1,5 +1,7 @@
 // These tests run the real main on a simulated machine.
-import server/scenarios { CommandResult, check_concurrent, read_file, run_command, write_file }
+import server/scenarios {
+  CommandResult, check_all_or_nothing, check_concurrent, read_file, run_command, write_file,
+}
 
 const inputs = "--files files --copyright copyright --approved approved"
 
@@ -91,6 +93,50 @@ test "two reviews at once don't mix their reports" with scenarios {
     check_concurrent(
       "review {inputs} --out out",
       "review --files other --copyright copyright --approved approved --out out",
+    )
+  })
+}
+
+const accept_command = "accept {inputs} --accepted record"
+
+test "a release with unapproved files is accepted only on request" with scenarios {
+  with_tool(() => {
+    expect run_command(accept_command) == CommandResult { stdout: "Accepted demo, with 2 files.\n" }
+    first = read_file("record")
+    write_file("files", "src/a.c\nREADME\n")
+    expect run_command(accept_command).exit_code == 1
+    expect read_file("record") == first
+    expect run_command("{accept_command} --allow-unapproved").exit_code == 0
+    expect read_file("record") != first
+  })
+}
+
+test "accepting replaces nothing but a record of the same package" with scenarios {
+  with_tool(() => {
+    expect run_command("accept {inputs} --accepted approved")
+      == refusal("approved isn't a record of an accepted release, or is damaged")
+    expect read_file("approved") == "MIT\n"
+
+    expect run_command(accept_command).exit_code == 0
+    write_file("copyright", copyright.replace("demo", "other"))
+    expect run_command(accept_command) == refusal("record is the record of another package, demo")
+  })
+}
+
+test "whatever fails, the record is the old one or the new one" with scenarios {
+  with_tool(() => {
+    expect run_command(accept_command).exit_code == 0
+    write_file("files", "src/new.c\n")
+    check_all_or_nothing(accept_command)
+  })
+}
+
+test "of two packages that are accepted into one record at once, one is refused" with scenarios {
+  with_tool(() => {
+    write_file("other", copyright.replace("demo", "other"))
+    check_concurrent(
+      accept_command,
+      "accept --files files --copyright other --approved approved --accepted record",
     )
   })
 }

@@ -11,7 +11,7 @@ type Appendix {
 
 pub fn render(release: Release, result: Audit) -> Text {
   var output = "Notices for {release.document.package_title()}\n", appendix = Appendix {}
-  if not result.groups.all(group => group.is_approved()) {
+  if not result.is_approved() {
     output.add("\nDRAFT: some of these files aren't approved.\n")
   }
 
