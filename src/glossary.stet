@@ -29,14 +29,14 @@ pub fn Glossary.new(document: Document) -> Glossary {
 }
 
 fn Glossary.remember_inline(edit self, terms: Terms) {
-  key = terms.license_key()
+  key = terms.license_key
   if not terms.text.is_empty() and not @inline_texts.has(key) {
     @inline_texts[key] = wording(terms, terms.text)
   }
 }
 
 fn wording(terms: Terms, text: Str) -> Frozen<Wording> {
-  fingerprint = "{terms.license_key()}\n{collapse_spaces(text)}"
+  fingerprint = "{terms.license_key}\n{collapse_spaces(text)}"
   Frozen.of(Wording { title: terms.license_title, text, fingerprint })
 }
 
@@ -57,7 +57,7 @@ pub fn Glossary.add_wordings(self, edit terms: Terms) {
     }
 
     if not terms.text.is_empty() or @defined.has(name.key) { continue }
-    if (@inline_texts.get(name.key) else @inline_texts.get(terms.license_key())) is some(borrowed) {
+    if (@inline_texts.get(name.key) else @inline_texts.get(terms.license_key)) is some(borrowed) {
       found.push(borrowed)
     } else if not related_keys(name).any(key => @defined.has(key)) {
       terms.unworded.push_unique(name)

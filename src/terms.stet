@@ -8,8 +8,10 @@ pub data Terms {
   line: Int,
   license: License,
   license_title: Text,  // as the vendor wrote it
+  license_key: Text,    // the same for the same licenses, joined in the same way
   text: Text,           // the lines below the title
   copyright: Text,
+  holders: Text,  // the copyright without its years
   other_fields: Text,
   wordings: List<Frozen<Wording>> = [],  // from the whole document, sorted by fingerprint
   unworded: List<Name> = [],  // the licenses that it names, and that the document never spells out
@@ -26,13 +28,44 @@ pub fn Terms.is_empty(self) -> Bool {
   @license is :unstated and @copyright.is_empty() and @other_fields.is_empty()
 }
 
-pub fn Terms.names(self) -> List<Name> {
-  if @license is :stated(expression) { expression.names() } else { [] }
+// The ways in which two stanzas can give a file different terms.
+pub data Differences { license: Bool, wording: Bool, holders: Bool, other_fields: Bool }
+
+pub fn Terms.differences(self, other: Terms) -> Differences {
+  Differences {
+    license: @license_key != other.license_key,
+    wording: not @has_wording_of(other),
+    holders: @holders != other.holders,
+    other_fields: collapse_spaces(@other_fields) != collapse_spaces(other.other_fields),
+  }
 }
 
-// The same for two stanzas if they name the same licenses, and join them in the same way.
-pub fn Terms.license_key(self) -> Text {
-  if @license is :stated(expression) { expression.key() } else { @license_title }
+pub fn Terms.is_same(self, other: Terms) -> Bool {
+  // Whatever else is the same, a new license or a new wording is never passed over.
+  claim if result {
+    @license_key == other.license_key
+      and @wordings.size == other.wordings.size
+      and every i in 0..@wordings.size { @wordings[i].fingerprint == other.wordings[i].fingerprint }
+  }
+
+  // The first two tests are only for speed.
+  @holders == other.holders
+    and @license_key == other.license_key
+    and @differences(other)
+      == Differences { license: false, wording: false, holders: false, other_fields: false }
+}
+
+pub fn Terms.has_wording_of(self, other: Terms) -> Bool {
+  if @wordings.size != other.wordings.size { return false }
+  for i, wording in @wordings {
+    if wording.fingerprint != other.wordings[i].fingerprint { return false }
+  }
+
+  true
+}
+
+pub fn Terms.names(self) -> List<Name> {
+  if @license is :stated(expression) { expression.names() } else { [] }
 }
 
 pub fn Terms.read(stanza: Stanza) -> Terms {
@@ -46,12 +79,15 @@ pub fn Terms.read(stanza: Stanza) -> Terms {
     License.unreadable
   }
 
+  copyright = stanza.fields.get("copyright").map(field => field.text()) else ""
   Terms {
     line: stanza.line,
     license,
     license_title,
+    license_key: if license is :stated(expression) { expression.key() } else { license_title },
     text,
-    copyright: stanza.fields.get("copyright").map(field => field.text()) else "",
+    copyright,
+    holders: without_years(copyright),
     other_fields: other_fields(stanza),
   }
 }
@@ -75,6 +111,21 @@ fn split_license(field: Field) -> (Text, Text) {
 fn is_joining_word(word: Str?) -> Bool {
   word is some("and" | "or" | "with" | "AND" | "OR" | "WITH" | ",")
 }
+
+fn without_years(copyright: Str) -> Text {
+  spaced = copyright.replace(",", " ")
+  spaced.words().filter(word => not is_years(word)).join(" ")
+}
+
+// As in 2026, 2019-2026, 1998-99 and 2020-.
+fn is_years(word: Str) -> Bool {
+  (first, last) = word.trim_suffix(".").cut('-')
+  is_year(first)
+    and (last is none or last is some(end) and (is_year(end) or end.size <= 2 and is_digits(end)))
+}
+
+fn is_year(word: Str) -> Bool { word.size == 4 and word.to_u64() is some(1900..=2099) }
+fn is_digits(word: Str) -> Bool { word.bytes.all(byte => byte.is_digit()) }
 
 // Fields that are read elsewhere, or that only say where the package came from.
 const known_fields: [Str] = [

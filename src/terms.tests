@@ -1,3 +1,5 @@
+import ./document
+
 fn terms_of(stanza: Str) -> Terms { Terms.read(stanzas.parse(stanza)[0]) }
 
 test "a stanza's terms are read" {
@@ -15,4 +17,37 @@ test "an expression may be folded" {
 test "a license may be missing or unreadable" {
   expect terms_of(each("Files: *", "Files: *\nLicense:")).license is :unstated
   expect terms_of(each("License: A, B", "License:\n Some text")).license is :unreadable
+}
+
+const original = "Files: *\nCopyright: 2020 Ann\nComment: As is\nLicense: A or B\n You may use it."
+
+const no_differences = Differences {
+  license: false,
+  wording: false,
+  holders: false,
+  other_fields: false,
+}
+
+fn differences_after(from: Str, to: Str) -> Differences {
+  before = document.parse(original).stanzas[0].terms
+  after = document.parse(original.replace(from, to)).stanzas[0].terms
+  expect before.is_same(after) == (before.differences(after) == no_differences)
+  before.differences(after)
+}
+
+test "years, folding and the order of options aren't differences" {
+  expect differences_after("2020", each("2019-2027", "2020, 2021", "1998-99,2020-", ""))
+    == no_differences
+  expect differences_after(" use", "\n  use") == no_differences
+  expect differences_after("As is", "As\n is") == no_differences
+  expect differences_after("A or B", "b or a") == no_differences
+}
+
+test "each kind of difference is found" {
+  expect differences_after("A or B", "A and B").license
+  expect differences_after("may", "may not") == Differences { ..no_differences, wording: true }
+  expect differences_after("Ann", each("Bo", "Ann, not for banks", "Ann 3000", "Ann 2020-Bo"))
+    == Differences { ..no_differences, holders: true }
+  expect differences_after("Comment", each("Note: Not for banks\nComment", "Disclaimer"))
+    == Differences { ..no_differences, other_fields: true }
 }
