@@ -1,4 +1,5 @@
 // Decides, for each file of a release, whether it's approved and whether it needs review.
+import ./changes { Baseline, Change }
 import ./document { Document }
 import ./licenses { Name }
 import ./policy { Policy }
@@ -13,13 +14,21 @@ pub type Verdict =
   | unreadable_license
   | unapproved(unlisted: List<Name>)
 
-// Files that have the same stanza, and so get the same answer.
-pub data Group { stanza: Size?, paths: List<Text>, verdict: Verdict }
+// Files that have the same stanza and the same past, and so get the same answer.
+pub data Group {
+  stanza: Size?,
+  paths: List<Text>,
+  verdict: Verdict,
+  change: Change?,  // none if there's no accepted release to compare with
+}
 
 pub data Audit { groups: List<Group> }
 
 pub fn Group.is_approved(self) -> Bool { @verdict is :approved(_) }
-pub fn Group.needs_review(self) -> Bool { not @is_approved() }
+
+pub fn Group.needs_review(self) -> Bool {
+  not @is_approved() or @change is some(change) and change.needs_review()
+}
 
 pub fn Audit.is_approved(self) -> Bool { @groups.all(group => group.is_approved()) }
 pub fn Audit.needs_review(self) -> Bool { @groups.any(group => group.needs_review()) }
@@ -28,7 +37,7 @@ pub fn Audit.count_files(self, is_counted: fn(Group) -> Bool) -> Int {
   @groups.sum(group => if is_counted(group) { group.paths.size } else { 0 })
 }
 
-pub fn audit(release: Release, policy: Policy) -> Audit {
+pub fn audit(release: Release, policy: Policy, baseline: Baseline? = none) -> Audit {
   // No file drops out, and each is judged by the stanza that governs it.
   claim every path in release.paths {
     any group in result.groups { group.paths.has(path) }
@@ -46,15 +55,36 @@ pub fn audit(release: Release, policy: Policy) -> Audit {
         and policy.allows(expression))
   }
 
+  // Each file is compared with where it stood in the accepted release.
+  claim if baseline is some(accepted) {
+    every group in result.groups {
+      every path in group.paths {
+        group.change == accepted.change(accepted.past(path), release.document.terms(group.stanza))
+      }
+    }
+  }
+
+  by_standing =
+    release.paths.group_by(path => (release.document.governor(path), baseline?.past(path)))
   var groups = List<Group>()
-  for stanza, paths in release.paths.group_by(path => release.document.governor(path)) {
-    verdict = if stanza is some(index) {
-      judge(release.document.stanzas[index].terms, policy)
-    } else {
-      Verdict.uncovered
+  for (stanza, past), paths in by_standing {
+    invariant if baseline is some(accepted) {
+      every group in groups {
+        every path in group.paths {
+          group.change == accepted.change(accepted.past(path), release.document.terms(group.stanza))
+        }
+      }
     }
 
-    groups.push(Group { stanza, paths, verdict })
+    terms = release.document.terms(stanza)
+    verdict = if terms is some(governing) { judge(governing, policy) } else { Verdict.uncovered }
+    change = if baseline is some(accepted) and past is some(was) {
+      accepted.change(was, terms)
+    } else {
+      none
+    }
+
+    groups.push(Group { stanza, paths, verdict, change })
   }
 
   Audit { groups }

@@ -58,6 +58,8 @@ fn read_patterns(field: Str, line: Int) -> List<Pattern> {
 
 pub fn Document.package_title(self) -> Text { @package_name else "an unnamed package" }
 
+pub fn Document.terms(self, stanza: Size?) -> read Terms? { @stanzas[try stanza].terms }
+
 // This can only be known if both documents name their package.
 pub fn Document.is_other_package(self, other: Document) -> Bool {
   @package_name is some(ours)

@@ -20,10 +20,10 @@ pub fn render(release: Release, result: Audit) -> Text {
   }
 
   output.add(heading("Files"))
-  for group in result.groups {
+  for _, groups in result.groups.group_by(group => group.stanza) {
     output.add("\nFiles:\n")
-    for path in group.paths { output.add(indented(path, 4)) }
-    output.add(describe_group(release, group, edit appendix))
+    for path in groups.flat_map(group => group.paths).sorted() { output.add(indented(path, 4)) }
+    output.add(describe_group(release, groups[0], edit appendix))
   }
 
   if not appendix.text.is_empty() { output.add(heading("License texts") + appendix.text) }
@@ -31,8 +31,8 @@ pub fn render(release: Release, result: Audit) -> Text {
 }
 
 fn describe_group(release: Release, group: Group, edit appendix: Appendix) -> Text {
-  index = group.stanza else return "The vendor declares no copyright or license for these files.\n"
-  terms = release.document.stanzas[index].terms
+  terms = release.document.terms(group.stanza)
+    else return "The vendor declares no copyright or license for these files.\n"
   var output = describe(terms, edit appendix)
   :approved(elected) = group.verdict else return output + "These files aren't approved.\n"
   if elected.size < terms.names().size {

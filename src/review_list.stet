@@ -25,8 +25,7 @@ pub fn summary(result: Audit) -> Text {
 }
 
 fn describe_stanza(release: Release, group: Group) -> Text {
-  index = group.stanza else return "No stanza"
-  terms = release.document.stanzas[index].terms
+  terms = release.document.terms(group.stanza) else return "No stanza"
   "Stanza at line {terms.line}: {terms.label()}"
 }
 

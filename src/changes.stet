@@ -1,0 +1,76 @@
+// How a file's terms compare with those in the last accepted release.
+import ./audit { Release }
+import ./terms { Terms }
+
+// Where a file stood in the accepted release. A stanza is an index into that release's document.
+pub type Past = absent | present(stanza: Size?)
+
+pub type Change =
+  | unchanged
+  | changed(before: Size?)  // its stanza in the accepted release, if it had one
+  | added                   // a new file that brings no new terms
+  | added_on_new_terms
+
+pub fn Change.needs_review(self) -> Bool { self is :changed(_) | :added_on_new_terms }
+
+// The accepted release, indexed for comparison.
+pub type Baseline {
+  pub readonly release: Release,
+  paths: Set<Text>,
+
+  // The stanzas that governed a file. Nobody has accepted the terms of any other.
+  pub readonly stanzas_in_use: List<Size>,
+}
+  claim every path: Text { @paths.has(path) == @release.paths.has(path) }
+  claim every index in @stanzas_in_use {
+    any path in @release.paths { @release.document.governor(path) == index }
+  }
+
+pub fn Baseline.new(take release: Release) -> Baseline {
+  claim identical(result.release, old release)
+
+  stanzas_in_use = Set.of(release.paths.filter_map(path => release.document.governor(path))).keys()
+  Baseline { paths: Set.of(release.paths), stanzas_in_use, release }
+}
+
+pub fn Baseline.terms(self, stanza: Size) -> read Terms { @release.document.stanzas[stanza].terms }
+
+pub fn Baseline.past(self, path: Text) -> Past {
+  claim result
+    == if @release.paths.has(path) {
+      Past.present(@release.document.governor(path))
+    } else {
+      Past.absent
+    }
+
+  if @paths.has(path) { :present(@release.document.governor(path)) } else { :absent }
+}
+
+// `now` is none for an uncovered file.
+pub fn Baseline.change(self, past: Past, now: Terms?) -> Change {
+  // A covered file that was there before is flagged, unless it had the same terms then.
+  claim if past is :present(stanza) and now is some(terms) {
+    result.needs_review() == not (stanza is some(before) and @terms(before).is_same(terms))
+  }
+
+  // No terms get past review that no accepted file had.
+  claim if past is :absent and now is some(terms) and not result.needs_review() {
+    any path in @release.paths {
+      @release.document.governor(path) is some(known) and @terms(known).is_same(terms)
+    }
+  }
+
+  match (past, now) {
+    (:present(none), none) => :unchanged
+    (:present(some(before)), some(terms)) if @terms(before).is_same(terms) => :unchanged
+    (:present(before), _) => :changed(before)
+    (:absent, none) => :added
+    (:absent, some(terms)) if @stanzas_in_use.any(known => @terms(known).is_same(terms)) => :added
+    (:absent, some(_)) => :added_on_new_terms
+  }
+}
+
+pub fn Baseline.removed_paths(self, release: Release) -> List<Text> {
+  kept = Set.of(release.paths)
+  @release.paths.filter(path => not kept.has(path))
+}

@@ -1,0 +1,51 @@
+import ./helpers { release_of }
+import ./policy
+
+const accepted = """
+  Files: a b
+  License: MIT
+
+  Files: unshipped
+  License: ISC
+
+  License: MIT
+   You may use it.
+  """
+
+// The accepted release has the files a and b, and the uncovered file u.
+fn change_of(path: Str, copyright: Str) -> Change? {
+  baseline = Baseline.new(release_of("a b u", accepted))
+  audit.audit(release_of(path, copyright), policy.parse("MIT\nISC"), baseline).groups[0].change
+}
+
+test "moving a file to another stanza with the same terms changes nothing" {
+  expect change_of("a", "Files: x\nLicense: ISC\n\nFiles: *\nLicense: MIT\n You may\n use it.")
+    == :unchanged
+}
+
+test "changed wording is flagged under the same name" {
+  expect change_of("a", accepted.replace("may", "may not")) == :changed(0)
+  expect change_of("a", "Files: a\nLicense: MIT") == :changed(0)
+}
+
+test "a move from one approved license to another is flagged" {
+  expect change_of("a", accepted.replace("unshipped", "a")) == :changed(0)
+}
+
+test "gaining or losing a stanza is a change" {
+  expect change_of("u", accepted.replace("a b", "*")) == :changed(none)
+  expect change_of("a", "") == :changed(0)
+  expect change_of("u", accepted) == :unchanged
+}
+
+test "a new file needs review unless an accepted file had its terms" {
+  covering = accepted.replace("a b", "*")
+  expect change_of("renamed", covering) == :added
+  expect change_of("renamed", covering.replace("may", "may not")) == :added_on_new_terms
+  expect change_of("unshipped", accepted) == :added_on_new_terms
+}
+
+test "removed files are found" {
+  expect Baseline.new(release_of("a b u", accepted)).removed_paths(release_of("b c", ""))
+    == ["a", "u"]
+}
