@@ -22,7 +22,7 @@ pub data Group {
   change: Change?,  // none if there's no accepted release to compare with
 }
 
-pub data Audit { groups: List<Group> }
+pub data Audit { groups: List<Group>, removed_paths: List<Text> }
 
 pub fn Group.is_approved(self) -> Bool { @verdict is :approved(_) }
 
@@ -87,7 +87,7 @@ pub fn audit(release: Release, policy: Policy, baseline: Baseline? = none) -> Au
     groups.push(Group { stanza, paths, verdict, change })
   }
 
-  Audit { groups }
+  Audit { groups, removed_paths: baseline?.removed_paths(release) else [] }
 }
 
 fn judge(terms: Terms, policy: Policy) -> Verdict {

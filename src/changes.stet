@@ -19,7 +19,7 @@ pub type Baseline {
   paths: Set<Text>,
 
   // The stanzas that governed a file. Nobody has accepted the terms of any other.
-  pub readonly stanzas_in_use: List<Size>,
+  stanzas_in_use: List<Size>,
 }
   claim every path: Text { @paths.has(path) == @release.paths.has(path) }
   claim every index in @stanzas_in_use {
@@ -68,6 +68,13 @@ pub fn Baseline.change(self, past: Past, now: Terms?) -> Change {
     (:absent, some(terms)) if @stanzas_in_use.any(known => @terms(known).is_same(terms)) => :added
     (:absent, some(_)) => :added_on_new_terms
   }
+}
+
+// The accepted stanza that new terms are best explained against: one with the same license, and if
+// possible the same wording.
+pub fn Baseline.nearest_stanza(self, terms: Terms) -> Size? {
+  alike = @stanzas_in_use.filter(known => @terms(known).license_key == terms.license_key)
+  alike.first_where(known => @terms(known).has_wording_of(terms)) else alike.first()
 }
 
 pub fn Baseline.removed_paths(self, release: Release) -> List<Text> {

@@ -37,7 +37,12 @@ fn Glossary.remember_inline(edit self, terms: Terms) {
 
 fn wording(terms: Terms, text: Str) -> Frozen<Wording> {
   fingerprint = "{terms.license_key}\n{collapse_spaces(text)}"
-  Frozen.of(Wording { title: terms.license_title, text, fingerprint })
+  Frozen.of(Wording {
+    title: terms.license_title,
+    license_key: terms.license_key,
+    text,
+    fingerprint,
+  })
 }
 
 // The keys that a name's wording may be under. "GPL-2 with Font exception" also takes in "GPL-2",

@@ -3,6 +3,7 @@ import cli
 import io
 import system
 import ./audit { Release }
+import ./changes { Baseline }
 import ./document
 import ./file_names
 import ./layout
@@ -23,6 +24,7 @@ data Review {
   files: cli.File,      // the vendor's file list, with a path on each line
   copyright: cli.File,  // the vendor's copyright document
   approved: cli.File,   // the approved licenses, with a name on each line
+  accepted: cli.File?,  // the record of the last accepted release, if there is one
   out: cli.File,        // the folder to write the reports in
 }
 
@@ -59,17 +61,28 @@ fn parse_release(file_list: Input, copyright: Input) -> Release {
   }
 }
 
+// A missing record is an error, or a mistyped path would hide every change.
+fn read_baseline(path: Path) -> Baseline {
+  contents = io.read(path) catch e { fail Failure.bad_input("{e}") }
+  Baseline.new(decode_record(path, contents))
+}
+
 fn review(options: Review) -> u8 {
+  claim never uses files except [files.read, save_reports]
+
   release = parse_release(read_input(options.files.path()), read_input(options.copyright.path()))
   approved = read_input(options.approved.path()).parse(policy.parse)
-  result = audit.audit(release, approved)
+  record_path = options.accepted?.path()
+  baseline = record_path.map(path => read_baseline(path))
+  result = audit.audit(release, approved, baseline)
 
   reports = [
-    Report { name: "review.txt", text: review_list.render(release, result) },
+    Report { name: "review.txt", text: review_list.render(release, result, baseline) },
     Report { name: "NOTICE.txt", text: notice.render(release, result) },
   ]
 
-  inputs: List<Path> = [options.files.path(), options.copyright.path(), options.approved.path()]
+  var inputs: List<Path> = [options.files.path(), options.copyright.path(), options.approved.path()]
+  if record_path is some(path) { inputs.push(path) }
   save_reports(options.out.path(), reports, inputs) catch io.Error(e) {
     fail Failure.write_failed("{e}")
   }

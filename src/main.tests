@@ -28,7 +28,10 @@ fn refusal(message: Str) -> CommandResult {
 
 test "a release with nothing to review exits with 0" with scenarios {
   with_tool(() => {
-    expect review_command() == CommandResult { stdout: "2 files: 0 not approved, 0 to review.\n" }
+    expect review_command() == CommandResult {
+      stdout: "2 files: 0 not approved, 0 to review.\nNot compared with an accepted release.\n",
+    }
+
     expect read_file("out/NOTICE.txt") is some(notice_text)
       and notice_text.contains("You may use it.")
   })
@@ -42,6 +45,7 @@ test "unapproved files are listed with the reason" with scenarios {
     expect read_file("out/review.txt") == """
       License review of demo
       3 files: 2 not approved, 2 to review.
+      Not compared with an accepted release.
 
       Files that need review
       ======================
@@ -138,5 +142,43 @@ test "of two packages that are accepted into one record at once, one is refused"
       accept_command,
       "accept --files files --copyright other --approved approved --accepted record",
     )
+  })
+}
+
+const compare_command = "review {inputs} --accepted record --out out"
+
+test "changed wording needs review until the release is accepted" with scenarios {
+  with_tool(() => {
+    expect run_command(accept_command).exit_code == 0
+    expect run_command(compare_command).exit_code == 0
+
+    write_file("copyright", copyright.replace("may", "may not"))
+    for _ in 0..2 {
+      expect run_command(compare_command) == CommandResult {
+        exit_code: 1,
+        stdout: "2 files: 0 not approved, 2 to review.\n"
+          + "Since the accepted release: 2 changed terms, 0 new, 0 removed.\n",
+      }
+    }
+
+    expect run_command(accept_command).exit_code == 0
+    expect run_command(compare_command).exit_code == 0
+  })
+}
+
+test "accepting a release doesn't approve its files" with scenarios {
+  with_tool(() => {
+    write_file("files", "src/a.c\nREADME\n")
+    expect run_command("{accept_command} --allow-unapproved").exit_code == 0
+    expect run_command(compare_command).stdout.starts_with("2 files: 1 not approved, 1 to review.")
+  })
+}
+
+test "a missing or damaged record isn't taken for a first release" with scenarios {
+  with_tool(() => {
+    expect run_command(compare_command) == refusal("\"record\": no such file or folder")
+    write_file("record", "\{")
+    expect run_command(compare_command)
+      == refusal("record isn't a record of an accepted release, or is damaged")
   })
 }

@@ -1,32 +1,65 @@
 // Writes the list that a reviewer works through.
 import ./audit { Audit, Group, Release, Verdict }
+import ./changes { Baseline, Change }
 import ./layout { heading, indented, printable }
+import ./redline { redline }
+import ./terms { Terms }
 
-pub fn render(release: Release, result: Audit) -> Text {
-  var output = "License review of {release.document.package_title()}\n{summary(result)}\n"
+type Writer {
+  text: Text,
 
-  flagged = result.groups.filter(group => group.needs_review())
-  if not flagged.is_empty() { output.add(heading("Files that need review")) }
-  for group in flagged {
-    output.add("\n{describe_stanza(release, group)}\n")
-    if problem(group.verdict) is some(reason) { output.add("  - {reason}\n") }
-    output.add("  {group.paths.size.with_noun("file", "files")}:\n")
-    for path in group.paths { output.add(indented(path, 4)) }
+  // Each edit of a license's wording is shown once, however many stanzas it affects.
+  edit_numbers: Map<(Text, Text), Int> = Map(),
+  edits: Text = "",
+}
+
+pub fn render(release: Release, result: Audit, baseline: Baseline?) -> Text {
+  var writer = Writer {
+    text: "License review of {release.document.package_title()}\n{summary(result)}\n",
   }
 
-  printable(output)
+  flagged = result.groups.filter(group => group.needs_review())
+  if not flagged.is_empty() { writer.text.add(heading("Files that need review")) }
+  for group in flagged { writer.add_group(release, group, baseline) }
+  if not writer.edits.is_empty() {
+    writer.text.add(heading("Changes of wording") + writer.edits)
+  }
+
+  routine = result.groups.filter(group => group.change == :added and not group.needs_review())
+  writer.add_paths(
+    "New files under accepted terms",
+    routine.flat_map(group => group.paths).sorted(),
+  )
+  writer.add_paths("Removed files", result.removed_paths)
+  printable(writer.text)
 }
 
 pub fn summary(result: Audit) -> Text {
   total = result.count_files(_ => true)
   unapproved = result.count_files(group => not group.is_approved())
   flagged = result.count_files(group => group.needs_review())
-  "{total.with_noun("file", "files")}: {unapproved} not approved, {flagged} to review."
+  changed = result.count_files(group => group.change is some(:changed(_)))
+  added = result.count_files(group => group.change is some(:added | :added_on_new_terms))
+  comparison = if result.groups.all(group => group.change is none) {
+    "Not compared with an accepted release."
+  } else {
+    "Since the accepted release: {changed} changed terms, {added} new, {result.removed_paths.size} removed."
+  }
+
+  "{total.with_noun("file", "files")}: {unapproved} not approved, {flagged} to review.\n{comparison}"
 }
 
-fn describe_stanza(release: Release, group: Group) -> Text {
-  terms = release.document.terms(group.stanza) else return "No stanza"
-  "Stanza at line {terms.line}: {terms.label()}"
+fn Writer.add_group(edit self, release: Release, group: Group, baseline: Baseline?) {
+  terms = release.document.terms(group.stanza)
+  title = terms.map(now => "Stanza at line {now.line}: {now.label()}") else "No stanza"
+  @text.add("\n{title}\n")
+  if problem(group.verdict) is some(reason) { @add_reason(reason) }
+  if baseline is some(accepted) and group.change is some(change) {
+    @add_change(change, terms, accepted)
+  }
+
+  @text.add("  {group.paths.size.with_noun("file", "files")}:\n")
+  for path in group.paths { @text.add(indented(path, 4)) }
 }
 
 fn problem(verdict: Verdict) -> Text? {
@@ -38,4 +71,81 @@ fn problem(verdict: Verdict) -> Text? {
     :unapproved(unlisted) =>
       "Not approved: the list doesn't have {unlisted.map(name => name.written).join(", ")}."
   }
+}
+
+fn Writer.add_change(edit self, change: Change, terms: Terms?, accepted: Baseline) {
+  match (change, terms) {
+    (:unchanged, _) => @add_reason("The terms are as they were in the accepted release.")
+    (:changed(none), _) => @add_reason("No stanza covered these files in the accepted release.")
+    (:changed(some(before)), none) =>
+      @add_reason("The license was {accepted.terms(before).label()}.")
+    (:changed(some(before)), some(now)) => @add_differences(accepted.terms(before), now)
+    (:added, _) | (:added_on_new_terms, none) => @add_reason("These files are new.")
+    (:added_on_new_terms, some(now)) => if accepted.nearest_stanza(now) is some(nearest) {
+      @add_reason("These files are new, and differ from accepted ones under this license.")
+      @add_differences(accepted.terms(nearest), now)
+    } else {
+      @add_reason("These files are new, and no accepted file was under this license.")
+    }
+  }
+}
+
+fn Writer.add_differences(edit self, before: Terms, now: Terms) {
+  differences = before.differences(now)
+  if differences.license { @add_reason("The license was {before.label()}.") }
+  if differences.wording { @add_wording_edits(before, now) }
+  if differences.holders {
+    @add_reason("The copyright changed:")
+    @text.add(indented(redline(before.copyright, now.copyright), 6))
+  }
+
+  if differences.other_fields {
+    @add_reason("The stanza's notes changed:")
+    @text.add(indented(redline(before.other_fields, now.other_fields), 6))
+  }
+}
+
+fn Writer.add_wording_edits(edit self, before: Terms, now: Terms) {
+  titles =
+    Map.of(before.wordings + now.wordings, found => (copy found.license_key, copy found.title))
+  for key, title in titles {
+    removed = text_only_in(before, now, key)
+    added = text_only_in(now, before, key)
+    if removed.is_empty() and added.is_empty() { continue }
+
+    // A text that came or went with its license isn't an edit.
+    is_kept = has_text_for(before, key) and has_text_for(now, key)
+    if not is_kept and before.license_key != now.license_key { continue }
+    @add_reason("The wording of {title} changed. See [{@cite_edit(title, removed, added)}].")
+  }
+}
+
+fn has_text_for(terms: Terms, license_key: Str) -> Bool {
+  terms.wordings.any(found => found.license_key == license_key)
+}
+
+fn text_only_in(side: Terms, other: Terms, license_key: Str) -> Text {
+  own = side.wordings.filter(found => {
+    found.license_key == license_key
+      and not other.wordings.any(theirs => theirs.fingerprint == found.fingerprint)
+  })
+
+  own.map(found => copy found.text).join("\n")
+}
+
+fn Writer.cite_edit(edit self, title: Str, removed: Text, added: Text) -> Int {
+  key = ("{title}\n{removed}", added)
+  if @edit_numbers.get(key) is some(known) { return known }
+  number = @edit_numbers.size + 1
+  @edit_numbers[key] = number
+  @edits.add("\n[{number}] {title}\n{indented(redline(removed, added), 4)}")
+  number
+}
+
+fn Writer.add_reason(edit self, reason: Str) { @text.add("  - {reason}\n") }
+
+fn Writer.add_paths(edit self, title: Str, paths: [Text]) {
+  if paths.is_empty() { return }
+  @text.add(heading(title) + "\n")
+  for path in paths { @text.add(indented(path, 4)) }
 }

@@ -18,7 +18,7 @@ pub data Terms {
 }
 
 // The text of a license. Two fingerprints are equal if only the spacing and folding differ.
-pub data Wording { title: Text, text: Text, fingerprint: Text }
+pub data Wording { title: Text, license_key: Text, text: Text, fingerprint: Text }
 
 pub fn Terms.label(self) -> Str {
   if @license_title.is_empty() { "(no license named)" } else { @license_title }

@@ -1,0 +1,111 @@
+import ./helpers { release_of }
+import ./policy
+
+fn review_of(before: Release, now: Release) -> Text {
+  baseline = Baseline.new(before)
+  render(now, audit.audit(now, policy.parse("MIT\nISC"), baseline), baseline)
+}
+
+test "the list says what changed, and shows each edit of a wording once" {
+  before = """
+    Files: a b gone
+    Copyright: 2026 Ann
+    License: MIT
+
+    Files: lib/*
+    License: ISC
+     Use it freely.
+
+    License: MIT
+     You may use it.
+    """
+
+  now = """
+    Files: a renamed
+    Copyright: 2026 Bo
+    License: MIT
+
+    Files: b
+    Copyright: 2027 Ann
+    Comment: Relicensed
+    License: MIT or GPL-2
+     Take your pick.
+
+    Files: lib/*
+    License: ISC
+     Use it freely.
+
+    License: MIT
+     You may not use it.
+
+    License: GPL-2
+     Share it.
+    """
+
+  expect review_of(release_of("a b gone lib/c", before), release_of("a b lib/c lib/d renamed", now))
+    == """
+      License review of an unnamed package
+      5 files: 0 not approved, 3 to review.
+      Since the accepted release: 2 changed terms, 2 new, 1 removed.
+
+      Files that need review
+      ======================
+
+      Stanza at line 1: MIT
+        - The wording of MIT changed. See [1].
+        - The copyright changed:
+            2026 [-Ann-]\{+Bo+}
+        1 file:
+          a
+
+      Stanza at line 5: MIT or GPL-2
+        - The license was MIT.
+        - The wording of MIT changed. See [1].
+        - The stanza's notes changed:
+            \{+comment: Relicensed+}
+        1 file:
+          b
+
+      Stanza at line 1: MIT
+        - These files are new, and differ from accepted ones under this license.
+        - The wording of MIT changed. See [1].
+        - The copyright changed:
+            2026 [-Ann-]\{+Bo+}
+        1 file:
+          renamed
+
+      Changes of wording
+      ==================
+
+      [1] MIT
+          You may \{+not +}use it.
+
+      New files under accepted terms
+      ==============================
+
+          lib/d
+
+      Removed files
+      =============
+
+          gone
+
+      """
+}
+
+test "each other kind of change has its reason" {
+  text = review_of(
+    release_of("lost gained dropped", "Files: lost dropped\nLicense: MIT\n Text"),
+    release_of(
+      "lost gained dropped new",
+      "Files: gained new\nLicense: ISC\n\nFiles: dropped\nLicense: MIT",
+    ),
+  )
+
+  expect text.contains("The license was MIT.\n  1 file:\n    lost")
+  expect text.contains(
+    "No stanza covered these files in the accepted release.\n  1 file:\n    gained"
+  )
+  expect text.contains("no accepted file was under this license.\n  1 file:\n    new")
+  expect text.contains("[1] MIT\n    [-Text-]\n")
+}
