@@ -22,7 +22,20 @@ pub data Group {
   change: Change?,  // none if there's no accepted release to compare with
 }
 
-pub data Audit { groups: List<Group>, removed_paths: List<Text> }
+// What the header says about the package as a whole.
+pub data Package {
+  verdict: Verdict?,  // none if the header names no license, as it needn't
+  has_changed_terms: Bool,
+  is_renamed: Bool,
+}
+
+pub data Audit { groups: List<Group>, removed_paths: List<Text>, package: Package }
+
+pub fn Package.is_approved(self) -> Bool { @verdict is none | some(:approved(_)) }
+
+pub fn Package.needs_review(self) -> Bool {
+  not @is_approved() or @has_changed_terms or @is_renamed
+}
 
 pub fn Group.is_approved(self) -> Bool { @verdict is :approved(_) }
 
@@ -30,8 +43,13 @@ pub fn Group.needs_review(self) -> Bool {
   not @is_approved() or @change is some(change) and change.needs_review()
 }
 
-pub fn Audit.is_approved(self) -> Bool { @groups.all(group => group.is_approved()) }
-pub fn Audit.needs_review(self) -> Bool { @groups.any(group => group.needs_review()) }
+pub fn Audit.is_approved(self) -> Bool {
+  @package.is_approved() and @groups.all(group => group.is_approved())
+}
+
+pub fn Audit.needs_review(self) -> Bool {
+  @package.needs_review() or @groups.any(group => group.needs_review())
+}
 
 pub fn Audit.count_files(self, is_counted: fn(Group) -> Bool) -> Int {
   @groups.sum(group => if is_counted(group) { group.paths.size } else { 0 })
@@ -87,7 +105,21 @@ pub fn audit(release: Release, policy: Policy, baseline: Baseline? = none) -> Au
     groups.push(Group { stanza, paths, verdict, change })
   }
 
-  Audit { groups, removed_paths: baseline?.removed_paths(release) else [] }
+  Audit {
+    groups,
+    removed_paths: baseline?.removed_paths(release) else [],
+    package: audit_package(release.document, policy, baseline),
+  }
+}
+
+fn audit_package(document: Document, policy: Policy, baseline: Baseline?) -> Package {
+  header = document.header
+  Package {
+    verdict: if header.license is :unstated { none } else { judge(header, policy) },
+    has_changed_terms: baseline is some(accepted)
+      and not accepted.release.document.header.is_same(header),
+    is_renamed: baseline is some(accepted) and accepted.release.document.is_other_package(document),
+  }
 }
 
 fn judge(terms: Terms, policy: Policy) -> Verdict {

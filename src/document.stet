@@ -8,13 +8,13 @@ pub data FilesStanza { patterns: List<Pattern>, terms: Terms }
 
 pub data Document {
   package_name: Text? = none,
-  header: Terms? = none,  // These are about the package as a whole, and cover no file.
+  header: Terms,  // These are about the package as a whole, and cover no file.
   stanzas: List<FilesStanza> = [],
   definitions: List<Terms> = [],  // the other stanzas, which give the wording of a license
 }
 
 pub fn parse(text: Str) -> Document {
-  var document = Document {}
+  var document = Document { header: Terms.read(Stanza { line: 1 }) }
   for index, stanza in stanzas.parse(text) {
     if index == 0 {
       document.package_name =
@@ -35,7 +35,7 @@ pub fn parse(text: Str) -> Document {
   }
 
   texts = Glossary.new(document)
-  if edit document.header is some(header) { texts.add_wordings(edit header) }
+  texts.add_wordings(edit document.header)
   for edit stanza in document.stanzas { texts.add_wordings(edit stanza.terms) }
 
   document

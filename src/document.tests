@@ -8,7 +8,7 @@ test "the last matching stanza governs, even if an earlier one is more exact" {
 test "a header's license covers no file" {
   document = parse("Format: 1.0\nUpstream-Name: demo\nLicense: MIT\n\nLicense: MIT\n Text")
   expect document.package_name == "demo"
-  expect document.header?.license_title == "MIT"
+  expect document.header.license_title == "MIT"
   expect document.definitions.size == 1
   expect document.governor("a.c") is none
 }

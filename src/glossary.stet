@@ -24,7 +24,7 @@ pub fn Glossary.new(document: Document) -> Glossary {
   }
 
   for stanza in document.stanzas { glossary.remember_inline(stanza.terms) }
-  if document.header is some(header) { glossary.remember_inline(header) }
+  glossary.remember_inline(document.header)
   glossary
 }
 

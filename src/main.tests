@@ -182,3 +182,23 @@ test "a missing or damaged record isn't taken for a first release" with scenario
       == refusal("record isn't a record of an accepted release, or is damaged")
   })
 }
+
+test "a header's unapproved license holds up a release whose files are all approved"
+    with scenarios {
+  with_tool(() => {
+    write_file("copyright", "License: Closed\n Pay us.\n" + copyright)
+    expect review_command().exit_code == 1
+    expect run_command(accept_command).exit_code == 1
+  })
+}
+
+test "a change in the header alone needs review" with scenarios {
+  with_tool(() => {
+    expect run_command(accept_command).exit_code == 0
+    write_file(
+      "copyright",
+      copyright.replace("demo", each("demo\nComment: Not for banks", "other")),
+    )
+    expect run_command(compare_command).exit_code == 1
+  })
+}

@@ -11,11 +11,10 @@ type Appendix {
 
 pub fn render(release: Release, result: Audit) -> Text {
   var output = "Notices for {release.document.package_title()}\n", appendix = Appendix {}
-  if not result.is_approved() {
-    output.add("\nDRAFT: some of these files aren't approved.\n")
-  }
+  if not result.is_approved() { output.add("\nDRAFT: this release isn't all approved.\n") }
 
-  if release.document.header is some(header) and not header.is_empty() {
+  header = release.document.header
+  if not header.is_empty() {
     output.add(heading("The package as a whole") + "\n" + describe(header, edit appendix))
   }
 

@@ -1,5 +1,5 @@
 // Writes the list that a reviewer works through.
-import ./audit { Audit, Group, Release, Verdict }
+import ./audit { Audit, Group, Package, Release, Verdict }
 import ./changes { Baseline, Change }
 import ./layout { heading, indented, printable }
 import ./redline { redline }
@@ -18,6 +18,7 @@ pub fn render(release: Release, result: Audit, baseline: Baseline?) -> Text {
     text: "License review of {release.document.package_title()}\n{summary(result)}\n",
   }
 
+  if result.package.needs_review() { writer.add_package(release, result.package, baseline) }
   flagged = result.groups.filter(group => group.needs_review())
   if not flagged.is_empty() { writer.text.add(heading("Files that need review")) }
   for group in flagged { writer.add_group(release, group, baseline) }
@@ -46,7 +47,26 @@ pub fn summary(result: Audit) -> Text {
     "Since the accepted release: {changed} changed terms, {added} new, {result.removed_paths.size} removed."
   }
 
-  "{total.with_noun("file", "files")}: {unapproved} not approved, {flagged} to review.\n{comparison}"
+  var lines: List<Text> = [
+    "{total.with_noun("file", "files")}: {unapproved} not approved, {flagged} to review.",
+    comparison,
+  ]
+
+  if result.package.needs_review() { lines.push("The package as a whole needs review.") }
+  lines.join("\n")
+}
+
+fn Writer.add_package(edit self, release: Release, package: Package, baseline: Baseline?) {
+  header = release.document.header
+  @text.add(heading("The package as a whole") + "\nHeader: {header.label()}\n")
+  if package.verdict is some(verdict) and problem(verdict) is some(reason) { @add_reason(reason) }
+  accepted = baseline else return
+  earlier = accepted.release.document
+  if package.is_renamed {
+    @add_reason("The accepted release is of another package, {earlier.package_title()}.")
+  }
+
+  @add_differences(earlier.header, header)
 }
 
 fn Writer.add_group(edit self, release: Release, group: Group, baseline: Baseline?) {

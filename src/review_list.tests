@@ -109,3 +109,21 @@ test "each other kind of change has its reason" {
   expect text.contains("no accepted file was under this license.\n  1 file:\n    new")
   expect text.contains("[1] MIT\n    [-Text-]\n")
 }
+
+test "the header's terms are tested and compared too" {
+  files = "\n\nFiles: *\nLicense: MIT\n Text"
+  text = review_of(
+    release_of("a", "Upstream-Name: one\nDisclaimer: Fit for all" + files),
+    release_of("a", "Upstream-Name: two\nDisclaimer: Fit for none\nLicense: Closed" + files),
+  )
+
+  expect text.ends_with("""
+    Header: Closed
+      - Not approved: the list doesn't have Closed.
+      - The accepted release is of another package, one.
+      - The license was (no license named).
+      - The stanza's notes changed:
+          disclaimer: Fit for [-all-]\{+none+}
+
+    """)
+}
