@@ -2,6 +2,7 @@
 import ./changes { Baseline, Change }
 import ./document { Document }
 import ./licenses { Name }
+import ./loose_ends { LooseEnd }
 import ./policy { Policy }
 import ./terms { Terms }
 
@@ -29,7 +30,12 @@ pub data Package {
   is_renamed: Bool,
 }
 
-pub data Audit { groups: List<Group>, removed_paths: List<Text>, package: Package }
+pub data Audit {
+  groups: List<Group>,
+  removed_paths: List<Text>,
+  package: Package,
+  loose_ends: List<LooseEnd>,
+}
 
 pub fn Package.is_approved(self) -> Bool { @verdict is none | some(:approved(_)) }
 
@@ -48,7 +54,9 @@ pub fn Audit.is_approved(self) -> Bool {
 }
 
 pub fn Audit.needs_review(self) -> Bool {
-  @package.needs_review() or @groups.any(group => group.needs_review())
+  @package.needs_review()
+    or not @loose_ends.is_empty()
+    or @groups.any(group => group.needs_review())
 }
 
 pub fn Audit.count_files(self, is_counted: fn(Group) -> Bool) -> Int {
@@ -109,6 +117,7 @@ pub fn audit(release: Release, policy: Policy, baseline: Baseline? = none) -> Au
     groups,
     removed_paths: baseline?.removed_paths(release) else [],
     package: audit_package(release.document, policy, baseline),
+    loose_ends: loose_ends.new_since(baseline?.release, release),
   }
 }
 

@@ -202,3 +202,12 @@ test "a change in the header alone needs review" with scenarios {
     expect run_command(compare_command).exit_code == 1
   })
 }
+
+test "a stanza that misses its files needs review, though they're all approved" with scenarios {
+  with_tool(() => {
+    write_file("copyright", copyright + "\n\nFiles: b.c\nLicense: Closed\n Pay us.")
+    expect review_command().exit_code == 1
+    expect read_file("out/review.txt") is some(text)
+      and text.ends_with("  - Stanza at line 9: the pattern b.c governs no file.\n")
+  })
+}

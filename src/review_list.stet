@@ -2,6 +2,7 @@
 import ./audit { Audit, Group, Package, Release, Verdict }
 import ./changes { Baseline, Change }
 import ./layout { heading, indented, printable }
+import ./loose_ends { Kind }
 import ./redline { redline }
 import ./terms { Terms }
 
@@ -24,6 +25,13 @@ pub fn render(release: Release, result: Audit, baseline: Baseline?) -> Text {
   for group in flagged { writer.add_group(release, group, baseline) }
   if not writer.edits.is_empty() {
     writer.text.add(heading("Changes of wording") + writer.edits)
+  }
+
+  if not result.loose_ends.is_empty() {
+    writer.text.add(heading("Loose ends in the copyright document") + "\n")
+    for end in result.loose_ends {
+      writer.add_reason("Stanza at line {end.line}: {explain(end.kind)}")
+    }
   }
 
   routine = result.groups.filter(group => group.change == :added and not group.needs_review())
@@ -53,6 +61,12 @@ pub fn summary(result: Audit) -> Text {
   ]
 
   if result.package.needs_review() { lines.push("The package as a whole needs review.") }
+  if not result.loose_ends.is_empty() {
+    lines.push(
+      "The copyright document has {result.loose_ends.size.with_noun("loose end", "loose ends")} to review."
+    )
+  }
+
   lines.join("\n")
 }
 
@@ -90,6 +104,14 @@ fn problem(verdict: Verdict) -> Text? {
     :unreadable_license => "Not approved: the first line of its License field can't be read."
     :unapproved(unlisted) =>
       "Not approved: the list doesn't have {unlisted.map(name => name.written).join(", ")}."
+  }
+}
+
+fn explain(kind: Kind) -> Text {
+  match kind {
+    :idle_pattern(pattern) => "the pattern {pattern} governs no file."
+    :no_wording(name) => "the document has no text for {name}."
+    :stray_stanza => "it has no Files field, and doesn't read as the text of a license in use."
   }
 }
 

@@ -1,0 +1,69 @@
+// Finds the parts of a copyright document that don't do what they seem meant to. These matter
+// because a file that its own stanza misses falls to "Files: *", and may be approved by mistake.
+import ./audit { Release }
+import ./document { Document }
+import ./glossary
+import ./terms { collapse_spaces }
+
+pub type Kind =
+  | idle_pattern(Text)  // It matches no file, or later stanzas take all that it matches.
+  | no_wording(Text)    // the name of a license
+  | stray_stanza        // It has no Files field, and isn't just the text of a license in use.
+
+// A loose end is the same one in a later release if its kind and its subject are.
+pub data LooseEnd { line: Int, kind: Kind, subject: Text }
+
+// Leaves out those that the accepted release had, since a reviewer has seen them.
+pub fn new_since(accepted: Release?, release: Release) -> List<LooseEnd> {
+  var seen = Set<(Kind, Text)>()
+  if accepted is some(earlier) {
+    for end in find(earlier) { seen.add((end.kind, end.subject)) }
+  }
+
+  find(release).filter(end => not seen.has((end.kind, end.subject)))
+}
+
+fn find(release: Release) -> List<LooseEnd> {
+  var ends = stray_stanzas(release.document), unworded = Set<Text>()
+  governed = release.paths.group_by(path => release.document.governor(path))
+  for index, stanza in release.document.stanzas {
+    line = stanza.terms.line
+    paths: [Text] = governed.get(index) else []
+    for pattern in stanza.patterns {
+      if not paths.any(path => pattern.matches(path)) {
+        ends.push(LooseEnd {
+          line,
+          kind: :idle_pattern(pattern.text),
+          subject: stanza.terms.license_key,
+        })
+      }
+    }
+
+    for name in stanza.terms.unworded {
+      if not paths.is_empty() and not unworded.has(name.key) {
+        unworded.add(name.key)
+        ends.push(LooseEnd { line, kind: :no_wording(name.written), subject: name.key })
+      }
+    }
+  }
+
+  ends.sorted_by(end => end.line)
+}
+
+fn stray_stanzas(document: Document) -> List<LooseEnd> {
+  names = document.header.names() + document.stanzas.flat_map(stanza => stanza.terms.names())
+  used_keys = Set.of(names.flat_map(name => glossary.related_keys(name)))
+
+  // One with a Copyright field is probably a Files stanza whose Files field is misspelled.
+  strays = document.definitions.filter(terms => {
+    not terms.copyright.is_empty() or not terms.names().any(name => used_keys.has(name.key))
+  })
+
+  strays.map(terms => LooseEnd {
+    line: terms.line,
+    kind: :stray_stanza,
+    subject: collapse_spaces(
+      "{terms.license_key} {terms.text} {terms.holders} {terms.other_fields}"
+    ),
+  })
+}

@@ -1,0 +1,35 @@
+import ./helpers { release_of }
+
+const everything = "Files: *\nLicense: MIT\n Text\n\n"
+
+fn kinds(files: Str, copyright: Str) -> List<Kind> {
+  new_since(none, release_of(files, copyright)).map(end => end.kind)
+}
+
+test "a pattern that misses its files is found" {
+  copyright = everything + "Files: vendor/ z.[ch] ok\nLicense: Closed\n Pay us."
+  expect kinds("vendor/a.c z.c ok", copyright) == [:idle_pattern("vendor"), :idle_pattern("z.[ch]")]
+}
+
+test "a pattern that a later stanza overrides is found" {
+  expect kinds("vendor/a.c", "Files: vendor/*\nLicense: Closed\n\n" + everything)
+    == [:idle_pattern("vendor/*")]
+}
+
+test "a license with no wording is found once" {
+  expect kinds("a b", "Files: a\nLicense: X\n\nFiles: b\nLicense: X") == [:no_wording("X")]
+}
+
+test "a stanza that applies to nothing is found" {
+  stray = each("File: a\nCopyright: Bo\nLicense: MIT", "License: Closed\n Pay us.", "Comment: No")
+  expect kinds("a", everything + stray) == [:stray_stanza]
+  expect kinds("a", everything + "License: MIT\n More text").is_empty()
+}
+
+test "a loose end that was accepted comes up again only if it changes" {
+  copyright = everything + "Files: debian/*\nLicense: GPL-2\n\nLicense: Unused\n Text"
+  accepted = release_of("a", copyright)
+  expect new_since(accepted, release_of("a b", "Format: 1.0\n\n" + copyright)).is_empty()
+  edited = each(copyright.replace("GPL-2", "Closed"), copyright + " and more")
+  expect new_since(accepted, release_of("a", edited)).size == 1
+}
