@@ -6,6 +6,7 @@ import ./audit { Release }
 import ./changes { Baseline }
 import ./document
 import ./file_names
+import ./file_table
 import ./layout
 import ./notice
 import ./policy
@@ -17,7 +18,7 @@ import ./stanzas { Malformed }
 data Options { command: Command }
 
 type Command =
-  | review(Review)  // write the review list and the notice
+  | review(Review)  // write the review list, the notice and a table of the files
   | accept(Accept)  // record this release as the one to compare the next with
 
 data Review {
@@ -79,6 +80,7 @@ fn review(options: Review) -> u8 {
   reports = [
     Report { name: "review.txt", text: review_list.render(release, result, baseline) },
     Report { name: "NOTICE.txt", text: notice.render(release, result) },
+    Report { name: "files.csv", text: file_table.render(release, result) },
   ]
 
   var inputs: List<Path> = [options.files.path(), options.copyright.path(), options.approved.path()]

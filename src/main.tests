@@ -211,3 +211,20 @@ test "a stanza that misses its files needs review, though they're all approved" 
       and text.ends_with("  - Stanza at line 9: the pattern b.c governs no file.\n")
   })
 }
+
+test "the table has a row for every file, and no formula" with scenarios {
+  with_tool(() => {
+    expect run_command(accept_command).exit_code == 0
+    write_file("files", "src/a.c\nsrc/b.c\nsrc/c,d.c\n=1+1\n")
+    write_file("copyright", copyright + "\n\nFiles: src/b.c\nLicense: MIT\n Text")
+    expect run_command(compare_command).exit_code == 1
+    expect read_file("out/files.csv") == """
+      file,stanza_line,license,approved,terms,needs_review
+      "'=1+1","","","no","new file","yes"
+      src/a.c,4,GPL-3 or MIT,yes,unchanged,no
+      src/b.c,9,MIT,yes,changed,yes
+      "src/c,d.c",4,GPL-3 or MIT,yes,new file,no
+
+      """
+  })
+}
