@@ -1,4 +1,4 @@
-// Reads a document of field-and-value stanzas. It knows nothing about what the fields mean.
+// Reads a document of field-and-value stanzas.
 
 // A mistake that makes a whole input unusable.
 pub data Malformed { line: Int, message: Text }
@@ -32,16 +32,23 @@ pub fn parse(document: Str) -> List<Stanza> {
       field = parse_field(line, line_number)
       if open_field is none { stanzas.push(Stanza { line: line_number }) }
       edit stanza = stanzas[stanzas.size - 1]
-      if stanza.fields.has(field.name) {
-        fail Malformed { line: line_number, message: "the stanza has a second {field.name} field" }
-      }
-
       open_field = field.name
-      stanza.fields[field.name] = field
+      stanza.add(field, line_number)
     }
   }
 
   stanzas
+}
+
+// Real documents repeat Comment. Any other repeat probably means that two stanzas ran together.
+fn Stanza.add(edit self, take field: Field, line: Int) {
+  if not @fields.has(field.name) {
+    @fields[field.name] = field
+  } else if field.name == "comment" {
+    @fields["comment"].more_lines.push(field.first_line)
+  } else {
+    fail Malformed { line, message: "the stanza has a second {field.name} field" }
+  }
 }
 
 const name_characters = ascii_set_where(c => c is '!'..='~')

@@ -26,3 +26,7 @@ test "damage is refused with its line" {
 test "two stanzas that were run together are refused" {
   expect parse("Files: *\nLicense: MIT\nfiles: secret.c") fails Malformed { line: 3, .. }
 }
+
+test "repeated comments are joined" {
+  expect parse("Comment: a\nFiles: *\nComment: b\n c")[0].fields["comment"].text() == "a\nb\nc"
+}
