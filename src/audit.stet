@@ -6,6 +6,7 @@ import ./loose_ends { LooseEnd }
 import ./policy { Policy }
 import ./terms { Terms }
 
+// The paths are sorted, and none is repeated.
 pub data Release { paths: List<Text>, document: Document }
 
 pub type Verdict =
@@ -77,7 +78,7 @@ pub fn audit(release: Release, policy: Policy, baseline: Baseline? = none) -> Au
   claim every group in result.groups {
     group.is_approved()
       == (group.stanza is some(index)
-        and release.document.stanzas[index].terms.license is :stated(expression)
+        and release.document.stanzas[index].license is :stated(expression)
         and policy.allows(expression))
   }
 

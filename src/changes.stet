@@ -33,7 +33,7 @@ pub fn Baseline.new(take release: Release) -> Baseline {
   Baseline { paths: Set.of(release.paths), stanzas_in_use, release }
 }
 
-pub fn Baseline.terms(self, stanza: Size) -> read Terms { @release.document.stanzas[stanza].terms }
+pub fn Baseline.terms(self, stanza: Size) -> read Terms { @release.document.stanzas[stanza] }
 
 pub fn Baseline.past(self, path: Text) -> Past {
   claim result
@@ -56,7 +56,9 @@ pub fn Baseline.change(self, past: Past, now: Terms?) -> Change {
   // No terms get past review that no accepted file had.
   claim if past is :absent and now is some(terms) and not result.needs_review() {
     any path in @release.paths {
-      @release.document.governor(path) is some(known) and @terms(known).is_same(terms)
+      @release.document.governor(path) is some(index)
+        and @release.document.stanzas.get(index) is some(known)
+        and known.is_same(terms)
     }
   }
 

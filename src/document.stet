@@ -1,15 +1,15 @@
 // A copyright document, and the stanza in it that governs a file.
+import ./coverage { Coverage, Entry }
 import ./file_names { Pattern }
 import ./glossary { Glossary }
 import ./stanzas { Malformed, Stanza }
 import ./terms { Terms, collapse_spaces }
 
-pub data FilesStanza { patterns: List<Pattern>, terms: Terms }
-
 pub data Document {
   package_name: Text? = none,
   header: Terms,  // These are about the package as a whole, and cover no file.
-  stanzas: List<FilesStanza> = [],
+  stanzas: List<Terms> = [],  // those that have a Files field
+  coverage: Coverage = Coverage.new(),  // their patterns
   definitions: List<Terms> = [],  // the other stanzas, which give the wording of a license
 }
 
@@ -23,10 +23,11 @@ pub fn parse(text: Str) -> Document {
 
     terms = Terms.read(stanza)
     if stanza.fields.get("files") is some(files) {
-      document.stanzas.push(FilesStanza {
-        patterns: read_patterns(files.text(), stanza.line),
-        terms,
-      })
+      for pattern in read_patterns(files.text(), stanza.line) {
+        document.coverage.add(Entry { stanza: document.stanzas.size, pattern })
+      }
+
+      document.stanzas.push(terms)
     } else if index == 0 and is_header(stanza) {
       document.header = terms
     } else {
@@ -36,7 +37,7 @@ pub fn parse(text: Str) -> Document {
 
   texts = Glossary.new(document)
   texts.add_wordings(edit document.header)
-  for edit stanza in document.stanzas { texts.add_wordings(edit stanza.terms) }
+  for edit stanza in document.stanzas { texts.add_wordings(edit stanza) }
 
   document
 }
@@ -58,7 +59,7 @@ fn read_patterns(field: Str, line: Int) -> List<Pattern> {
 
 pub fn Document.package_title(self) -> Text { @package_name else "an unnamed package" }
 
-pub fn Document.terms(self, stanza: Size?) -> read Terms? { @stanzas[try stanza].terms }
+pub fn Document.terms(self, stanza: Size?) -> read Terms? { @stanzas[try stanza] }
 
 // This can only be known if both documents name their package.
 pub fn Document.is_other_package(self, other: Document) -> Bool {
@@ -67,21 +68,4 @@ pub fn Document.is_other_package(self, other: Document) -> Bool {
     and not ours.equals_no_case_ascii(theirs)
 }
 
-spec fn FilesStanza.covers(self, path: Str) -> Bool {
-  any pattern in @patterns { pattern.matches(path) }
-}
-
-// The rule, in the spec's words. `governor` is an index into `stanzas`.
-spec fn Document.is_governor(self, governor: Size?, path: Str) -> Bool {
-  index = governor else return every stanza in @stanzas { not stanza.covers(path) }
-  index < @stanzas.size
-    and @stanzas[index].covers(path)
-    and every later in index + 1..@stanzas.size { not @stanzas[later].covers(path) }
-}
-
-// Returns the index of the stanza that governs a file, or none if the file is uncovered.
-pub fn Document.governor(self, path: Str) -> Size? {
-  claim @is_governor(result, path)
-
-  @stanzas.find_last_where(stanza => stanza.patterns.any(pattern => pattern.matches(path)))
-}
+pub fn Document.governor(self, path: Str) -> Size? { @coverage.governor(path) }

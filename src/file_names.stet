@@ -31,7 +31,12 @@ pub fn parse_list(list: Str) -> List<Text> {
 }
 
 // * matches any run of characters and ? matches one. Both match slashes and leading dots.
-pub data Pattern { text: Text }
+pub data Pattern {
+  text: Text,
+  prefix: List<u8>,  // the literal bytes that it begins with
+}
+
+const special_characters = ascii_set(`*?\`)
 
 // Returns none if a backslash comes before anything but *, ? or a backslash.
 pub fn Pattern.parse(written: Str) -> Pattern? {
@@ -41,7 +46,21 @@ pub fn Pattern.parse(written: Str) -> Pattern? {
     is_escaped = not is_escaped and byte == '\\'
   }
 
-  if is_escaped { none } else { Pattern { text: normalized(written) } }
+  if is_escaped { return none }
+  text = normalized(written)
+  Pattern { prefix: copy text.bytes[..text.find_in(special_characters) else text.size], text }
 }
 
-pub fn Pattern.matches(self, path: Str) -> Bool { glob.matches_wildcard(@text, path) }
+pub fn Pattern.matches(self, path: Str) -> Bool {
+  path.bytes.starts_with(@prefix) and glob.matches_wildcard(@text, path)
+}
+
+pub fn Pattern.matches_any(self, sorted_paths: [Text]) -> Bool {
+  first = sorted_paths.partition_point(path => path.bytes < @prefix[..])
+  for path in sorted_paths[first..] {
+    if not path.bytes.starts_with(@prefix) { break }
+    if @matches(path) { return true }
+  }
+
+  false
+}

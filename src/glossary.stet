@@ -23,7 +23,7 @@ pub fn Glossary.new(document: Document) -> Glossary {
     for name in definition.names() { glossary.defined.get_or_insert(name.key, []).push(defined) }
   }
 
-  for stanza in document.stanzas { glossary.remember_inline(stanza.terms) }
+  for stanza in document.stanzas { glossary.remember_inline(stanza) }
   glossary.remember_inline(document.header)
   glossary
 }

@@ -1,4 +1,4 @@
-fn first_terms(text: Str) -> Terms { document.parse(text).stanzas[0].terms }
+fn first_terms(text: Str) -> Terms { document.parse(text).stanzas[0] }
 
 fn texts(text: Str) -> Text {
   first_terms(text).wordings.map(found => copy found.text).join("|")

@@ -26,23 +26,18 @@ pub fn new_since(accepted: Release?, release: Release) -> List<LooseEnd> {
 fn find(release: Release) -> List<LooseEnd> {
   var ends = stray_stanzas(release.document), unworded = Set<Text>()
   governed = release.paths.group_by(path => release.document.governor(path))
-  for index, stanza in release.document.stanzas {
-    line = stanza.terms.line
-    paths: [Text] = governed.get(index) else []
-    for pattern in stanza.patterns {
-      if not paths.any(path => pattern.matches(path)) {
-        ends.push(LooseEnd {
-          line,
-          kind: :idle_pattern(pattern.text),
-          subject: stanza.terms.license_key,
-        })
-      }
-    }
+  for entry in release.document.coverage.entries {
+    if entry.pattern.matches_any(governed.get(entry.stanza) else []) { continue }
+    terms = release.document.stanzas[entry.stanza]
+    kind = Kind.idle_pattern(entry.pattern.text)
+    ends.push(LooseEnd { line: terms.line, kind, subject: terms.license_key })
+  }
 
-    for name in stanza.terms.unworded {
-      if not paths.is_empty() and not unworded.has(name.key) {
+  for index, terms in release.document.stanzas {
+    for name in terms.unworded {
+      if governed.has(index) and not unworded.has(name.key) {
         unworded.add(name.key)
-        ends.push(LooseEnd { line, kind: :no_wording(name.written), subject: name.key })
+        ends.push(LooseEnd { line: terms.line, kind: :no_wording(name.written), subject: name.key })
       }
     }
   }
@@ -51,7 +46,7 @@ fn find(release: Release) -> List<LooseEnd> {
 }
 
 fn stray_stanzas(document: Document) -> List<LooseEnd> {
-  names = document.header.names() + document.stanzas.flat_map(stanza => stanza.terms.names())
+  names = document.header.names() + document.stanzas.flat_map(stanza => stanza.names())
   used_keys = Set.of(names.flat_map(name => glossary.related_keys(name)))
 
   // One with a Copyright field is probably a Files stanza whose Files field is misspelled.

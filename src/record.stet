@@ -24,7 +24,7 @@ test "a record gives back the release" {
   release =
     decode_release(Record { file_list: "b\na", copyright }.encode()) else panic("it's valid")
   expect release.paths == ["a", "b"]
-  expect release.document.stanzas[0].terms.copyright == "\"Zoë\" \\ Co"
+  expect release.document.stanzas[0].copyright == "\"Zoë\" \\ Co"
 }
 
 expect decode_release(each("", "\{}", "MIT", `{"file_list":"a","copyright":" x"}`)) is none

@@ -29,8 +29,8 @@ const no_differences = Differences {
 }
 
 fn differences_after(from: Str, to: Str) -> Differences {
-  before = document.parse(original).stanzas[0].terms
-  after = document.parse(original.replace(from, to)).stanzas[0].terms
+  before = document.parse(original).stanzas[0]
+  after = document.parse(original.replace(from, to)).stanzas[0]
   expect before.is_same(after) == (before.differences(after) == no_differences)
   before.differences(after)
 }
