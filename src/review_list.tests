@@ -1,4 +1,5 @@
 import ./helpers { release_of }
+import ./notice
 import ./policy
 
 fn review_of(before: Release, now: Release) -> Text {
@@ -126,4 +127,47 @@ test "the header's terms are tested and compared too" {
           disclaimer: Fit for [-all-]\{+none+}
 
     """)
+}
+
+const sample = """
+  Format: 1.0
+  Upstream-Name: café
+  License: MIT
+
+  Files: * a\\*b
+  Copyright: 2020-2026 Zoë
+  License: GPL-2.0+ with Font exception or (MIT and ISC), and MIT
+   Grant
+   .
+   text
+
+  # A comment
+  Files: lib/?.c
+  License: ISC
+
+  License: MIT
+   You may use it.
+  """
+
+test "a damaged document is refused, or each file is still accounted for" (
+  damage: List<(u16, u8?)>,
+) {
+  var damaged = copy sample.bytes
+  for (position, new_byte) in damage.first_items(4) {
+    at = Int(position) % damaged.size
+    if new_byte is some(byte) { damaged[at] = byte } else { _ = damaged.remove(at) }
+  }
+
+  release = release_of("lib/a.c new.c top.c", damaged.utf8_lossy()) catch _ { return }
+  baseline = Baseline.new(release_of("lib/a.c top.c", sample))
+  result = audit.audit(release, policy.parse("MIT\nISC"), baseline)
+  review_text = render(release, result, baseline)
+  notice_text = notice.render(release, result)
+  expect result.count_files(_ => true) == 3
+  for group in result.groups {
+    for path in group.paths {
+      expect notice_text.contains("\n    {path}\n")
+      if group.needs_review() { expect review_text.contains("\n    {path}\n") }
+    }
+  }
 }
