@@ -7,15 +7,23 @@ fn normalized(path: Str) -> Text {
   path.split('/').filter(part => part is not "" | ".").join("/")
 }
 
+// Such a line would miss its own stanza, and yet match "Files: *".
+fn flaw(line: Str) -> Str? {
+  if line.split('/').has("..") { return "a path can't go through \"..\"" }
+  if line.has('\u{0}') or line.has('\r') { return "expected one path on each line" }
+  if line.starts_with("\"") and line.ends_with("\"") {
+    return "expected a path without quotes (git adds them unless core.quotePath is off)"
+  }
+
+  none
+}
+
 // Reads one path from each line, and returns them in order, each once. Folders are left out.
 pub fn parse_list(list: Str) -> List<Text> {
   var paths = List<Text>()
   for index, line in list.lines() {
     written = line.trim()
-    if written.split('/').has("..") {
-      fail Malformed { line: index + 1, message: "a path can't go through \"..\"" }
-    }
-
+    if flaw(written) is some(message) { fail Malformed { line: index + 1, message } }
     path = normalized(written)
     if not path.is_empty() and not written.ends_with("/") { paths.push(path) }
   }
@@ -47,7 +55,10 @@ pub fn Pattern.parse(written: Str) -> Pattern? {
   }
 
   if is_escaped { return none }
-  text = normalized(written)
+
+  // One that names a folder keeps its slash and so matches no file, or "*/" would match them all.
+  is_folder = written.ends_with("/") or written.ends_with("/.")
+  text = if is_folder { normalized(written) + "/" } else { normalized(written) }
   Pattern { prefix: copy text.bytes[..text.find_in(special_characters) else text.size], text }
 }
 

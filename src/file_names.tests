@@ -12,6 +12,16 @@ test "a list that's empty or climbs out of a folder is refused" {
   expect parse_list("a..b\nsrc/../vendor/a.c") fails Malformed { line: 2, .. }
 }
 
+test "a list that's quoted, or isn't split into lines, is refused" {
+  expect parse_list(each(`"lib/caf\303\251.c"`, "a\u{0}lib/b\u{0}", "a\rlib/b")) fails Malformed {
+    ..,
+  }
+}
+
+test "a pattern for a folder matches no file" {
+  expect not matches(each("*/", "*/.", "src/*/", "src/a.c/"), "src/a.c")
+}
+
 test "wildcards match slashes and leading dots" {
   expect matches("*", ".git/config")
   expect matches("*.c", "deep/down/a.c")

@@ -8,7 +8,8 @@ fn kinds(files: Str, copyright: Str) -> List<Kind> {
 
 test "a pattern that misses its files is found" {
   copyright = everything + "Files: vendor/ z.[ch] ok\nLicense: Closed\n Pay us."
-  expect kinds("vendor/a.c z.c ok", copyright) == [:idle_pattern("vendor"), :idle_pattern("z.[ch]")]
+  expect kinds("vendor/a.c z.c ok", copyright)
+    == [:idle_pattern("vendor/"), :idle_pattern("z.[ch]")]
 }
 
 test "a pattern that a later stanza overrides is found" {
