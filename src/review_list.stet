@@ -45,14 +45,16 @@ pub fn render(release: Release, result: Audit, baseline: Baseline?) -> Text {
 
 pub fn summary(result: Audit) -> Text {
   total = result.count_files(_ => true)
-  unapproved = result.count_files(group => not group.is_approved())
-  flagged = result.count_files(group => group.needs_review())
-  changed = result.count_files(group => group.change is some(:changed(_)))
-  added = result.count_files(group => group.change is some(:added | :added_on_new_terms))
+  unapproved = result.count_files(group => not group.is_approved()).with_commas()
+  flagged = result.count_files(group => group.needs_review()).with_commas()
+  changed = result.count_files(group => group.change is some(:changed(_))).with_commas()
+  added =
+    result.count_files(group => group.change is some(:added | :added_on_new_terms)).with_commas()
+  removed = result.removed_paths.size.with_commas()
   comparison = if result.groups.all(group => group.change is none) {
     "Not compared with an accepted release."
   } else {
-    "Since the accepted release: {changed} changed terms, {added} new, {result.removed_paths.size} removed."
+    "Since the accepted release: {changed} changed terms, {added} new, {removed} removed."
   }
 
   var lines: List<Text> = [

@@ -171,3 +171,9 @@ test "a damaged document is refused, or each file is still accounted for" (
     }
   }
 }
+
+test "every count in the summary has commas" {
+  release = release_of(List.filled_by(1000, i => "f{i}").join(" "), "")
+  expect summary(audit.audit(release, policy.parse("")))
+    .starts_with("1,000 files: 1,000 not approved, 1,000 to review.")
+}
