@@ -23,3 +23,27 @@
    is never accepted by accident.
 
 ## Other rules
+- License names ignore case and a version's final ".0", so `apache-2` is `Apache-2.0`.
+- If an expression mixes ", and" with ", or", the ", or" binds tighter, which asks for more licenses.
+- An expression goes on to the next line if the break is beside "and", "or" or "with".
+- A stanza whose license is missing or unreadable still governs its files, and they aren't approved.
+  Parentheses that nest about 200 deep are unreadable.
+- A stanza's wording is its own text, and every stand-alone License stanza for a license that it
+  names. If there's neither, it's the first text that another stanza gives for that license.
+- Any change of wording counts, apart from spacing. So does one in an option that the bank doesn't use.
+- From a choice, the notice uses the first approved option, and prints the texts of all the options.
+- The notice is marked DRAFT if the release isn't all approved.
+- The header is optional. Its license covers no file.
+- A document is refused if it has a line that's no field, a repeated field other than Comment, an
+  empty Files field, or a backslash in a pattern before anything but `*`, `?` or a backslash.
+- Paths and patterns are case-sensitive. A leading `./` or `/`, a doubled slash and the spaces
+  around a path are ignored. Brackets are literal, and a folder's name doesn't cover its files.
+- Lines of the file list that end in `/` are folders, and are skipped. A list is refused if it names
+  no file, or has a path with `..`, in quotes, or with a NUL or a carriage return in it.
+- A removed file is listed, and needs no review.
+- With no accepted release, wording is compared with nothing, so a first review goes by names alone.
+- `accept` replaces only a record, and not one with another Upstream-Name. After a package is
+  renamed, accept it into a new file.
+- A report never overwrites an input. Each is replaced whole, but a run that's killed may leave some
+  from the run before. Bad input leaves them all as they were.
+- In the reports, control characters and marks that change the direction of text become U+FFFD.

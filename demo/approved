@@ -1,0 +1,4 @@
+# One license on each line.
+MIT
+Apache-2.0
+Zlib
