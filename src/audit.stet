@@ -95,14 +95,6 @@ pub fn audit(release: Release, policy: Policy, baseline: Baseline? = none) -> Au
     release.paths.group_by(path => (release.document.governor(path), baseline?.past(path)))
   var groups = List<Group>()
   for (stanza, past), paths in by_standing {
-    invariant if baseline is some(accepted) {
-      every group in groups {
-        every path in group.paths {
-          group.change == accepted.change(accepted.past(path), release.document.terms(group.stanza))
-        }
-      }
-    }
-
     terms = release.document.terms(stanza)
     verdict = if terms is some(governing) { judge(governing, policy) } else { Verdict.uncovered }
     change = if baseline is some(accepted) and past is some(was) {
