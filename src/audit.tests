@@ -22,3 +22,8 @@ test "a faulty last stanza doesn't let an earlier one approve the file" {
   expect verdict_of(earlier + "License: MIT or") is :unreadable_license
   expect verdict_of(earlier + "License: MIT and X") is :unapproved([Name { written: "X", .. }])
 }
+
+test "a license or a condition that's folded under an approved one isn't approved" {
+  folded = each("AND Closed", "And Closed", ",and Closed", "and(Closed)", "With Commons Clause")
+  expect verdict_of("Files: *\nLicense: MIT\n {folded}\n Text") is :unapproved(_)
+}

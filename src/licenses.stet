@@ -24,9 +24,14 @@ fn without_zero_version(word: Str) -> Text {
   "{base}{plus}"
 }
 
+// Makes each comma and parenthesis a word of its own.
+pub fn spaced_out(text: Str) -> Text {
+  text.replace(",", " , ").replace("(", " ( ").replace(")", " ) ")
+}
+
 // Returns none if the text is empty, or isn't an expression.
 pub fn parse(text: Str) -> Expression? {
-  spaced = text.replace(",", " , ").replace("(", " ( ").replace(")", " ) ")
+  spaced = spaced_out(text)
   var input = Tokens { words: spaced.words().list() }
   expression = input.expression() catch _ { return none }
   if input.at == input.words.size { expression } else { none }

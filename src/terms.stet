@@ -92,25 +92,41 @@ pub fn Terms.read(stanza: Stanza) -> Terms {
   }
 }
 
-// The format ends the title at the first line break. But if a vendor folds "and Proprietary" onto
-// the next line, it mustn't pass for wording.
 fn split_license(field: Field) -> (Text, Text) {
-  var title = copy field.first_line, text_start = 0
-  for line in field.more_lines {
-    if not is_joining_word(title.words().last()) and not is_joining_word(line.words().first()) {
-      break
-    }
-
-    title.add(" {line}")
-    text_start += 1
-  }
-
+  text_start = folded_title_lines(field)
+  title = ([field.first_line] + field.more_lines[..text_start]).join(" ")
   (collapse_spaces(title), field.more_lines[text_start..].join("\n").trim_chars("\n"))
 }
 
-fn is_joining_word(word: Str?) -> Bool {
-  word is some("and" | "or" | "with" | "AND" | "OR" | "WITH" | ",")
+// The format ends the title at the first line break. But if a vendor folds "and Proprietary" onto
+// the next line, it mustn't pass for wording. Returns how many folded lines belong to the title.
+fn folded_title_lines(field: Field) -> Size {
+  claim result <= field.more_lines.size
+
+  // What's left as wording never begins with a word that would have added a license or a condition.
+  claim if field.more_lines.get(result) is some(line) and first_word(line) is some(word) {
+    word is not "and" | "or" | "with" | "and/or" | ","
+  }
+
+  var title_end = last_word(field.first_line)
+  for count, line in field.more_lines {
+    if not is_joining_word(title_end) and not is_joining_word(first_word(line)) { return count }
+    if last_word(line) is some(word) { title_end = word }
+  }
+
+  field.more_lines.size
 }
+
+// These two find words as the reader of expressions does, so ",And(" begins with a comma.
+fn first_word(line: Str) -> Text? {
+  licenses.spaced_out(line).words().first().map(word => word.lower_ascii())
+}
+
+fn last_word(line: Str) -> Text? {
+  licenses.spaced_out(line).words().last().map(word => word.lower_ascii())
+}
+
+fn is_joining_word(word: Text?) -> Bool { word is some("and" | "or" | "with" | "and/or" | ",") }
 
 fn without_years(copyright: Str) -> Text {
   spaced = copyright.replace(",", " ")

@@ -14,6 +14,29 @@ test "an expression may be folded" {
   expect (terms.license_title, terms.text) == ("MIT and Closed", "Text")
 }
 
+test "a fold beside a joining word is followed, however the word is spelled" {
+  word = each("and", "AND", "And", "or", "OR", "Or", "with", "WITH", "With", "and/or", ", and", ",")
+  terms =
+    terms_of(each("License: MIT\n {word} Closed\n Text", "License: MIT {word}\n Closed\n Text"))
+  expect (terms.license_title, terms.text) == ("MIT {word} Closed", "Text")
+}
+
+test "punctuation doesn't hide a joining word" {
+  (first, second) = each(("MIT", ",and X"), ("MIT", "and(X)"), ("(MIT)and", "X"), ("MIT,", "and X"))
+  terms = terms_of("License: {first}\n {second}\n Text")
+  expect (terms.license_key, terms.text) == ("(mit and x)", "Text")
+}
+
+test "an expression may be folded many times, and over an empty line after a joining word" {
+  terms = terms_of("License: A\n and\n .\n B or\n C\n with D\n Text\n and more")
+  expect (terms.license_title, terms.text) == ("A and B or C with D", "Text\nand more")
+}
+
+test "wording isn't taken for a part of the expression" {
+  text = each("Without limit", "Android", "Original work", "(The MIT License)", ".\n and so on")
+  expect terms_of("License: MIT\n {text}").license_title == "MIT"
+}
+
 test "a license may be missing or unreadable" {
   expect terms_of(each("Files: *", "Files: *\nLicense:")).license is :unstated
   expect terms_of(each("License: A, B", "License:\n Some text")).license is :unreadable
