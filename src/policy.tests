@@ -1,3 +1,6 @@
+import ./audit
+import ./helpers { release_of }
+
 fn elected(text: Str, list: Str = "# ours\nMIT\n\nApache-2.0  # since 2020\nGPL-2") -> Text? {
   expression = licenses.parse(text) else panic("the test's expression is valid")
   parse(list).elect(expression).map(names => names.map(name => name.written).join(" and "))
@@ -24,4 +27,122 @@ test "an empty list approves nothing" { expect elected("MIT", list: "") is none 
 
 test "the list can't hold an expression" {
   expect parse("MIT\n" + each("GPL-2 or GPL-3", "ISC, Zlib")) fails Malformed { line: 2, .. }
+}
+
+// The rest compares a License field's verdict with a slow model, which splits a list of tokens at
+// its loosest operator. The model calls none of the program's code.
+table Token    | spellings: [Str] {
+  a            | ["A-1", "a-1.0", "A-1.0.0"]
+  b            | ["B+", "b+", "B+"]
+  c            | ["C with X", "c WITH x", "C With X"]
+  both         | ["and", "AND", "And"]
+  either       | ["or", "OR", "oR"]
+  comma_both   | [", and", ",AND", ", And"]
+  comma_either | [", or", ",OR", ", Or"]
+  open         | ["(", "(", "("]
+  close        | [")", ")", ")"]
+}
+
+const name_tokens: [Token] = [:a, :b, :c]
+const loosest_first: [Token] = [:comma_both, :comma_either, :either, :both]
+
+// Returns none if the tokens aren't an expression.
+fn model_allows(tokens: [Token], approved: [Token]) -> Bool? {
+  for operator in loosest_first {
+    var depth = 0
+    for at, token in tokens {
+      if token == :open { depth += 1 }
+      if token == :close { depth -= 1 }
+      if token != operator or depth != 0 { continue }
+      left = try model_allows(tokens[..at], approved)
+      right = try model_allows(tokens[at + 1..], approved)
+      return if operator is :both | :comma_both { left and right } else { left or right }
+    }
+  }
+
+  if tokens.first() == :open and tokens.last() == :close {
+    return model_allows(tokens[1..tokens.size - 1], approved)
+  }
+
+  // Several words in a row are one name, which no list here has.
+  if tokens.is_empty() or not tokens.all(token => name_tokens.has(token)) { return none }
+  tokens.size == 1 and approved.has(tokens[0])
+}
+
+fn policy_of(approved: [Token]) -> Policy {
+  parse(approved.map(name => name.spellings[0]).join("\n"))
+}
+
+test "every run of up to five tokens is read as the model reads it, or refused as it is" {
+  list = policy_of([:a])
+  alphabet = Token.all.filter(token => token != :c)
+  for size in 0..=5 {
+    for number in 0..alphabet.size.pow(size) {
+      tokens = List.filled_by(size, at => alphabet[number / alphabet.size.pow(at) % alphabet.size])
+      text = tokens.map(token => token.spellings[0]).join(" ")
+      is_allowed = licenses.parse(text).map(expression => list.elect(expression) is not none)
+      expect (text, is_allowed) == (text, model_allows(tokens, [:a]))
+    }
+  }
+}
+
+type OneOfThree = Int where 0 <= it < 3
+type OneOfFour = Int where 0 <= it < 4
+type Fold = unfolded | before_operator | after_operator | both_sides
+
+// An operator, and the name that follows it.
+data Link {
+  operator: OneOfFour,
+  spelling: OneOfThree,
+  fold: Fold,
+  opens: Bool,
+  name: OneOfThree,
+  closes: Bool,
+}
+
+type Links = List<Link> where it.size <= 20
+
+test "a License field is approved as the model says, however it's spelled and folded" (
+  first: OneOfThree,
+  links: Links,
+) {
+  var tokens: List<Token> = [name_tokens[first]]
+  var title = Text(name_tokens[first].spellings[0])
+  var depth = 0
+  for link in links {
+    (operator, name) = (loosest_first[link.operator], name_tokens[link.name])
+    title.add(if link.fold is :before_operator | :both_sides { "\n " } else { " " })
+    title.add(operator.spellings[link.spelling])
+    title.add(if link.fold is :after_operator | :both_sides { "\n\t" } else { " " })
+    tokens.push(operator)
+    if link.opens {
+      depth += 1
+      title.add("(")
+      tokens.push(:open)
+    }
+
+    title.add(name.spellings[link.spelling])
+    tokens.push(name)
+    if link.closes and depth > 0 {
+      depth -= 1
+      title.add(")")
+      tokens.push(:close)
+    }
+  }
+
+  tokens.grow_by(depth, :close)
+  release = release_of("a.c", "Files: *\nLicense: {title}{")".repeat(depth)}\n Text")
+  expect release.document.stanzas[0].text == "Text"
+  for bits in 0..8 {
+    approved = name_tokens.filter(name => ((bits >> Int(name)) & 1) == 1)
+    expect audit.audit(release, policy_of(approved)).is_approved() == model_allows(tokens, approved)
+  }
+}
+
+test "parentheses may nest 199 deep, and deeper ones are never approved" {
+  depth = each(199, 200)
+  release =
+    release_of("a.c", "Files: *\nLicense: {"A-1 and (".repeat(depth)}A-1{")".repeat(depth)}")
+  verdict = audit.audit(release, policy_of([:a])).groups[0].verdict
+  expect if depth < 200 { verdict is :approved(_) } else { verdict is :unreadable_license }
 }
