@@ -1,5 +1,6 @@
 // Finds the wording of the licenses that a stanza names, wherever the document gives it.
 import ./document { Document }
+import ./license_keys { LicenseKey }
 import ./licenses { Name }
 import ./terms { Terms, Wording, collapse_spaces }
 
@@ -9,7 +10,7 @@ pub type Glossary {
 
   // The first text that another stanza gives inline, by its license key. Many vendors spell a
   // license out once, in a Files stanza, and only name it after that.
-  inline_texts: Map<Text, Frozen<Wording>> = Map(),
+  inline_texts: Map<LicenseKey, Frozen<Wording>> = Map(),
 }
 
 pub fn Glossary.new(document: Document) -> Glossary {
@@ -62,7 +63,8 @@ pub fn Glossary.add_wordings(self, edit terms: Terms) {
     }
 
     if not terms.text.is_empty() or @defined.has(name.key) { continue }
-    if (@inline_texts.get(name.key) else @inline_texts.get(terms.license_key)) is some(borrowed) {
+    if (@inline_texts.get(:named(name.key)) else @inline_texts.get(terms.license_key))
+        is some(borrowed) {
       found.push(borrowed)
     } else if not related_keys(name).any(key => @defined.has(key)) {
       terms.unworded.push_unique(name)

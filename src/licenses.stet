@@ -91,25 +91,3 @@ pub fn Expression.names(self) -> List<Name> {
     :combination(parts) | :choice(parts) => parts.flat_map(part => part.names())
   }
 }
-
-// The same for expressions that differ only in spelling, in order, or in needless parentheses.
-pub fn Expression.key(self) -> Text {
-  match self {
-    :single(name) => name.key
-    :combination(_) => joined(@operand_keys(is_choice: false), " and ")
-    :choice(_) => joined(@operand_keys(is_choice: true), " or ")
-  }
-}
-
-fn Expression.operand_keys(self, is_choice: Bool) -> List<Text> {
-  match (self, is_choice) {
-    (:combination(parts), false) | (:choice(parts), true) =>
-      parts.flat_map(part => part.operand_keys(is_choice))
-    else => [@key()]
-  }
-}
-
-fn joined(keys: [Text], operator: Str) -> Text {
-  distinct = Set.of(keys).keys().sorted()
-  if distinct.size == 1 { distinct[0] } else { "({distinct.join(operator)})" }
-}

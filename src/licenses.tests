@@ -1,4 +1,8 @@
-fn key_of(text: Str) -> Text? { parse(text).map(expression => expression.key()) }
+import ./license_keys
+
+fn key_of(text: Str) -> Text? {
+  parse(text).map(expression => "{license_keys.key_of(expression)}")
+}
 
 test "and binds tighter than or, unless there's a comma or parentheses" {
   expect key_of("A or B and C") == "((b and c) or a)"
@@ -20,6 +24,12 @@ test "an exception is part of a name" {
 test "spelling, order and repeats don't change a key" {
   expect key_of("Apache-2.0 or (MIT or GPL-2.0.0+)") == key_of("gpl-2+ or mit or MIT or APACHE-2")
   expect key_of("MIT and MIT") == key_of("((MIT))")
+}
+
+test "needless parentheses don't change a key, and those that matter do" {
+  expect key_of(each("(A and B) and C", "C and (B and A)", "(A and B or B and A), and C"))
+    == "(a and b and c)"
+  expect key_of("A and (B or C)") != key_of(each("A and B or C", "A and B and C", "A or B or C"))
 }
 
 test "different licenses have different keys" {

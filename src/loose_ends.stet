@@ -30,7 +30,7 @@ fn find(release: Release) -> List<LooseEnd> {
     if entry.pattern.matches_any(governed.get(entry.stanza) else []) { continue }
     terms = release.document.stanzas[entry.stanza]
     kind = Kind.idle_pattern(entry.pattern.text)
-    ends.push(LooseEnd { line: terms.line, kind, subject: terms.license_key })
+    ends.push(LooseEnd { line: terms.line, kind, subject: "{terms.license_key}" })
   }
 
   for index, terms in release.document.stanzas {

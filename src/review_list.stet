@@ -2,6 +2,7 @@
 import ./audit { Audit, Group, Package, Release, Verdict }
 import ./changes { Baseline, Change }
 import ./layout { heading, indented, printable }
+import ./license_keys { LicenseKey }
 import ./loose_ends { Kind }
 import ./redline { redline }
 import ./terms { Terms }
@@ -164,11 +165,11 @@ fn Writer.add_wording_edits(edit self, before: Terms, now: Terms) {
   }
 }
 
-fn has_text_for(terms: Terms, license_key: Str) -> Bool {
+fn has_text_for(terms: Terms, license_key: LicenseKey) -> Bool {
   terms.wordings.any(found => found.license_key == license_key)
 }
 
-fn text_only_in(side: Terms, other: Terms, license_key: Str) -> Text {
+fn text_only_in(side: Terms, other: Terms, license_key: LicenseKey) -> Text {
   own = side.wordings.filter(found => {
     found.license_key == license_key
       and not other.wordings.any(theirs => theirs.fingerprint == found.fingerprint)

@@ -1,24 +1,33 @@
 // What one stanza says about the files that it covers.
+import ./license_keys { LicenseKey }
 import ./licenses { Expression, Name }
+import ./policy { Policy }
 import ./stanzas { Field, Stanza }
 
 pub type License = unstated | unreadable | stated(Expression)
 
-pub data Terms {
-  line: Int,
-  license: License,
-  license_title: Text,  // as the vendor wrote it
-  license_key: Text,    // the same for the same licenses, joined in the same way
-  text: Text,           // the lines below the title
-  copyright: Text,
-  holders: Text,  // the copyright without its years
-  other_fields: Text,
-  wordings: List<Frozen<Wording>> = [],  // from the whole document, sorted by fingerprint
-  unworded: List<Name> = [],  // the licenses that it names, and that the document never spells out
+pub spec fn License.is_allowed(self, policy: Policy) -> Bool {
+  self is :stated(expression) and policy.allows(expression)
 }
 
+pub type Terms {
+  pub readonly line: Int,
+  pub readonly license: License,
+  pub readonly license_title: Text,  // as the vendor wrote it
+  pub readonly license_key: LicenseKey,
+  pub readonly text: Text,  // the lines below the title
+  pub readonly copyright: Text,
+  pub readonly holders: Text,  // the copyright without its years
+  pub readonly other_fields: Text,
+  pub wordings: List<Frozen<Wording>> = [],  // from the whole document, sorted by fingerprint
+  pub unworded: List<Name> = [],  // the licenses that it names, and that have no text anywhere
+}
+  claim every policy: Policy {
+    @license_key.is_allowed(policy) == @license.is_allowed(policy)
+  }
+
 // The text of a license. Two fingerprints are equal if only the spacing and folding differ.
-pub data Wording { title: Text, license_key: Text, text: Text, fingerprint: Text }
+pub data Wording { title: Text, license_key: LicenseKey, text: Text, fingerprint: Text }
 
 pub fn Terms.label(self) -> Str {
   if @license_title.is_empty() { "(no license named)" } else { @license_title }
@@ -46,6 +55,13 @@ pub fn Terms.is_same(self, other: Terms) -> Bool {
     @license_key == other.license_key
       and @wordings.size == other.wordings.size
       and every i in 0..@wordings.size { @wordings[i].fingerprint == other.wordings[i].fingerprint }
+  }
+
+  // No list, the bank's or a later one, would allow one of the two licenses and not the other.
+  claim if result {
+    every policy: Policy {
+      @license.is_allowed(policy) == other.license.is_allowed(policy)
+    }
   }
 
   // The first two tests are only for speed.
@@ -84,7 +100,11 @@ pub fn Terms.read(stanza: Stanza) -> Terms {
     line: stanza.line,
     license,
     license_title,
-    license_key: if license is :stated(expression) { expression.key() } else { license_title },
+    license_key: if license is :stated(expression) {
+      license_keys.key_of(expression)
+    } else {
+      :unread(license_title)
+    },
     text,
     copyright,
     holders: without_years(copyright),

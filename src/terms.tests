@@ -24,7 +24,7 @@ test "a fold beside a joining word is followed, however the word is spelled" {
 test "punctuation doesn't hide a joining word" {
   (first, second) = each(("MIT", ",and X"), ("MIT", "and(X)"), ("(MIT)and", "X"), ("MIT,", "and X"))
   terms = terms_of("License: {first}\n {second}\n Text")
-  expect (terms.license_key, terms.text) == ("(mit and x)", "Text")
+  expect ("{terms.license_key}", terms.text) == ("(mit and x)", "Text")
 }
 
 test "an expression may be folded many times, and over an empty line after a joining word" {
