@@ -30,7 +30,9 @@
 - A stanza whose license is missing or unreadable still governs its files, and they aren't approved.
   Parentheses that nest about 200 deep are unreadable.
 - A stanza's wording is its own text, and every stand-alone License stanza for a license that it
-  names. If there's neither, it's the first text that another stanza gives for that license.
+  names. If there's neither, it's the first text that another Files stanza, or else the header,
+  gives under that name, or failing that under the same whole expression.
+- `A with X exception` also takes in the texts of `A`, `X exception` and `X`, in both of those ways.
 - Any change of wording counts, apart from spacing. So does one in an option that the bank doesn't use.
 - From a choice, the notice uses the first approved option, and prints the texts of all the options.
 - The notice is marked DRAFT if the release isn't all approved.

@@ -63,8 +63,14 @@ pub fn Glossary.add_wordings(self, edit terms: Terms) {
     }
 
     if not terms.text.is_empty() or @defined.has(name.key) { continue }
-    if (@inline_texts.get(:named(name.key)) else @inline_texts.get(terms.license_key))
-        is some(borrowed) {
+    for key in related_keys(name) {
+      if not @defined.has(key) and @inline_texts.get(:named(key)) is some(borrowed) {
+        found.push(borrowed)
+      }
+    }
+
+    if @inline_texts.has(:named(name.key)) { continue }
+    if @inline_texts.get(terms.license_key) is some(borrowed) {
       found.push(borrowed)
     } else if not related_keys(name).any(key => @defined.has(key)) {
       terms.unworded.push_unique(name)

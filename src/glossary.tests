@@ -1,3 +1,8 @@
+import ./audit
+import ./changes { Baseline }
+import ./helpers { release_of }
+import ./policy
+
 fn first_terms(text: Str) -> Terms { document.parse(text).stanzas[0] }
 
 fn texts(text: Str) -> Text {
@@ -30,6 +35,23 @@ test "another stanza's text is used only if there's nothing else" {
   expect texts("Files: a\nLicense: A\n\n{other}\n\nLicense: A\n Defined") == "Defined"
 }
 
+test "a reworded text is flagged on a file that takes it from elsewhere" {
+  copyright = each(
+    "Files: a\nLicense: B\n\nLicense: A or B\n You may",
+    "Format: 1.0\nLicense: A\n You may\n\nFiles: a\nLicense: A",
+    "Files: a\nLicense: A or B\n\nFiles: b\nLicense: b or a\n You may",
+    "Files: a\nLicense: A\n\nFiles: b\nLicense: A\n You may\n\nFiles: c\nLicense: A\n Other",
+    "Files: a\nLicense: A with X exception\n\nLicense: X\n You may",
+    "Files: a\nLicense: A with X exception\n\nFiles: b\nLicense: A\n You may\n\nLicense: X\n Other",
+    "Files: a\nLicense: A with X exception\n\nFiles: b\nLicense: X\n You may\n\nLicense: A\n Other",
+  )
+
+  baseline = Baseline.new(release_of("a", copyright))
+  result =
+    audit.audit(release_of("a", copyright.replace("may", "may not")), policy.parse(""), baseline)
+  expect result.groups[0].change == :changed(0)
+}
+
 test "a license that's never spelled out is noted" {
   terms = first_terms("Files: *\nLicense: A and B\n\nLicense: A\n Text\n\nLicense: B")
   expect terms.unworded.map(name => name.written) == ["B"]
@@ -40,4 +62,86 @@ test "refolding or moving a text keeps its fingerprint, and any other edit chang
   expect original == fingerprints("Files: *\nLicense: a\n\nLicense: A\n   You  may use\n it.")
   edited = each("You may not use it.", "you may use it.", "You may use it", "You may useit.")
   expect original != fingerprints("Files: *\nLicense: A\n {edited}")
+}
+
+test "borrowing the base license's text doesn't make up for a missing exception" {
+  terms = first_terms("Files: a\nLicense: A with X\n\nFiles: b\nLicense: A\n Base")
+  expect terms.wordings.map(found => copy found.text) == ["Base"]
+  expect terms.unworded.map(name => name.written) == ["A with X"]
+}
+
+// The rest compares the wordings with a slow model of NOTES.md, which calls none of the program's
+// code. Two titles with the same `meaning` are the same license.
+table Title      | text: Str                  | meaning: Str         | names: [Str] {
+  a              | "A"                        | "A"                  | ["A"]
+  b              | "B"                        | "B"                  | ["B"]
+  x              | "X"                        | "X"                  | ["X"]
+  x_in_full      | "X exception"              | "X exception"        | ["X exception"]
+  a_with_x       | "A with X exception"       | "A with X exception" | ["A with X exception"]
+  a_or_b         | "A or B"                   | "A or B"             | ["A", "B"]
+  b_or_a         | "b OR a"                   | "A or B"             | ["B", "A"]
+  b_and_a_with_x | "B and A with X exception" | "B and AX"           | ["B", "A with X exception"]
+  unreadable     | "A, B"                     | "A, B"               | []
+}
+
+data Paragraph { has_files: Bool, title: Title, has_text: Bool }
+type Paragraphs = List<Paragraph> where it.size <= 8
+
+// Returns the positions of the paragraphs whose texts apply to the one at `at`. The last is the
+// header.
+fn model_sources(all: [Paragraph], at: Int) -> Set<Int> {
+  own = all[at]
+  var sources = Set<Int>(), defined = Set<Str>(), first_inline = Map<Str, Int>()
+  for position, other in all {
+    if not other.has_text { continue }
+    if other.has_files or position == all.size - 1 {
+      _ = first_inline.get_or_insert(other.title.meaning, position)
+    } else {
+      defined.extend(other.title.names)
+      if own.title.names.any(name => parts_of(name).any(part => other.title.names.has(part))) {
+        sources.add(position)
+      }
+    }
+  }
+
+  if own.has_text { sources.add(at) }
+  for name in own.title.names {
+    if own.has_text or defined.has(name) { continue }
+    for part in parts_of(name) {
+      if not defined.has(part) and first_inline.get(part) is some(lender) { sources.add(lender) }
+    }
+
+    if not first_inline.has(name) and first_inline.get(own.title.meaning) is some(lender) {
+      sources.add(lender)
+    }
+  }
+
+  sources
+}
+
+fn parts_of(name: Str) -> List<Str> {
+  if name == "A with X exception" { [name, "A", "X exception", "X"] } else { [name] }
+}
+
+// Each paragraph's text is its position.
+fn Paragraph.license_field(self, position: Int) -> Text {
+  "License: {@title.text}\n" + if @has_text { " {position}\n" } else { "" }
+}
+
+fn sources_of(terms: Terms) -> Set<Int> {
+  Set.of(terms.wordings.filter_map(found => found.text.to_int()))
+}
+
+test "each stanza's wordings agree with a model" (body: Paragraphs, header: Paragraph) {
+  all = body + [header]
+  var text = "Format: 1.0\n" + header.license_field(body.size), with_files = List<Int>()
+  for position, paragraph in body {
+    text.add(if paragraph.has_files { "\nFiles: *\n" } else { "\n" })
+    text.add(paragraph.license_field(position))
+    if paragraph.has_files { with_files.push(position) }
+  }
+
+  parsed = document.parse(text)
+  expect sources_of(parsed.header) == model_sources(all, body.size)
+  expect parsed.stanzas.map(sources_of) == with_files.map(at => model_sources(all, at))
 }
