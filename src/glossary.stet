@@ -2,7 +2,7 @@
 import ./document { Document }
 import ./license_keys { LicenseKey }
 import ./licenses { Name }
-import ./terms { Terms, Wording, collapse_spaces }
+import ./terms { Terms, Wording }
 
 pub type Glossary {
   // From the stand-alone License stanzas, by the key of each name in their titles.
@@ -36,15 +36,7 @@ fn Glossary.remember_inline(edit self, terms: Terms) {
   }
 }
 
-fn wording(terms: Terms, text: Str) -> Frozen<Wording> {
-  fingerprint = "{terms.license_key}\n{collapse_spaces(text)}"
-  Frozen.of(Wording {
-    title: terms.license_title,
-    license_key: terms.license_key,
-    text,
-    fingerprint,
-  })
-}
+fn wording(terms: Terms, text: Str) -> Frozen<Wording> { Frozen.of(Wording.new(terms, text)) }
 
 // The keys that a name's wording may be under. "GPL-2 with Font exception" also takes in "GPL-2",
 // and "Font exception" or "Font".
@@ -77,7 +69,7 @@ pub fn Glossary.add_wordings(self, edit terms: Terms) {
     }
   }
 
-  found.sort_by(each_found => each_found.fingerprint[..])
-  found.dedup_by(each_found => each_found.fingerprint[..])
+  found.sort_by(each_found => each_found.fingerprint.sort_key())
+  found.dedup_by(each_found => each_found.fingerprint.sort_key())
   terms.wordings = found
 }

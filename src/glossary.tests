@@ -2,6 +2,7 @@ import ./audit
 import ./changes { Baseline }
 import ./helpers { release_of }
 import ./policy
+import ./terms { Fingerprint }
 
 fn first_terms(text: Str) -> Terms { document.parse(text).stanzas[0] }
 
@@ -9,7 +10,7 @@ fn texts(text: Str) -> Text {
   first_terms(text).wordings.map(found => copy found.text).join("|")
 }
 
-fn fingerprints(text: Str) -> List<Text> {
+fn fingerprints(text: Str) -> List<Fingerprint> {
   first_terms(text).wordings.map(found => copy found.fingerprint)
 }
 

@@ -1,13 +1,10 @@
 // Writes the combined notice: who holds each file, under what license, and each wording once.
 import ./audit { Audit, Group, Release }
 import ./layout { heading, indented, printable }
-import ./terms { Terms, Wording }
+import ./terms { Fingerprint, Terms, Wording }
 
 // Numbers the wordings in the order in which they're first cited.
-type Appendix {
-  numbers: Map<Text, Int> = Map(),  // by fingerprint
-  text: Text = "",
-}
+type Appendix { numbers: Map<Fingerprint, Int> = Map(), text: Text = "" }
 
 pub fn render(release: Release, result: Audit) -> Text {
   var output = "Notices for {release.document.package_title()}\n", appendix = Appendix {}

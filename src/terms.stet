@@ -26,8 +26,33 @@ pub type Terms {
     @license_key.is_allowed(policy) == @license.is_allowed(policy)
   }
 
-// The text of a license. Two fingerprints are equal if only the spacing and folding differ.
-pub data Wording { title: Text, license_key: LicenseKey, text: Text, fingerprint: Text }
+// The text of a license.
+pub type Wording {
+  pub readonly title: Text,
+  pub readonly license_key: LicenseKey,
+  pub readonly text: Text,
+  pub readonly fingerprint: Fingerprint,
+}
+  // No change to a text is hidden by its fingerprint, other than one of spacing.
+  claim @fingerprint.words == words_of(@text)
+
+pub data Fingerprint { license: Text, words: Text }
+
+// Borrows the texts, which may be long.
+pub fn Fingerprint.sort_key(self) -> (Str, Str) { (@license, @words) }
+
+pub spec fn words_of(text: [u8]) -> [u8] { text.word_list().join(" ") }
+
+pub fn Wording.new(source: Terms, text: Str) -> Wording {
+  claim result.text == text
+
+  Wording {
+    title: source.license_title,
+    license_key: source.license_key,
+    text,
+    fingerprint: Fingerprint { license: "{source.license_key}", words: collapse_spaces(text) },
+  }
+}
 
 pub fn Terms.label(self) -> Str {
   if @license_title.is_empty() { "(no license named)" } else { @license_title }
@@ -179,4 +204,8 @@ fn other_fields(stanza: Stanza) -> Text {
   names.map(name => "{name}: {stanza.fields[name].text()}").join("\n")
 }
 
-pub fn collapse_spaces(text: Str) -> Text { text.words().list().join(" ") }
+pub fn collapse_spaces(text: Str) -> Text {
+  claim result == words_of(text)
+
+  text.words().list().join(" ")
+}
