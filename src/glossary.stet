@@ -2,7 +2,8 @@
 import ./document { Document }
 import ./license_keys { LicenseKey }
 import ./licenses { Name }
-import ./terms { Terms, Wording }
+import ./terms { Terms, Wording, words_of }
+import ./wording_rules { defines, first_inline, full_text, has_words, is_defined, is_defined_as }
 
 pub type Glossary {
   // From the stand-alone License stanzas, by the key of each name in their titles.
@@ -13,20 +14,90 @@ pub type Glossary {
   inline_texts: Map<LicenseKey, Frozen<Wording>> = Map(),
 }
 
+// The glossary holds all of the document's texts, and no others.
+pub spec fn Glossary.is_of(self, document: Document) -> Bool {
+  @has_definitions(document.definitions) and @has_inline_texts(document.stanzas + [document.header])
+}
+
+spec fn Glossary.has_definitions(self, definitions: [Terms]) -> Bool {
+  (every key: Text { @defined.has(key) == is_defined(key, definitions) }) and every key: Text {
+    every words: Text {
+      @defines_as(key, words) == is_defined_as(key, words, definitions)
+    }
+  }
+}
+
+spec fn Glossary.defines_as(self, key: Text, words: Text) -> Bool {
+  @defined.get(key) is some(wordings) and has_words(wordings, words)
+}
+
+spec fn Glossary.has_inline_texts(self, stanzas: [Terms]) -> Bool {
+  every key: LicenseKey {
+    match first_inline(key, stanzas) {
+      some(words) => @inline_texts.get(key) is some(wording) and wording.fingerprint.words == words
+      none => not @inline_texts.has(key)
+    }
+  }
+}
+
 pub fn Glossary.new(document: Document) -> Glossary {
+  claim result.is_of(document)
+
   var glossary = Glossary {}
-  for definition in document.definitions {
-    // Its other fields count as wording, since they could qualify the license.
-    parts = [definition.text, definition.copyright, definition.other_fields]
-    text = parts.filter(part => not part.is_empty()).join("\n\n")
-    if text.is_empty() { continue }
-    defined = wording(definition, text)
-    for name in definition.names() { glossary.defined.get_or_insert(name.key, []).push(defined) }
+  for done, definition in document.definitions {
+    invariant glossary.has_definitions(document.definitions[..done])
+    invariant glossary.inline_texts.is_empty()
+
+    glossary.define(definition)
   }
 
-  for stanza in document.stanzas { glossary.remember_inline(stanza) }
+  for done, stanza in document.stanzas {
+    invariant glossary.has_definitions(document.definitions)
+    invariant glossary.has_inline_texts(document.stanzas[..done])
+
+    glossary.remember_inline(stanza)
+  }
+
   glossary.remember_inline(document.header)
   glossary
+}
+
+fn Glossary.define(edit self, definition: Terms) {
+  claim every key: Text {
+    @defined.has(key) == ((old @defined).has(key) or defines(definition, key))
+  }
+
+  claim every key: Text {
+    every words: Text {
+      @defines_as(key, words)
+        == ((old self).defines_as(key, words)
+          or (defines(definition, key) and words == words_of(full_text(definition))))
+    }
+  }
+
+  // Its other fields count as wording, since they could qualify the license.
+  parts = [definition.text, definition.copyright, definition.other_fields]
+  text = parts.filter(part => not part.is_empty()).join("\n\n")
+  prove text == full_text(definition)
+  if text.is_empty() { return }
+  defined = wording(definition, text)
+  names = definition.names()
+  for done, name in names {
+    invariant every key: Text {
+      @defined.has(key)
+        == ((old @defined).has(key) or any seen in names[..done] { seen.key == key })
+    }
+
+    invariant every key: Text {
+      every words: Text {
+        @defines_as(key, words)
+          == ((old self).defines_as(key, words)
+            or (words == words_of(text) and any seen in names[..done] { seen.key == key }))
+      }
+    }
+
+    @defined.get_or_insert(name.key, []).push(defined)
+  }
 }
 
 fn Glossary.remember_inline(edit self, terms: Terms) {

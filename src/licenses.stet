@@ -85,7 +85,16 @@ fn Tokens.eat(edit self, wanted: [Str]) -> Bool {
   true
 }
 
+pub spec fn Expression.all_names(self) -> [Name] {
+  match self {
+    :single(name) => [name]
+    :combination(parts) | :choice(parts) => parts.flat_map(part => part.all_names())
+  }
+}
+
 pub fn Expression.names(self) -> List<Name> {
+  claim result == @all_names()
+
   match self {
     :single(name) => [name]
     :combination(parts) | :choice(parts) => parts.flat_map(part => part.names())

@@ -10,6 +10,10 @@ pub spec fn License.is_allowed(self, policy: Policy) -> Bool {
   self is :stated(expression) and policy.allows(expression)
 }
 
+pub spec fn License.names(self) -> [Name] {
+  if self is :stated(expression) { expression.all_names() } else { [] }
+}
+
 pub type Terms {
   pub readonly line: Int,
   pub readonly license: License,
@@ -106,6 +110,8 @@ pub fn Terms.has_wording_of(self, other: Terms) -> Bool {
 }
 
 pub fn Terms.names(self) -> List<Name> {
+  claim result == @license.names()
+
   if @license is :stated(expression) { expression.names() } else { [] }
 }
 
