@@ -3,7 +3,10 @@ import ./document { Document }
 import ./license_keys { LicenseKey }
 import ./licenses { Name }
 import ./terms { Terms, Wording, words_of }
-import ./wording_rules { defines, first_inline, full_text, has_words, is_defined, is_defined_as }
+import ./wording_rules {
+  applies, applies_by_name, defines, first_inline, full_text, has_words, is_defined, is_defined_as,
+  is_worded, lent, name_parts,
+}
 
 pub type Glossary {
   // From the stand-alone License stanzas, by the key of each name in their titles.
@@ -29,6 +32,10 @@ spec fn Glossary.has_definitions(self, definitions: [Terms]) -> Bool {
 
 spec fn Glossary.defines_as(self, key: Text, words: Text) -> Bool {
   @defined.get(key) is some(wordings) and has_words(wordings, words)
+}
+
+spec fn Glossary.lends(self, key: LicenseKey, words: Text) -> Bool {
+  @inline_texts.get(key) is some(wording) and wording.fingerprint.words == words
 }
 
 spec fn Glossary.has_inline_texts(self, stanzas: [Terms]) -> Bool {
@@ -112,35 +119,88 @@ fn wording(terms: Terms, text: Str) -> Frozen<Wording> { Frozen.of(Wording.new(t
 // The keys that a name's wording may be under. "GPL-2 with Font exception" also takes in "GPL-2",
 // and "Font exception" or "Font".
 pub fn related_keys(name: Name) -> List<Text> {
+  claim result == name_parts(name)
+
   (base, some(exception)) = name.key.cut_text(" with ") else return [name.key]
   [name.key, base, exception, exception.trim_suffix(" exception")]
 }
 
 pub fn Glossary.add_wordings(self, edit terms: Terms) {
+  claim every document: Document {
+    if @is_of(document) { is_worded(terms, document) }
+  }
+
   var found = List<Frozen<Wording>>()
   if not terms.text.is_empty() { found.push(wording(terms, terms.text)) }
 
-  for name in terms.names() {
-    for key in related_keys(name) {
-      if @defined.get(key) is some(definitions) { found.extend(definitions) }
-    }
-
-    if not terms.text.is_empty() or @defined.has(name.key) { continue }
-    for key in related_keys(name) {
-      if not @defined.has(key) and @inline_texts.get(:named(key)) is some(borrowed) {
-        found.push(borrowed)
+  names = terms.names()
+  for done, name in names {
+    invariant every document: Document {
+      if @is_of(document) {
+        every words: Text {
+          has_words(found, words)
+            == ((terms.text.size > 0 and words == words_of(terms.text))
+              or any seen in names[..done] { applies_by_name(words, seen, terms, document) })
+        }
       }
     }
 
-    if @inline_texts.has(:named(name.key)) { continue }
-    if @inline_texts.get(terms.license_key) is some(borrowed) {
-      found.push(borrowed)
-    } else if not related_keys(name).any(key => @defined.has(key)) {
-      terms.unworded.push_unique(name)
+    found.append(@wordings_by_name(name, terms))
+  }
+
+  terms.wordings = in_order(found)
+  terms.unworded = Set.of(names.filter(name => @lacks_text(name, terms))).keys()
+}
+
+fn Glossary.wordings_by_name(self, name: Name, terms: Terms) -> List<Frozen<Wording>> {
+  claim every document: Document {
+    if @is_of(document) {
+      every words: Text {
+        has_words(result, words) == applies_by_name(words, name, terms, document)
+      }
     }
   }
 
-  found.sort_by(each_found => each_found.fingerprint.sort_key())
-  found.dedup_by(each_found => each_found.fingerprint.sort_key())
-  terms.wordings = found
+  may_borrow = terms.text.is_empty() and not @defined.has(name.key)
+  var found = List<Frozen<Wording>>()
+  keys = related_keys(name)
+  for done, key in keys {
+    invariant every words: Text {
+      has_words(found, words)
+        == ((any seen in keys[..done] { @defines_as(seen, words) })
+          or (may_borrow and any seen in keys[..done] {
+            not @defined.has(seen) and @lends(:named(seen), words)
+          }))
+    }
+
+    if @defined.get(key) is some(definitions) {
+      found.extend(definitions)
+    } else if may_borrow and @inline_texts.get(:named(key)) is some(borrowed) {
+      found.push(borrowed)
+    }
+  }
+
+  if may_borrow
+      and not @inline_texts.has(:named(name.key))
+      and @inline_texts.get(terms.license_key) is some(borrowed) {
+    found.push(borrowed)
+  }
+
+  found
+}
+
+fn Glossary.lacks_text(self, name: Name, terms: Terms) -> Bool {
+  terms.text.is_empty()
+    and not related_keys(name).any(key => @defined.has(key))
+    and not @inline_texts.has(:named(name.key))
+    and not @inline_texts.has(terms.license_key)
+}
+
+// Sorts the wordings, and drops the repeats.
+fn in_order(take wordings: List<Frozen<Wording>>) -> List<Frozen<Wording>> {
+  claim every words: Text { has_words(result, words) == has_words(old wordings, words) }
+
+  wordings.sort_by(found => found.fingerprint.sort_key())
+  wordings.dedup_by(found => found.fingerprint.sort_key())
+  wordings
 }

@@ -1,6 +1,43 @@
 // Which of a document's texts apply to a stanza, as NOTES.md has it. Only claims use this module.
+import ./document { Document }
 import ./license_keys { LicenseKey }
+import ./licenses { Name }
 import ./terms { Terms, Wording, words_of }
+
+// The stanza's wordings are all of the texts that apply to it, and no others.
+pub spec fn is_worded(terms: Terms, document: Document) -> Bool {
+  every words: Text {
+    has_words(terms.wordings, words) == applies(words, terms, document)
+  }
+}
+
+// Whether the document has a text with these words that applies to the stanza.
+pub spec fn applies(words: [u8], terms: Terms, document: Document) -> Bool {
+  (terms.text.size > 0 and words == words_of(terms.text))
+    or any name in terms.license.names() { applies_by_name(words, name, terms, document) }
+}
+
+pub spec fn applies_by_name(words: [u8], name: Name, terms: Terms, document: Document) -> Bool {
+  (any key in name_parts(name) { is_defined_as(key, words, document.definitions) })
+    or (terms.text.size == 0
+      and not is_defined(name.key, document.definitions)
+      and is_borrowed(words, name, terms, document))
+}
+
+pub spec fn is_borrowed(words: [u8], name: Name, terms: Terms, document: Document) -> Bool {
+  (any key in name_parts(name) {
+    not is_defined(key, document.definitions) and lent(:named(key), document) == words
+  }) or (lent(:named(name.key), document) is none and lent(terms.license_key, document) == words)
+}
+
+pub spec fn lent(key: LicenseKey, document: Document) -> [u8]? {
+  first_inline(key, document.stanzas + [document.header])
+}
+
+pub spec fn name_parts(name: Name) -> [Text] {
+  (base, some(exception)) = name.key.cut_text(" with ") else return [name.key]
+  [name.key, base, exception, exception.trim_suffix(" exception")]
+}
 
 pub spec fn has_words(wordings: [Frozen<Wording>], words: [u8]) -> Bool {
   any wording in wordings { wording.fingerprint.words == words }
