@@ -4,6 +4,7 @@ import ./file_names { Pattern }
 import ./glossary { Glossary }
 import ./stanzas { Malformed, Stanza }
 import ./terms { Terms, collapse_spaces }
+import ./wording_rules { have_same_texts, is_all_worded, is_worded, same_texts_apply }
 
 pub data Document {
   package_name: Text? = none,
@@ -14,6 +15,8 @@ pub data Document {
 }
 
 pub fn parse(text: Str) -> Document {
+  claim if succeeds { is_all_worded(result) }
+
   var document = Document { header: Terms.read(Stanza { line: 1 }) }
   for index, stanza in stanzas.parse(text) {
     if index == 0 {
@@ -35,10 +38,23 @@ pub fn parse(text: Str) -> Document {
     }
   }
 
-  texts = Glossary.new(document)
-  texts.add_wordings(edit document.header)
-  for edit stanza in document.stanzas { texts.add_wordings(edit stanza) }
+  with_wordings(document)
+}
 
+fn with_wordings(take document: Document) -> Document {
+  claim is_all_worded(result)
+
+  texts = Glossary.new(document)
+  spec bare = document
+  texts.add_wordings(edit document.header)
+  for done in 0..document.stanzas.size {
+    invariant have_same_texts(document.stanzas, bare.stanzas)
+    invariant every i in 0..done { is_worded(document.stanzas[i], bare) }
+
+    texts.add_wordings(edit document.stanzas[done])
+  }
+
+  proof same_texts_apply(document, bare)
   document
 }
 

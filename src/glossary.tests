@@ -71,6 +71,12 @@ test "borrowing the base license's text doesn't make up for a missing exception"
   expect terms.unworded.map(name => name.written) == ["A with X"]
 }
 
+test "two licenses that trade texts have changed their wording" {
+  stanza = "Files: *\nLicense: A or B\n\n"
+  expect fingerprints(stanza + "License: A\n Free\n\nLicense: B\n Paid")
+    != fingerprints(stanza + "License: A\n Paid\n\nLicense: B\n Free")
+}
+
 // The rest compares the wordings with a slow model of NOTES.md, which calls none of the program's
 // code. Two titles with the same `meaning` are the same license.
 table Title      | text: Str                  | meaning: Str         | names: [Str] {

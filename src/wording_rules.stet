@@ -4,6 +4,28 @@ import ./license_keys { LicenseKey }
 import ./licenses { Name }
 import ./terms { Terms, Wording, words_of }
 
+pub spec fn is_all_worded(document: Document) -> Bool {
+  is_worded(document.header, document)
+    and every terms in document.stanzas { is_worded(terms, document) }
+}
+
+// Stanzas that count as the same have the same texts, word for word, wherever their documents give
+// them. So none was added, removed or edited.
+pub proof fn no_change_of_wording_is_missed(
+  before: Terms,
+  accepted: Document,
+  now: Terms,
+  release: Document,
+) {
+  require is_worded(before, accepted), is_worded(now, release)
+
+  claim if before.is_same(now) {
+    every words: Text {
+      applies(words, before, accepted) == applies(words, now, release)
+    }
+  }
+}
+
 // The stanza's wordings are all of the texts that apply to it, and no others.
 pub spec fn is_worded(terms: Terms, document: Document) -> Bool {
   every words: Text {
@@ -68,4 +90,32 @@ pub spec fn first_inline(key: LicenseKey, stanzas: [Terms]) -> [u8]? {
   last = stanzas.last() else return none
   if first_inline(key, stanzas[..stanzas.size - 1]) is some(earlier) { return earlier }
   if last.license_key == key and last.text.size > 0 { words_of(last.text) } else { none }
+}
+
+pub spec fn have_same_texts(ours: [Terms], theirs: [Terms]) -> Bool {
+  ours.size == theirs.size and every i in 0..ours.size {
+    ours[i].license_key == theirs[i].license_key and ours[i].text == theirs[i].text
+  }
+}
+
+// Filling in the stanzas' wordings doesn't change which texts apply.
+pub proof fn same_texts_apply(ours: Document, theirs: Document) {
+  require have_same_texts(ours.stanzas + [ours.header], theirs.stanzas + [theirs.header])
+  require identical(ours.definitions, theirs.definitions)
+
+  claim every terms: Terms { is_worded(terms, ours) == is_worded(terms, theirs) }
+
+  prove every key: LicenseKey { lent(key, ours) == lent(key, theirs) } by {
+    same_first_inline(key, ours.stanzas + [ours.header], theirs.stanzas + [theirs.header])
+  }
+}
+
+proof fn same_first_inline(key: LicenseKey, ours: [Terms], theirs: [Terms]) {
+  require have_same_texts(ours, theirs)
+
+  claim first_inline(key, ours) == first_inline(key, theirs)
+
+  if ours.size > 0 {
+    same_first_inline(key, ours[..ours.size - 1], theirs[..ours.size - 1])
+  }
 }
