@@ -1,13 +1,23 @@
 // Decides, for each file of a release, whether it's approved and whether it needs review.
 import ./changes { Baseline, Change }
 import ./document { Document }
+import ./file_names { is_listed_once, is_sorted_set }
 import ./licenses { Name }
 import ./loose_ends { LooseEnd }
 import ./policy { Policy }
 import ./terms { Terms }
+import ./wording_rules { is_all_worded }
 
-// The paths are sorted, and none is repeated.
-pub data Release { paths: List<Text>, document: Document }
+pub type Release { pub readonly paths: List<Text>, pub readonly document: Document }
+  claim is_sorted_set(@paths)
+  claim is_all_worded(@document)
+
+pub fn Release.new(take paths: List<Text>, take document: Document) -> Release {
+  proved require is_sorted_set(paths), is_all_worded(document)
+  claim result.paths == old paths and identical(result.document, old document)
+
+  Release { paths, document }
+}
 
 pub type Verdict =
   | approved(elected: List<Name>)
@@ -74,6 +84,15 @@ pub fn audit(release: Release, policy: Policy, baseline: Baseline? = none) -> Au
     every path in group.paths { release.document.governor(path) == group.stanza }
   }
 
+  // No file gets two verdicts, and none gets one that isn't listed.
+  claim every i, group in result.groups {
+    every path in group.paths {
+      release.paths.has(path)
+        and group.paths.count_of(path) == 1
+        and every j, other in result.groups { j == i or not other.paths.has(path) }
+    }
+  }
+
   // A file is approved exactly if it's covered, and the list allows its stanza's license.
   claim every group in result.groups {
     group.is_approved()
@@ -94,7 +113,23 @@ pub fn audit(release: Release, policy: Policy, baseline: Baseline? = none) -> Au
   by_standing =
     release.paths.group_by(path => (release.document.governor(path), baseline?.past(path)))
   var groups = List<Group>()
+  spec entries = by_standing.entry_list()
+  prove every path in release.paths { release.paths.count_of(path) == 1 } by {
+    is_listed_once(release.paths, path)
+  }
+
+  prove every i, entry in entries {
+    every path in entry.value {
+      release.paths.has(path)
+        and entry.value.count_of(path) == 1
+        and every j, other in entries { j == i or not other.value.has(path) }
+    }
+  }
+
   for (stanza, past), paths in by_standing {
+    invariant groups.size + _rest.size() == entries.size
+    invariant every i, group in groups { group.paths == entries[i].value }
+
     terms = release.document.terms(stanza)
     verdict = if terms is some(governing) { judge(governing, policy) } else { Verdict.uncovered }
     change = if baseline is some(accepted) and past is some(was) {

@@ -18,10 +18,41 @@ fn flaw(line: Str) -> Str? {
   none
 }
 
-// Reads one path from each line, and returns them in order, each once. Folders are left out.
+// The paths are in order, and none is repeated.
+pub spec fn is_sorted_set(paths: [Text]) -> Bool {
+  every i in 0..paths.size {
+    every j in i + 1..paths.size { paths[i] < paths[j] }
+  }
+}
+
+pub proof fn is_listed_once(paths: [Text], path: Text) {
+  require is_sorted_set(paths)
+
+  claim paths.count_of(path) == if paths.has(path) { 1 } else { 0 }
+}
+
+// Reads one path from each line. Folders are left out.
 pub fn parse_list(list: Str) -> List<Text> {
+  claim if succeeds { is_sorted_set(result) }
+
+  // No line that names a file is passed over.
+  claim if succeeds {
+    every line in list.lines() {
+      line.trim().ends_with("/")
+        or normalized(line.trim()).is_empty()
+        or result.has(normalized(line.trim()))
+    }
+  }
+
   var paths = List<Text>()
-  for index, line in list.lines() {
+  lines = list.lines()
+  for index, line in lines {
+    invariant every seen in lines[..index] {
+      seen.trim().ends_with("/")
+        or normalized(seen.trim()).is_empty()
+        or paths.has(normalized(seen.trim()))
+    }
+
     written = line.trim()
     if flaw(written) is some(message) { fail Malformed { line: index + 1, message } }
     path = normalized(written)

@@ -4,8 +4,5 @@ import ./file_names
 
 // `files` are separated by spaces.
 pub fn release_of(files: Str, copyright: Str) -> Release {
-  Release {
-    paths: file_names.parse_list(files.replace(" ", "\n")),
-    document: document.parse(copyright),
-  }
+  Release(file_names.parse_list(files.replace(" ", "\n")), document.parse(copyright))
 }

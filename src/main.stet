@@ -56,10 +56,7 @@ fn Input.parse<T: Owned>(self, parser: fn(Str) -> T fails Malformed) -> T {
 }
 
 fn parse_release(file_list: Input, copyright: Input) -> Release {
-  Release {
-    paths: file_list.parse(file_names.parse_list),
-    document: copyright.parse(document.parse),
-  }
+  Release(file_list.parse(file_names.parse_list), copyright.parse(document.parse))
 }
 
 // A missing record is an error, or a mistyped path would hide every change.

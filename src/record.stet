@@ -16,7 +16,7 @@ pub fn Record.encode(self) -> Text { json.pretty(json.encode(self)) + "\n" }
 pub fn decode_release(saved: [u8]) -> Release? {
   record = json.decode_saved<Record>(saved) catch _ { return none }
   paths = file_names.parse_list(record.file_list) catch _ { return none }
-  Release { paths, document: document.parse(record.copyright) catch _ { return none } }
+  Release(paths, document.parse(record.copyright) catch _ { return none })
 }
 
 test "a record gives back the release" {
