@@ -1,5 +1,5 @@
 // Decides, for each file of a release, whether it's approved and whether it needs review.
-import ./changes { Baseline, Change }
+import ./changes { Baseline, Change, Past }
 import ./document { Document }
 import ./file_names { is_listed_once, is_sorted_set }
 import ./licenses { Name }
@@ -57,6 +57,8 @@ pub fn Package.needs_review(self) -> Bool {
 pub fn Group.is_approved(self) -> Bool { @verdict is :approved(_) }
 
 pub fn Group.needs_review(self) -> Bool {
+  claim result == not (@verdict is :approved(_) and @change is none | some(:unchanged | :added))
+
   not @is_approved() or @change is some(change) and change.needs_review()
 }
 
@@ -65,6 +67,13 @@ pub fn Audit.is_approved(self) -> Bool {
 }
 
 pub fn Audit.needs_review(self) -> Bool {
+  claim result
+    == not (@package.verdict is none | some(:approved(_))
+      and not @package.has_changed_terms
+      and not @package.is_renamed
+      and @loose_ends.is_empty()
+      and every group in @groups { not group.needs_review() })
+
   @package.needs_review()
     or not @loose_ends.is_empty()
     or @groups.any(group => group.needs_review())
@@ -72,6 +81,30 @@ pub fn Audit.needs_review(self) -> Bool {
 
 pub fn Audit.count_files(self, is_counted: fn(Group) -> Bool) -> Int {
   @groups.sum(group => if is_counted(group) { group.paths.size } else { 0 })
+}
+
+// A stanza covers the file, and the list allows its license. If there's an accepted release, the
+// file had the same terms there, or it's new and some other file had them.
+spec fn is_cleared(path: Text, release: Release, policy: Policy, baseline: Baseline?) -> Bool {
+  opaque
+
+  now = release.terms_of(path) else return false
+  if not now.license.is_allowed(policy) { return false }
+  accepted = baseline else return true
+  if accepted.release.paths.has(path) { return accepted.release.gave(path, now) }
+  any known in accepted.release.paths { accepted.release.gave(known, now) }
+}
+
+spec fn Release.terms_of(self, path: Text) -> Terms? {
+  @document.stanzas.get(try @document.governor(path))
+}
+
+spec fn Release.standing(self, path: Text) -> Past {
+  if @paths.has(path) { :present(@document.governor(path)) } else { :absent }
+}
+
+pub spec fn Release.gave(self, path: Text, terms: Terms) -> Bool {
+  @terms_of(path) is some(own) and own.agrees_with(terms)
 }
 
 pub fn audit(release: Release, policy: Policy, baseline: Baseline? = none) -> Audit {
@@ -110,35 +143,42 @@ pub fn audit(release: Release, policy: Policy, baseline: Baseline? = none) -> Au
     }
   }
 
-  by_standing =
-    release.paths.group_by(path => (release.document.governor(path), baseline?.past(path)))
+  // A file is spared review exactly if the bank may use it, on terms that it has seen.
+  claim every group in result.groups {
+    every path in group.paths {
+      group.needs_review() == not is_cleared(path, release, policy, baseline)
+    }
+  }
+
+  // The header's license is held to the same list, and its terms to the accepted ones.
+  claim result.package.is_approved()
+    == (release.document.header.license is :unstated
+      or release.document.header.license.is_allowed(policy))
+  claim result.package.has_changed_terms
+    == (baseline is some(accepted)
+      and not accepted.release.document.header.is_same(release.document.header))
+
+  // If there's nothing to review, then no file at all was left in doubt.
+  claim if not result.needs_review() {
+    every path in release.paths { is_cleared(path, release, policy, baseline) }
+  }
+
+  all = batches(release, baseline)
   var groups = List<Group>()
-  spec entries = by_standing.entry_list()
-  prove every path in release.paths { release.paths.count_of(path) == 1 } by {
-    is_listed_once(release.paths, path)
-  }
-
-  prove every i, entry in entries {
-    every path in entry.value {
-      release.paths.has(path)
-        and entry.value.count_of(path) == 1
-        and every j, other in entries { j == i or not other.value.has(path) }
-    }
-  }
-
-  for (stanza, past), paths in by_standing {
-    invariant groups.size + _rest.size() == entries.size
-    invariant every i, group in groups { group.paths == entries[i].value }
-
-    terms = release.document.terms(stanza)
-    verdict = if terms is some(governing) { judge(governing, policy) } else { Verdict.uncovered }
-    change = if baseline is some(accepted) and past is some(was) {
-      accepted.change(was, terms)
-    } else {
-      none
+  for done, batch in all {
+    invariant groups.size == done
+    invariant every i, group in groups {
+      group.paths == all[i].paths and group.stanza == all[i].stanza
     }
 
-    groups.push(Group { stanza, paths, verdict, change })
+    invariant if baseline is some(accepted) {
+      every i, group in groups {
+        all[i].past is some(was)
+          and group.change == accepted.change(was, release.document.terms(group.stanza))
+      }
+    }
+
+    groups.push(audit_group(batch, release, policy, baseline))
   }
 
   Audit {
@@ -147,6 +187,110 @@ pub fn audit(release: Release, policy: Policy, baseline: Baseline? = none) -> Au
     package: audit_package(release.document, policy, baseline),
     loose_ends: loose_ends.new_since(baseline?.release, release),
   }
+}
+
+// The files of a group, before they're judged. `past` is none if there's no accepted release.
+data Batch { stanza: Size?, past: Past?, paths: List<Text> }
+
+spec fn Batch.is_uniform(self, release: Release, baseline: Baseline?) -> Bool {
+  (@past is none) == (baseline is none) and every path in @paths {
+    release.document.governor(path) == @stanza
+      and if baseline is some(accepted) { @past == accepted.release.standing(path) }
+  }
+}
+
+fn batches(release: Release, baseline: Baseline?) -> List<Batch> {
+  claim every batch in result { batch.is_uniform(release, baseline) }
+  claim every path in release.paths {
+    any batch in result { batch.paths.has(path) }
+  }
+
+  claim every i, batch in result {
+    every path in batch.paths {
+      release.paths.has(path)
+        and batch.paths.count_of(path) == 1
+        and every j, other in result { j == i or not other.paths.has(path) }
+    }
+  }
+
+  prove every path in release.paths { release.paths.count_of(path) == 1 } by {
+    is_listed_once(release.paths, path)
+  }
+
+  by_standing =
+    release.paths.group_by(path => (release.document.governor(path), baseline?.past(path)))
+  prove if baseline is some(accepted) {
+    every path in release.paths { accepted.past(path) == accepted.release.standing(path) }
+  }
+
+  prove every standing, paths in by_standing {
+    every path in paths { standing.0 == release.document.governor(path) }
+  }
+
+  prove if baseline is some(accepted) {
+    every standing, paths in by_standing {
+      every path in paths { standing.1 == accepted.past(path) }
+    }
+  }
+
+  prove every standing, paths in by_standing {
+    paths.size > 0 and (standing.1 is none) == (baseline is none)
+  }
+
+  prove every standing, paths in by_standing {
+    Batch { stanza: standing.0, past: standing.1, paths }.is_uniform(release, baseline)
+  }
+
+  by_standing.map((standing, paths) => Batch { stanza: standing.0, past: standing.1, paths })
+}
+
+fn audit_group(batch: Batch, release: Release, policy: Policy, baseline: Baseline?) -> Group {
+  proved require batch.is_uniform(release, baseline)
+
+  claim result.paths == batch.paths and result.stanza == batch.stanza
+  claim if baseline is some(accepted) and batch.past is some(was) {
+    result.change == accepted.change(was, release.document.terms(batch.stanza))
+  }
+
+  claim if batch.stanza is some(index) { index < release.document.stanzas.size }
+  claim result.is_approved()
+    == (batch.stanza is some(index) and release.document.stanzas[index].license.is_allowed(policy))
+  claim every path in batch.paths {
+    result.needs_review() == not is_cleared(path, release, policy, baseline)
+  }
+
+  Batch { stanza, past, paths } = batch
+  terms = release.document.terms(stanza)
+  verdict = if terms is some(governing) { judge(governing, policy) } else { Verdict.uncovered }
+  change = if baseline is some(accepted) and past is some(was) {
+    accepted.change(was, terms)
+  } else {
+    none
+  }
+
+  prove every path in paths {
+    if terms is some(now) {
+      release.terms_of(path) is some(own) and identical(own, now)
+    } else {
+      release.terms_of(path) is none
+    }
+  }
+
+  prove every path in paths {
+    if terms is some(now) and baseline is some(accepted) and accepted.release.paths.has(path) {
+      change is some(found) and found.needs_review() == not accepted.release.gave(path, now)
+    }
+  }
+
+  prove every path in paths {
+    if terms is some(now) and baseline is some(accepted) and not accepted.release.paths.has(path) {
+      change is some(found)
+        and found.needs_review()
+          == not any known in accepted.release.paths { accepted.release.gave(known, now) }
+    }
+  }
+
+  Group { stanza, paths, verdict, change }
 }
 
 fn audit_package(document: Document, policy: Policy, baseline: Baseline?) -> Package {
@@ -160,6 +304,8 @@ fn audit_package(document: Document, policy: Policy, baseline: Baseline?) -> Pac
 }
 
 fn judge(terms: Terms, policy: Policy) -> Verdict {
+  claim (result is :approved(_)) == terms.license.is_allowed(policy)
+
   match terms.license {
     :unstated => :no_license
     :unreadable => :unreadable_license

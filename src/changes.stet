@@ -25,6 +25,9 @@ pub type Baseline {
   claim every index in @stanzas_in_use {
     any path in @release.paths { @release.document.governor(path) == index }
   }
+  claim every path in @release.paths {
+    if @release.document.governor(path) is some(index) { @stanzas_in_use.has(index) }
+  }
 
 pub fn Baseline.new(take release: Release) -> Baseline {
   claim identical(result.release, old release)
@@ -36,6 +39,8 @@ pub fn Baseline.new(take release: Release) -> Baseline {
 pub fn Baseline.terms(self, stanza: Size) -> read Terms { @release.document.stanzas[stanza] }
 
 pub fn Baseline.past(self, path: Text) -> Past {
+  claim never panics
+  claim terminates
   claim result
     == if @release.paths.has(path) {
       Past.present(@release.document.governor(path))
@@ -60,6 +65,16 @@ pub fn Baseline.change(self, past: Past, now: Terms?) -> Change {
         and @release.document.stanzas.get(index) is some(known)
         and known.is_same(terms)
     }
+  }
+
+  claim if past is :present(some(before)) and now is some(terms) {
+    before < @release.document.stanzas.size
+      and result.needs_review() == not @release.document.stanzas[before].agrees_with(terms)
+  }
+
+  // And a new file under terms that an accepted file had isn't held up.
+  claim if past is :absent and now is some(terms) {
+    result.needs_review() == not any path in @release.paths { @release.gave(path, terms) }
   }
 
   match (past, now) {

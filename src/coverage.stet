@@ -31,6 +31,9 @@ pub fn Coverage.add(edit self, entry: Entry) {
 
 // Returns the stanza that governs a file, or none if the file is uncovered.
 pub fn Coverage.governor(self, path: Str) -> Size? {
+  claim never panics
+  claim terminates
+
   // The governing stanza matches the file.
   claim if result is some(chosen) {
     any entry in @entries { entry.stanza == chosen and entry.pattern.matches(path) }

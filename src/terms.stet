@@ -78,7 +78,18 @@ pub fn Terms.differences(self, other: Terms) -> Differences {
   }
 }
 
+// The same license, wordings, holders and notes.
+pub spec fn Terms.agrees_with(self, other: Terms) -> Bool {
+  @license_key == other.license_key
+    and @wordings.size == other.wordings.size
+    and (every i in 0..@wordings.size { @wordings[i].fingerprint == other.wordings[i].fingerprint })
+    and @holders == other.holders
+    and words_of(@other_fields) == words_of(other.other_fields)
+}
+
 pub fn Terms.is_same(self, other: Terms) -> Bool {
+  claim result == @agrees_with(other)
+
   // Whatever else is the same, a new license or a new wording is never passed over.
   claim if result {
     @license_key == other.license_key
