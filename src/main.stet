@@ -66,6 +66,28 @@ fn read_baseline(path: Path) -> Baseline {
 }
 
 fn review(options: Review) -> u8 {
+  // The answer is 0 exactly if the audit found nothing to review, and a record that was named is
+  // never left out of that audit.
+  claim if succeeds {
+    last audit.audit(_, _, accepted) returned checked
+      and result == (if checked.needs_review() { 1 } else { 0 })
+      and (accepted is none) == (options.accepted is none)
+  }
+
+  // The reports that are saved are that audit's.
+  claim if succeeds { save_reports returned _ }
+  claim before save_reports(_, saved, _) {
+    last audit.audit(audited, _, accepted) returned checked
+      and saved.size == 3
+      and saved[0].name == "review.txt"
+      and saved[0].text == review_list.render(audited, checked, accepted)
+      and saved[1].name == "NOTICE.txt"
+      and saved[1].text == notice.render(audited, checked)
+      and saved[2].name == "files.csv"
+      and saved[2].text == file_table.render(audited, checked)
+  }
+
+  claim audit.audit.calls.size <= 1
   claim never uses files except [files.read, save_reports]
 
   release = parse_release(read_input(options.files.path()), read_input(options.copyright.path()))
@@ -91,6 +113,12 @@ fn review(options: Review) -> u8 {
 }
 
 fn save_reports(folder: Path, reports: [Report], inputs: [Path]) {
+  claim if succeeds {
+    every report in reports {
+      any io.save(_, saved, _) returned _ { saved == report.text }
+    }
+  }
+
   io.make_folders(folder)
   _lock = io.lock("{folder}/")  // Two runs mustn't leave a mix of their reports.
   for report in reports {
@@ -99,7 +127,13 @@ fn save_reports(folder: Path, reports: [Report], inputs: [Path]) {
     }
   }
 
-  for report in reports { io.save("{folder}/{report.name}", report.text) }
+  for done, report in reports {
+    invariant every earlier in reports[..done] {
+      any io.save(_, saved, _) returned _ { saved == earlier.text }
+    }
+
+    io.save("{folder}/{report.name}", report.text)
+  }
 }
 
 fn accept(options: Accept) -> u8 {
@@ -161,6 +195,11 @@ fn run(command: Command) -> u8 {
 }
 
 fn main() -> u8 {
+  // A command's answer is the exit code, and one that fails never exits with 0.
+  claim every review returned code { result == code }
+  claim every accept returned code { result == code }
+  claim if review failed _ or accept failed _ { result != 0 }
+
   options = cli.read<Options>("license-audit") catch e { return cli.report(e) }
   run(options.command) catch failure {
     match failure {
