@@ -14,6 +14,10 @@ import ./record { Record }
 import ./review_list
 import ./stanzas { Malformed }
 
+// Only `accept` saves a record, and nothing else is written but the reports.
+claim never uses files except [files.read, save_reports, save_record]
+claim never uses save_record except [accept]
+
 // Audits a package's copyright document against its file list and the approved licenses.
 data Options { command: Command }
 
@@ -141,7 +145,23 @@ fn accept(options: Accept) -> u8 {
   claim before save_record(_, _, recorded) {
     last audit.audit(release: recorded) returned checked
       and (options.allow_unapproved
-        or every group in checked.groups { group.verdict is :approved(_) })
+        or (checked.package.verdict is none | some(:approved(_))
+          and every group in checked.groups { group.verdict is :approved(_) }))
+  }
+
+  // What's recorded is the release that was audited, and the next review will read it back as that.
+  claim before save_record(_, saved, recorded) {
+    if saved.encode() returns written {
+      if record.decode_release(written) returns decoded {
+        decoded is some(read_back) and identical(read_back, recorded)
+      }
+    }
+  }
+
+  // It succeeds only once that's done, and never holds back a release that may be accepted.
+  claim if succeeds { save_record returned _ }
+  claim after audit.audit returned checked {
+    if options.allow_unapproved or checked.is_approved() { save_record called }
   }
 
   claim never uses files except [files.read, save_record]
@@ -167,6 +187,8 @@ fn accept(options: Accept) -> u8 {
 // Replaces only a record of the same package, so that a wrong path destroys nothing.
 fn save_record(path: Path, saved: Record, release: Release) {
   io.update(path, existing => {
+    claim if succeeds { result == saved.encode() }
+
     if existing is some(contents) {
       earlier = decode_record(path, contents).document
       if earlier.is_other_package(release.document) {
@@ -188,6 +210,8 @@ fn report_error(exit_code: u8, message: Str) -> u8 {
 }
 
 fn run(command: Command) -> u8 {
+  claim if command is not :accept(_) { save_record never called }
+
   match command {
     :review(options) => review(options)
     :accept(options) => accept(options)

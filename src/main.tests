@@ -166,6 +166,36 @@ test "changed wording needs review until the release is accepted" with scenarios
   })
 }
 
+test "what was accepted is what the next review compares with, however it was written"
+    with scenarios {
+  with_tool(() => {
+    written = copyright + "\n \"Zoë\" \\u0041 \u{0}\u{1b}\u{2028}\u{1f600}\n"
+    write_file("files", "\u{feff}./src/a\\b.c\r\nsrc/é\t\".c\r\nsrc/é\t\".c")
+    write_file(
+      "copyright",
+      each(written.bytes, ("\u{feff}" + written.replace("\n", "\r\n")).bytes)
+        + "\nLicense: MIT\n Text",
+    )
+    expect run_command(accept_command).exit_code == 0
+    expect run_command(compare_command) == CommandResult {
+      stdout: "2 files: 0 not approved, 0 to review.\n"
+        + "Since the accepted release: 0 changed terms, 0 new, 0 removed.\n",
+    }
+  })
+}
+
+test "a review never changes the record, even one that has a report's name" with scenarios {
+  with_tool(() => {
+    name = each("review.txt", "NOTICE.txt", "files.csv")
+    expect run_command("accept {inputs} --accepted {name}").exit_code == 0
+    first = read_file(name)
+    write_file("files", "src/new.c\n")
+    expect run_command("review {inputs} --accepted {name} --out out").exit_code == 0
+    expect run_command("review {inputs} --accepted {name} --out .").exit_code == 2
+    expect read_file(name) == first
+  })
+}
+
 test "accepting a release doesn't approve its files" with scenarios {
   with_tool(() => {
     write_file("files", "src/a.c\nREADME\n")
@@ -189,6 +219,7 @@ test "a header's unapproved license holds up a release whose files are all appro
     write_file("copyright", "License: Closed\n Pay us.\n" + copyright)
     expect review_command().exit_code == 1
     expect run_command(accept_command).exit_code == 1
+    expect read_file("record") is none
   })
 }
 

@@ -10,7 +10,11 @@ pub data Record { file_list: Text, copyright: Text }
 
 pub Record is Json { is_saved = true }
 
-pub fn Record.encode(self) -> Text { json.pretty(json.encode(self)) + "\n" }
+pub fn Record.encode(self) -> Text {
+  claim json.decode_saved<Record>(result) == self
+
+  json.pretty(json.encode(self)) + "\n"
+}
 
 // Returns none if the bytes aren't a record, or are a damaged one.
 pub fn decode_release(saved: [u8]) -> Release? {
