@@ -1,29 +1,66 @@
 // Writes the combined notice: who holds each file, under what license, and each wording once.
 import ./audit { Audit, Group, Release }
-import ./layout { heading, indented, printable }
+import ./layout { heading, indented, joining_keeps_paths, lists, path_lines, printable }
 import ./terms { Fingerprint, Terms, Wording }
 
 // Numbers the wordings in the order in which they're first cited.
 type Appendix { numbers: Map<Fingerprint, Int> = Map(), text: Text = "" }
 
-pub fn render(release: Release, result: Audit) -> Text {
-  var output = "Notices for {release.document.package_title()}\n", appendix = Appendix {}
-  if not result.is_approved() { output.add("\nDRAFT: this release isn't all approved.\n") }
+pub fn render(release: Release, result: Audit) -> Text { printable(compose(release, result)) }
+
+fn compose(release: Release, checked: Audit) -> Text {
+  // Every file is in the notice.
+  claim every group in checked.groups {
+    every path in group.paths { lists(result, path) }
+  }
+
+  var opening = "Notices for {release.document.package_title()}\n", appendix = Appendix {}
+  if not checked.is_approved() { opening.add("\nDRAFT: this release isn't all approved.\n") }
 
   header = release.document.header
   if not header.is_empty() {
-    output.add(heading("The package as a whole") + "\n" + describe(header, edit appendix))
+    opening.add(heading("The package as a whole") + "\n" + describe(header, edit appendix))
   }
 
-  output.add(heading("Files"))
-  for _, groups in result.groups.group_by(group => group.stanza) {
-    output.add("\nFiles:\n")
-    for path in groups.flat_map(group => group.paths).sorted() { output.add(indented(path, 4)) }
-    output.add(describe_group(release, groups[0], edit appendix))
+  opening.add(heading("Files"))
+  files = describe_files(release, checked.groups, edit appendix)
+  texts = if appendix.text.is_empty() { Text() } else { heading("License texts") + appendix.text }
+  proof joining_keeps_paths(opening, files)
+  proof joining_keeps_paths(opening + files, texts)
+  opening + files + texts
+}
+
+fn describe_files(release: Release, groups: [Group], edit appendix: Appendix) -> Text {
+  claim every group in groups {
+    every path in group.paths { lists(result, path) }
   }
 
-  if not appendix.text.is_empty() { output.add(heading("License texts") + appendix.text) }
-  printable(output)
+  var output = ""
+  by_stanza = groups.group_by(group => group.stanza)
+  for _, alike in by_stanza {
+    invariant every group in groups {
+      _rest.has(group.stanza) or every path in group.paths { lists(output, path) }
+    }
+
+    entry = describe_entry(release, alike, edit appendix)
+    proof joining_keeps_paths(output, entry)
+    output.add(entry)
+  }
+
+  output
+}
+
+// The groups have one stanza.
+fn describe_entry(release: Release, groups: [Group], edit appendix: Appendix) -> Text {
+  claim every group in groups {
+    every path in group.paths { lists(result, path) }
+  }
+
+  files = path_lines(groups.flat_map(group => group.paths).sorted())
+  terms = describe_group(release, groups[0], edit appendix)
+  proof joining_keeps_paths("\nFiles:\n", files)
+  proof joining_keeps_paths("\nFiles:\n" + files, terms)
+  "\nFiles:\n" + files + terms
 }
 
 fn describe_group(release: Release, group: Group, edit appendix: Appendix) -> Text {
