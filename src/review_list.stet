@@ -1,7 +1,7 @@
 // Writes the list that a reviewer works through.
 import ./audit { Audit, Group, Package, Release, Verdict }
 import ./changes { Baseline, Change }
-import ./layout { heading, indented, printable }
+import ./layout { heading, indented, joining_keeps_paths, lists, path_lines, printable }
 import ./license_keys { LicenseKey }
 import ./loose_ends { Kind }
 import ./redline { redline }
@@ -16,17 +16,40 @@ type Writer {
 }
 
 pub fn render(release: Release, result: Audit, baseline: Baseline?) -> Text {
-  var writer = Writer {
-    text: "License review of {release.document.package_title()}\n{summary(result)}\n",
+  printable(compose(release, result, baseline))
+}
+
+fn compose(release: Release, checked: Audit, baseline: Baseline?) -> Text {
+  // Every file that needs review is in the list.
+  claim every group in checked.groups {
+    if group.needs_review() {
+      every path in group.paths { lists(result, path) }
+    }
   }
 
-  if result.package.needs_review() { writer.add_package(release, result.package, baseline) }
-  flagged = result.groups.filter(group => group.needs_review())
-  if not flagged.is_empty() { writer.text.add(heading("Files that need review")) }
-  for group in flagged { writer.add_group(release, group, baseline) }
-  if not writer.edits.is_empty() {
-    writer.text.add(heading("Changes of wording") + writer.edits)
+  var writer = Writer {
+    text: "License review of {release.document.package_title()}\n{summary(checked)}\n",
   }
+
+  if checked.package.needs_review() { writer.add_package(release, checked.package, baseline) }
+  flagged = checked.groups.filter(group => group.needs_review())
+  if not flagged.is_empty() { writer.text.add(heading("Files that need review")) }
+  for done, group in flagged {
+    invariant every earlier in flagged[..done] {
+      every path in earlier.paths { lists(writer.text, path) }
+    }
+
+    writer.add_group(release, group, baseline)
+  }
+
+  closing = closing_sections(checked, writer.edits)
+  proof joining_keeps_paths(writer.text, closing)
+  writer.text + closing
+}
+
+fn closing_sections(result: Audit, edits: Str) -> Text {
+  var writer = Writer { text: "" }
+  if not edits.is_empty() { writer.text.add(heading("Changes of wording") + edits) }
 
   if not result.loose_ends.is_empty() {
     writer.text.add(heading("Loose ends in the copyright document") + "\n")
@@ -41,7 +64,7 @@ pub fn render(release: Release, result: Audit, baseline: Baseline?) -> Text {
     routine.flat_map(group => group.paths).sorted(),
   )
   writer.add_paths("Removed files", result.removed_paths)
-  printable(writer.text)
+  writer.text
 }
 
 pub fn summary(result: Audit) -> Text {
@@ -87,6 +110,11 @@ fn Writer.add_package(edit self, release: Release, package: Package, baseline: B
 }
 
 fn Writer.add_group(edit self, release: Release, group: Group, baseline: Baseline?) {
+  claim every path in group.paths { lists(@text, path) }
+  claim every path: Text {
+    if lists(old @text, path) { lists(@text, path) }
+  }
+
   terms = release.document.terms(group.stanza)
   title = terms.map(now => "Stanza at line {now.line}: {now.label()}") else "No stanza"
   @text.add("\n{title}\n")
@@ -96,7 +124,11 @@ fn Writer.add_group(edit self, release: Release, group: Group, baseline: Baselin
   }
 
   @text.add("  {group.paths.size.with_noun("file", "files")}:\n")
-  for path in group.paths { @text.add(indented(path, 4)) }
+  files = path_lines(group.paths)
+  prove @text == old @text + @text[(old @text).size..]
+  proof joining_keeps_paths(old @text, @text[(old @text).size..])
+  proof joining_keeps_paths(@text, files)
+  @text.add(files)
 }
 
 fn problem(verdict: Verdict) -> Text? {
@@ -119,6 +151,8 @@ fn explain(kind: Kind) -> Text {
 }
 
 fn Writer.add_change(edit self, change: Change, terms: Terms?, accepted: Baseline) {
+  claim (old @text).bytes.is_prefix_of(@text)
+
   match (change, terms) {
     (:unchanged, _) => @add_reason("The terms are as they were in the accepted release.")
     (:changed(none), _) => @add_reason("No stanza covered these files in the accepted release.")
@@ -151,6 +185,8 @@ fn Writer.add_differences(edit self, before: Terms, now: Terms) {
 }
 
 fn Writer.add_wording_edits(edit self, before: Terms, now: Terms) {
+  claim (old @text).bytes.is_prefix_of(@text)
+
   titles =
     Map.of(before.wordings + now.wordings, found => (copy found.license_key, copy found.title))
   for key, title in titles {
@@ -191,6 +227,5 @@ fn Writer.add_reason(edit self, reason: Str) { @text.add("  - {reason}\n") }
 
 fn Writer.add_paths(edit self, title: Str, paths: [Text]) {
   if paths.is_empty() { return }
-  @text.add(heading(title) + "\n")
-  for path in paths { @text.add(indented(path, 4)) }
+  @text.add(heading(title) + "\n" + path_lines(paths))
 }
