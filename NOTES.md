@@ -34,6 +34,8 @@
   gives under that name, or failing that under the same whole expression.
 - `A with X exception` also takes in the texts of `A`, `X exception` and `X`, in both of those ways.
 - Any change of wording counts, apart from spacing. So does one in an option that the bank doesn't use.
+- The fields Format, Source, Upstream-Name and Upstream-Contact aren't terms, in any stanza. Package
+  names ignore case, and differ only if both releases give one.
 - From a choice, the notice uses the first approved option, and prints the texts of all the options.
 - The notice is marked DRAFT if the release isn't all approved.
 - The header is optional. Its license covers no file.

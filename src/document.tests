@@ -16,3 +16,15 @@ test "a header's license covers no file" {
 test "a Files field has to hold valid patterns" {
   expect parse("Format: 1.0\n\nFiles: " + each("", `src\a.c`)) fails Malformed { line: 3, .. }
 }
+
+test "a first stanza is the header, unless it only gives a license's text" {
+  expect parse("Comment: Not for banks").header.other_fields == "comment: Not for banks"
+  expect parse("License: MIT\n Text").header.is_empty()
+}
+
+test "only the first stanza names the package, and in any case" {
+  document = parse("Upstream-Name: demo\n\nFiles: lib/*\nUpstream-Name: zlib")
+  expect document.package_name == "demo"
+  expect not document.is_other_package(parse(each("Upstream-Name: DEMO", "Format: 1.0")))
+  expect document.is_other_package(parse("Upstream-Name: zlib"))
+}

@@ -18,6 +18,10 @@ test "a list that's quoted, or isn't split into lines, is refused" {
   }
 }
 
+test "a path may have a quote at one end" {
+  expect parse_list("\"a\" b\nc 5\"") == ["\"a\" b", "c 5\""]
+}
+
 test "a pattern for a folder matches no file" {
   expect not matches(each("*/", "*/.", "src/*/", "src/a.c/"), "src/a.c")
 }
@@ -39,4 +43,49 @@ test "brackets and escaped wildcards are literal" {
   expect not matches(`a\*`, "ab") and matches(`a\*`, "a*")
   expect matches(`a\\*`, `a\b`)
   expect Pattern.parse(each(`a\b`, `a\`, `a\\\`)) is none
+}
+
+// The rest compares `matches` with a slow model, since the claims on the governing stanza rest on
+// it.
+table Symbol | text: Str | escaped: Str {
+  letter     | "a"       | "a"
+  capital    | "A"       | "A"
+  accented   | "é"       | "é"
+  star       | "*"       | `\*`
+  question   | "?"       | `\?`
+  backslash  | `\`       | `\\`
+}
+
+type Piece = any_run | any_one | just(Symbol)
+
+fn Piece.written(self) -> Str {
+  match self {
+    :any_run => "*"
+    :any_one => "?"
+    :just(symbol) => symbol.escaped
+  }
+}
+
+fn model_matches(pattern: [Piece], path: [Symbol]) -> Bool {
+  first = pattern.first() else return path.is_empty()
+  match first {
+    :any_run =>
+      model_matches(pattern[1..], path) or (path.size > 0 and model_matches(pattern, path[1..]))
+    :any_one => path.size > 0 and model_matches(pattern[1..], path[1..])
+    :just(symbol) => path.first() == symbol and model_matches(pattern[1..], path[1..])
+  }
+}
+
+type Pieces = List<Piece> where it.size <= 6
+
+test "a pattern agrees with a model on every short path" (pieces: Pieces) {
+  pattern = Pattern.parse(pieces.map(piece => piece.written()).join("")) else panic("it's valid")
+  count = Symbol.all.size
+  for size in 1..=3 {
+    for number in 0..count.pow(size) {
+      symbols = List.filled_by(size, at => Symbol.all[number / count.pow(at) % count])
+      path = symbols.map(symbol => symbol.text).join("")
+      expect (path, pattern.matches(path)) == (path, model_matches(pieces, symbols))
+    }
+  }
 }

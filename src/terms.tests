@@ -66,6 +66,21 @@ test "years, folding and the order of options aren't differences" {
   expect differences_after("A or B", "b or a") == no_differences
 }
 
+test "a line that's added to a text is a change, whatever it begins with" {
+  line = each("# Not for banks", ". Not for banks", "..", "Files: b", "2027", "\t-")
+  expect differences_after("use it.", "use it.\n {line}").wording
+}
+
+test "only years are left out of a copyright" {
+  number = each("1899", "2100", "20201", "2020-123", "2020-2021-2022", "+2020")
+  expect differences_after("Ann", "Ann {number}") == Differences { ..no_differences, holders: true }
+}
+
+test "where a package came from isn't one of its terms" {
+  field = each("Format", "Source", "Upstream-Name", "Upstream-Contact")
+  expect differences_after("Comment", "{field}: new\nComment") == no_differences
+}
+
 test "each kind of difference is found" {
   expect differences_after("A or B", "A and B").license
   expect differences_after("may", "may not") == Differences { ..no_differences, wording: true }
