@@ -65,6 +65,15 @@ test "refolding or moving a text keeps its fingerprint, and any other edit chang
   expect original != fingerprints("Files: *\nLicense: A\n {edited}")
 }
 
+test "a license whose text is borrowed, or whose base is defined, isn't noted" {
+  copyright = each(
+    "Files: a\nLicense: A or B\n\nFiles: b\nLicense: A or B\n Text",
+    "Files: a\nLicense: A or B\n\nFiles: b\nLicense: A\n Text\n\nFiles: c\nLicense: B\n Text",
+    "Files: a\nLicense: A with X\n\nLicense: A\n Text",
+  )
+  expect first_terms(copyright).unworded.is_empty()
+}
+
 test "borrowing the base license's text doesn't make up for a missing exception" {
   terms = first_terms("Files: a\nLicense: A with X\n\nFiles: b\nLicense: A\n Base")
   expect terms.wordings.map(found => copy found.text) == ["Base"]

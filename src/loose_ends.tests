@@ -34,3 +34,13 @@ test "a loose end that was accepted comes up again only if it changes" {
   edited = each(copyright.replace("GPL-2", "Closed"), copyright + " and more")
   expect new_since(accepted, release_of("a", edited)).size == 1
 }
+
+test "an accepted stray stanza comes up again if its holders or notes change" {
+  copyright = everything + "File: a\nCopyright: Bo\nLicense: MIT\nComment: Free"
+  edited = each(copyright.replace("Bo", "Cy"), copyright.replace("Free", "Paid"))
+  expect new_since(release_of("a", copyright), release_of("a", edited)).size == 1
+}
+
+test "the text of the header's license isn't a stray" {
+  expect kinds("a", "Format: 1.0\nLicense: ISC\n\n{everything}License: ISC\n Text").is_empty()
+}

@@ -243,6 +243,16 @@ test "a stanza that misses its files needs review, though they're all approved" 
   })
 }
 
+test "a new loose end needs review until the release is accepted" with scenarios {
+  with_tool(() => {
+    expect run_command(accept_command).exit_code == 0
+    write_file("copyright", copyright + "\n\nFiles: b.c\nLicense: Closed\n Pay us.")
+    expect run_command(compare_command).exit_code == 1
+    expect run_command(accept_command).exit_code == 0
+    expect run_command(compare_command).exit_code == 0
+  })
+}
+
 test "the table has a row for every file, and no formula" with scenarios {
   with_tool(() => {
     expect run_command(accept_command).exit_code == 0
