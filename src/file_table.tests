@@ -2,7 +2,9 @@
 // The model calls none of the program's code.
 import ./changes { Baseline }
 import ./helpers { release_of }
+import ./notice
 import ./policy
+import ./review_list
 
 // In sorted order.
 table File | path: Str {
@@ -173,8 +175,21 @@ test "the audit agrees with a model" (
 
   release = now.release()
   list = policy.parse(approved.map(name => name.name).join("\n"))
-  result = audit.audit(release, list, Baseline.new(before.release()))
+  baseline = Baseline.new(before.release())
+  result = audit.audit(release, list, baseline)
   files = File.all.filter(file => now.files.has(file))
   expect csv.rows(render(release, result), ',')[1..]
     == files.map(file => expected_row(file, before, now, approved))
+
+  // The other reports agree with it, and list no file twice.
+  (_, flagged) = review_list.render(release, result, baseline).cut_text("Files that need review\n=")
+  (flagged_section, _) = (flagged else "").cut_text("\n=")
+  notice_text = notice.render(release, result)
+  for file in File.all {
+    is_listed = now.files.has(file)
+    needs_review = is_listed and expected_row(file, before, now, approved).last() == "yes"
+    line = "    {file.path}\n"
+    expect flagged_section.count(line) == if needs_review { 1 } else { 0 }
+    expect notice_text.count(line) == if is_listed { 1 } else { 0 }
+  }
 }

@@ -91,6 +91,12 @@ test "a report that can't be written exits with 3" with scenarios {
   })
 }
 
+test "a record that can't be written exits with 3" with scenarios {
+  with_tool(() => {
+    expect run_command("accept {inputs} --accepted files/record").exit_code == 3
+  })
+}
+
 test "two reviews at once don't mix their reports" with scenarios {
   with_tool(() => {
     write_file("other", "README\n")
@@ -267,5 +273,18 @@ test "the table has a row for every file, and no formula" with scenarios {
       "src/c,d.c",4,GPL-3 or MIT,yes,new file,no
 
       """
+  })
+}
+
+test "no report passes on a character that could hide or reorder text" with scenarios {
+  with_tool(() => {
+    write_file("files", "src/a\u{202e}.c\n")
+    write_file("copyright", copyright.replace("GPL-3 or MIT", "Closed\u{1b}[8m"))
+    expect review_command().exit_code == 1
+    for name in ["review.txt", "NOTICE.txt", "files.csv"] {
+      report = read_file("out/{name}") else panic("it was written")
+      expect report.contains("src/a\u{fffd}.c") and report.contains("Closed\u{fffd}[8m")
+      expect not report.contains("\u{202e}") and not report.contains("\u{1b}")
+    }
   })
 }

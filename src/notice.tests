@@ -83,3 +83,7 @@ test "a notice with unapproved files says so, and still lists them" {
   expect text.contains("    a\nLicense: Closed\nText: [1]\nThese files aren't approved.")
   expect text.contains("    b\nThe vendor declares no copyright or license")
 }
+
+test "a notice is a draft if the header's license isn't approved" {
+  expect notice_of("a", "Format: 1.0\nLicense: Closed\n\nFiles: *\nLicense: MIT").contains("DRAFT")
+}
