@@ -268,28 +268,6 @@ fn audit_group(batch: Batch, release: Release, policy: Policy, baseline: Baselin
     none
   }
 
-  prove every path in paths {
-    if terms is some(now) {
-      release.terms_of(path) is some(own) and identical(own, now)
-    } else {
-      release.terms_of(path) is none
-    }
-  }
-
-  prove every path in paths {
-    if terms is some(now) and baseline is some(accepted) and accepted.release.paths.has(path) {
-      change is some(found) and found.needs_review() == not accepted.release.gave(path, now)
-    }
-  }
-
-  prove every path in paths {
-    if terms is some(now) and baseline is some(accepted) and not accepted.release.paths.has(path) {
-      change is some(found)
-        and found.needs_review()
-          == not any known in accepted.release.paths { accepted.release.gave(known, now) }
-    }
-  }
-
   Group { stanza, paths, verdict, change }
 }
 

@@ -67,6 +67,7 @@ pub fn Baseline.change(self, past: Past, now: Terms?) -> Change {
     }
   }
 
+  // The first claim again, with no call that could panic, so that the audit's rule can use it.
   claim if past is :present(some(before)) and now is some(terms) {
     before < @release.document.stanzas.size
       and result.needs_review() == not @release.document.stanzas[before].agrees_with(terms)

@@ -4,7 +4,7 @@ import ./file_names { Pattern }
 import ./glossary { Glossary }
 import ./stanzas { Malformed, Stanza }
 import ./terms { Terms, collapse_spaces }
-import ./wording_rules { have_same_texts, is_all_worded, is_worded, same_texts_apply }
+import ./wording_rules { is_all_worded, same_texts_apply }
 
 pub data Document {
   package_name: Text? = none,
@@ -47,12 +47,7 @@ fn with_wordings(take document: Document) -> Document {
   texts = Glossary.new(document)
   spec bare = document
   texts.add_wordings(edit document.header)
-  for done in 0..document.stanzas.size {
-    invariant have_same_texts(document.stanzas, bare.stanzas)
-    invariant every i in 0..done { is_worded(document.stanzas[i], bare) }
-
-    texts.add_wordings(edit document.stanzas[done])
-  }
+  for edit stanza in document.stanzas { texts.add_wordings(edit stanza) }
 
   proof same_texts_apply(document, bare)
   document

@@ -4,8 +4,8 @@ import ./license_keys { LicenseKey }
 import ./licenses { Name }
 import ./terms { Terms, Wording, words_of }
 import ./wording_rules {
-  applies, applies_by_name, defines, first_inline, full_text, has_words, is_defined, is_defined_as,
-  is_worded, lent, name_parts,
+  applies_by_name, defines, first_inline, full_text, has_words, is_defined, is_defined_as,
+  is_worded, name_parts,
 }
 
 pub type Glossary {

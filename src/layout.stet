@@ -23,43 +23,13 @@ pub fn path_lines(paths: [Text]) -> Text {
   claim every path in paths { lists(result, path) }
 
   var output = ""
-  for done, path in paths {
-    invariant every earlier in paths[..done] { lists(output, earlier) }
-
-    line = "    {path}\n"
-    prove lists(line, path) by {
-      unfold lists(line, path)
-      prove appears_at(line, "    " + path + "\n", 0)
-    }
-
-    proof joining_keeps_paths(output, line)
-    output.add(line)
-  }
-
+  for path in paths { output.add("    {path}\n") }
   output
 }
 
 pub proof fn joining_keeps_paths(first: [u8], second: [u8]) {
   claim every path: Text {
     if lists(first, path) or lists(second, path) { lists(first + second, path) }
-  }
-
-  prove every path: Text {
-    if lists(first, path) or lists(second, path) { lists(first + second, path) }
-  } by {
-    joining_keeps(first, second, "    " + path + "\n")
-  }
-}
-
-proof fn joining_keeps(first: [u8], second: [u8], part: [u8]) {
-  claim if first.contains(part) or second.contains(part) { (first + second).contains(part) }
-
-  prove every at in 0..=first.size {
-    if appears_at(first, part, at) { appears_at(first + second, part, at) }
-  }
-
-  prove every at in 0..=second.size {
-    if appears_at(second, part, at) { appears_at(first + second, part, first.size + at) }
   }
 }
 

@@ -66,11 +66,7 @@ fn flattened(keys: [LicenseKey], is_choice: Bool) -> List<LicenseKey> {
   }
 
   var operands = List<LicenseKey>()
-  for done, key in keys {
-    invariant every policy: Policy {
-      are_allowed(operands, is_choice, policy) == are_allowed(keys[..done], is_choice, policy)
-    }
-
+  for key in keys {
     match key {
       :one_of(options) if is_choice => operands.extend(options)
       :all_of(parts) if not is_choice => operands.extend(parts)

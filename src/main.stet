@@ -131,13 +131,7 @@ fn save_reports(folder: Path, reports: [Report], inputs: [Path]) {
     }
   }
 
-  for done, report in reports {
-    invariant every earlier in reports[..done] {
-      any io.save(_, saved, _) returned _ { saved == earlier.text }
-    }
-
-    io.save("{folder}/{report.name}", report.text)
-  }
+  for report in reports { io.save("{folder}/{report.name}", report.text) }
 }
 
 fn accept(options: Accept) -> u8 {

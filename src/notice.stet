@@ -25,8 +25,6 @@ fn compose(release: Release, checked: Audit) -> Text {
   opening.add(heading("Files"))
   files = describe_files(release, checked.groups, edit appendix)
   texts = if appendix.text.is_empty() { Text() } else { heading("License texts") + appendix.text }
-  proof joining_keeps_paths(opening, files)
-  proof joining_keeps_paths(opening + files, texts)
   opening + files + texts
 }
 

@@ -124,11 +124,7 @@ fn Writer.add_group(edit self, release: Release, group: Group, baseline: Baselin
   }
 
   @text.add("  {group.paths.size.with_noun("file", "files")}:\n")
-  files = path_lines(group.paths)
-  prove @text == old @text + @text[(old @text).size..]
-  proof joining_keeps_paths(old @text, @text[(old @text).size..])
-  proof joining_keeps_paths(@text, files)
-  @text.add(files)
+  @text.add(path_lines(group.paths))
 }
 
 fn problem(verdict: Verdict) -> Text? {

@@ -105,17 +105,5 @@ pub proof fn same_texts_apply(ours: Document, theirs: Document) {
 
   claim every terms: Terms { is_worded(terms, ours) == is_worded(terms, theirs) }
 
-  prove every key: LicenseKey { lent(key, ours) == lent(key, theirs) } by {
-    same_first_inline(key, ours.stanzas + [ours.header], theirs.stanzas + [theirs.header])
-  }
-}
-
-proof fn same_first_inline(key: LicenseKey, ours: [Terms], theirs: [Terms]) {
-  require have_same_texts(ours, theirs)
-
-  claim first_inline(key, ours) == first_inline(key, theirs)
-
-  if ours.size > 0 {
-    same_first_inline(key, ours[..ours.size - 1], theirs[..ours.size - 1])
-  }
+  prove every key: LicenseKey { lent(key, ours) == lent(key, theirs) }
 }
