@@ -58,19 +58,20 @@ NOTES.md has the finer rules, and the questions that the spec leaves open.
 
 ## What's proved, and what's tested
 
-Proved, for the inputs once they've been read:
+The proofs begin once the inputs have been split into paths, stanzas and license expressions. They
+cover the runs that finish, and don't rule out a crash.
 
-- Every listed file is judged, by the last stanza that has a matching pattern.
-- A file is approved exactly if a stanza covers it and the list allows that stanza's license: one
-  option of a choice, and every part of a combination. So an uncovered file is never approved.
-- A covered file's terms count as unchanged only if its license and its collected wordings equal
-  those that it had in the accepted release. A new one's count as known only if they equal some
-  accepted file's.
-- `accept` saves a record only after an audit that approved every file, or with
-  `--allow-unapproved`. `review` writes files only through the function that saves the reports.
+| Proved | Where the proof stops, and tests take over |
+|-|-|
+| The last stanza with a matching pattern governs a file. | Reading a stanza's patterns, and matching one pattern against one path. |
+| A file is approved exactly if a stanza covers it and the list allows that stanza's license: one option of a choice, and every part of a combination. So an uncovered file is never approved. A header's license is held to the same list. | Reading an expression, a name and the approved list. |
+| The line after a License field's title is never left as wording if its first word is "and", "or", "and/or", "with" or a comma. | Finding that word in any case, and following a break that comes after such a word. |
+| Each stanza gets all the texts that apply to it by NOTES.md, and no others. Two stanzas count as the same only if those texts have the same words, and every possible list would allow both licenses or neither. | Unfolding a text's lines, telling which license each text is for when two trade places, and ignoring a change of spelling or order. |
+| A file is spared review exactly if it's approved and, given an accepted release, had the same license, wordings, holders and notes there. A new file needs some accepted file to have had them. The header is compared in the same way. | Picking out the holders and the notes. Renamed packages, loose ends and removed files. |
+| Each listed file gets exactly one verdict, and is in the notice. Each one that needs review is in the review list. | Putting a path in its one spelling. What the reports say about a file, and in which section. Replacing control characters in the finished text. All of files.csv. |
+| A `review` that saves its reports exits with 0 exactly if its audit found nothing to review, and the three reports are that audit's. If `--accepted` is given, it compares with a record or fails. A command that fails never exits with 0. | Reading each input from the file that its option names, and saving each report under its own name. Which of 1, 2 and 3 a failure gets. |
+| Only `accept` saves a record, and only if every file and the header are approved, or with `--allow-unapproved`. Then it always tries to. The record reads back as the very release that was audited. | That the disk holds the old record or the new one, whatever fails. That a report doesn't overwrite an input, and a record doesn't replace another package's, both of which are checked on every run. |
 
-Only tested: reading the inputs and the record, matching one pattern against one path, collecting
-a stanza's wordings, ignoring changes of spelling and folding, changes of holders and notes, the
-header, loose ends, and turning the findings into reports and exit codes. The tests include a
-separate model of the audit on generated releases, damaged documents, crashes while saving the
-record, simultaneous runs, and a package of a million files, which takes a few seconds.
+The tests compare the program with separate models of the whole audit, the grammar of expressions,
+the wordings and the patterns, on generated inputs. They also try damaged documents, crashes while
+saving the record, simultaneous runs, and a package of a million files, which takes a few seconds.
