@@ -65,7 +65,7 @@ cover the runs that finish, and don't rule out a crash.
 |-|-|
 | The last stanza with a matching pattern governs a file. | Reading a stanza's patterns, and matching one pattern against one path. |
 | A file is approved exactly if a stanza covers it and the list allows that stanza's license: one option of a choice, and every part of a combination. So an uncovered file is never approved. A header's license is held to the same list. | Reading an expression, a name and the approved list. |
-| The line after a License field's title is never left as wording if its first word is "and", "or", "and/or", "with" or a comma. | Finding that word in any case, and following a break that comes after such a word. |
+| The line after a License field's title is never left as wording if its first word is "and", "or", "and/or", "with" or a comma. | Finding that word in any case, following a break that comes after such a word, and joining the lines into the title. |
 | Each stanza gets all the texts that apply to it by NOTES.md, and no others. Two stanzas count as the same only if those texts have the same words, and every possible list would allow both licenses or neither. | Unfolding a text's lines, telling which license each text is for when two trade places, and ignoring a change of spelling or order. |
 | A file is spared review exactly if it's approved and, given an accepted release, had the same license, wordings, holders and notes there. A new file needs some accepted file to have had them. The header is compared in the same way. | Picking out the holders and the notes. Renamed packages, loose ends and removed files. |
 | Each listed file gets exactly one verdict, and is in the notice. Each one that needs review is in the review list. | Putting a path in its one spelling. What the reports say about a file, and in which section. Replacing control characters in the finished text. All of files.csv. |
