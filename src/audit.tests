@@ -27,3 +27,8 @@ test "a license or a condition that's folded under an approved one isn't approve
   folded = each("AND Closed", "And Closed", ",and Closed", "and(Closed)", "With Commons Clause")
   expect verdict_of("Files: *\nLicense: MIT\n {folded}\n Text") is :unapproved(_)
 }
+
+test "a text that mentions an approved license doesn't approve the file" {
+  text = "With a paid subscription you may use this under GPL-3 or MIT\n terms."
+  expect verdict_of("Files: *\nLicense: Closed\n {text}") is not :approved(_)
+}
