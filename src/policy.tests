@@ -146,3 +146,34 @@ test "parentheses may nest 199 deep, and deeper ones are never approved" {
   verdict = audit.audit(release, policy_of([:a])).groups[0].verdict
   expect if depth < 200 { verdict is :approved(_) } else { verdict is :unreadable_license }
 }
+
+type Prose = you | may | pay
+
+// What a sentence about licenses is made of.
+type Phrase = plain(Prose) | token(Token, spelling: OneOfThree) | comma | line_break
+type Phrases = List<Phrase> where it.size <= 8
+
+fn Phrase.written(self) -> Text {
+  match self {
+    :plain(word) => " {word.name}"
+    :token(token, spelling) => " {token.spellings[spelling]}"
+    :comma => ","
+    :line_break => "\n .\n"
+  }
+}
+
+test "no sentence under a license that's off the list gets it approved" (
+  first: Prose,
+  second: Prose,
+  rest: Phrases,
+  listed: OneOfThree,
+) {
+  list = policy_of(name_tokens)
+  sentence = "{first.name} {second.name}" + rest.map(phrase => phrase.written()).join("")
+  for opening in ["", "With ", "And ", "Or ", "And/or ", ", or "] {
+    for ending in [".", " or {name_tokens[listed].spellings[0]}\n terms."] {
+      release = release_of("a.c", "Files: *\nLicense: Closed\n {opening}{sentence} {ending}")
+      expect not audit.audit(release, list).is_approved()
+    }
+  }
+}
