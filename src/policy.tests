@@ -150,16 +150,18 @@ test "parentheses may nest 199 deep, and deeper ones are never approved" {
 type Prose = you | may | pay
 
 // What a sentence about licenses is made of.
-type Phrase = plain(Prose) | token(Token, spelling: OneOfThree) | comma | line_break
+type Word = plain(Prose) | token(Token, spelling: OneOfThree) | comma
+data Phrase { word: Word, starts_line: Bool }
 type Phrases = List<Phrase> where it.size <= 8
 
 fn Phrase.written(self) -> Text {
-  match self {
-    :plain(word) => " {word.name}"
+  spelled = match @word {
+    :plain(prose) => " {prose.name}"
     :token(token, spelling) => " {token.spellings[spelling]}"
     :comma => ","
-    :line_break => "\n .\n"
   }
+
+  if @starts_line { "\n {spelled}" } else { spelled }
 }
 
 test "no sentence under a license that's off the list gets it approved" (

@@ -132,7 +132,7 @@ fn problem(verdict: Verdict) -> Text? {
     :approved(_) => none
     :uncovered => "Not approved: the copyright document doesn't cover these files."
     :no_license => "Not approved: the stanza names no license."
-    :unreadable_license => "Not approved: the first line of its License field can't be read."
+    :unreadable_license => "Not approved: its License field's title can't be read."
     :unapproved(unlisted) =>
       "Not approved: the list doesn't have {unlisted.map(name => name.written).join(", ")}."
   }

@@ -127,9 +127,11 @@ pub fn Terms.names(self) -> List<Name> {
 }
 
 pub fn Terms.read(stanza: Stanza) -> Terms {
-  (license_title, text) =
-    stanza.fields.get("license").map(field => split_license(field)) else (Text(), Text())
-  license = if licenses.parse(license_title) is some(expression) {
+  field = stanza.fields.get("license")
+  (license_title, text) = field.map(split_license) else (Text(), Text())
+  license = if field is some(written) and has_choice_in_prose(written) {
+    License.unreadable
+  } else if licenses.parse(license_title) is some(expression) {
     License.stated(expression)
   } else if license_title.is_empty() and text.is_empty() {
     License.unstated
@@ -137,7 +139,7 @@ pub fn Terms.read(stanza: Stanza) -> Terms {
     License.unreadable
   }
 
-  copyright = stanza.fields.get("copyright").map(field => field.text()) else ""
+  copyright = stanza.fields.get("copyright").map(found => found.text()) else ""
   Terms {
     line: stanza.line,
     license,
@@ -179,14 +181,22 @@ fn folded_title_lines(field: Field) -> Size {
   field.more_lines.size
 }
 
-// These two find words as the reader of expressions does, so ",And(" begins with a comma.
-fn first_word(line: Str) -> Text? {
-  licenses.spaced_out(line).words().first().map(word => word.lower_ascii())
+// A text that begins "With a subscription you may use GPL-3 or MIT" is joined to the title too, but
+// its "or" offers no choice. Only the name of an exception has several plain words in a row.
+fn has_choice_in_prose(field: Field) -> Bool {
+  words = title_words(field.more_lines[..folded_title_lines(field)].join(" "))
+  last_choice = words.find_last_where(word => word == "or") else return false
+  runs = words[..last_choice].split_where(word => is_joining_word(word) or word is "(" | ")")
+  runs.any(run => run.size > 1 and run.last() != "exception")
 }
 
-fn last_word(line: Str) -> Text? {
-  licenses.spaced_out(line).words().last().map(word => word.lower_ascii())
+// Finds words as the reader of expressions does, so ",And(" begins with a comma.
+fn title_words(line: Str) -> List<Text> {
+  licenses.spaced_out(line).words().map(word => word.lower_ascii())
 }
+
+fn first_word(line: Str) -> Text? { title_words(line).first() }
+fn last_word(line: Str) -> Text? { title_words(line).last() }
 
 fn is_joining_word(word: Text?) -> Bool { word is some("and" | "or" | "with" | "and/or" | ",") }
 

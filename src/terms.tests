@@ -37,6 +37,12 @@ test "wording isn't taken for a part of the expression" {
   expect terms_of("License: MIT\n {text}").license_title == "MIT"
 }
 
+test "a folded choice is read, unless prose comes before its or" {
+  names = each("or A with X Y exception or (B) or C", "with X or B", "or Public Domain")
+  expect terms_of("License: Public Domain\n {names}\n Text").license is :stated(:choice(_))
+  expect terms_of("License: A\n With our consent, or B\n Text").license is :unreadable
+}
+
 test "a license may be missing or unreadable" {
   expect terms_of(each("Files: *", "Files: *\nLicense:")).license is :unstated
   expect terms_of(each("License: A, B", "License:\n Some text")).license is :unreadable
