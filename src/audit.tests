@@ -32,3 +32,8 @@ test "a text that mentions an approved license doesn't approve the file" {
   text = "With a paid subscription you may use this under GPL-3 or MIT\n terms."
   expect verdict_of("Files: *\nLicense: Closed\n {text}") is not :approved(_)
 }
+
+test "a combination isn't lost when the title is folded inside an exception's name" {
+  title = "MIT or GPL-2+ with OpenSSL\n exception, and Closed"
+  expect verdict_of("Files: *\nLicense: {title}\n Text") is :unapproved(_)
+}
