@@ -95,3 +95,42 @@ test "each kind of difference is found" {
   expect differences_after("Comment", each("Note: Not for banks\nComment", "Disclaimer"))
     == Differences { ..no_differences, other_fields: true }
 }
+
+// Every form that the format gives a name, and what may come between two names.
+table Short | text: Str {
+  plain     | "MIT"
+  excepted  | "GPL-2+ with OpenSSL exception"
+  long      | "GPL-3 With Bison parser Exception"
+  spdx      | "Apache-2.0 WITH LLVM-exception"
+  noted     | "GPL-2 WITH Linux-syscall-note"
+  grouped   | "(ISC or GPL-2 with Font exception)"
+}
+
+table Joint | text: Str {
+  both      | " and "
+  either    | " or "
+  then_both | ", and "
+  then_or   | ", or "
+}
+
+type Chain = List<(Joint, Short)> where it.size <= 6
+
+test "a title is read the same at whatever width it's wrapped" (first: Short, rest: Chain) {
+  title = first.text + rest.map(((joint, short)) => joint.text + short.text).join("")
+  for width in 40..=80 {
+    var field = "License:", column = field.size
+    for word in title.words() {
+      if column + 1 + word.size > width {
+        field.add("\n")
+        column = 0
+      }
+
+      field.add(" {word}")
+      column += 1 + word.size
+    }
+
+    terms = terms_of("{field}\n As a special exception, you may use it.")
+    expect (terms.license_title, terms.text) == (title, "As a special exception, you may use it.")
+    expect terms.license == terms_of("License: {title}").license
+  }
+}
