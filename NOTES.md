@@ -26,9 +26,9 @@
 - License names ignore case and a version's final ".0", so `apache-2` is `Apache-2.0`.
 - If an expression mixes ", and" with ", or", the ", or" binds tighter, which asks for more licenses.
 - An expression goes on to the next line if the break is beside "and", "or", "and/or", "with" or a
-  comma, in any case. So a text that begins with "With" needs a " ." line above it. If the folded
-  lines have prose before an "or", which is two plain words in a row outside an exception's name,
-  the license is unreadable.
+  comma, in any case, or inside `with … exception`. So a text that begins with "With" needs a " ."
+  line above it. If the folded lines have prose before an "or", which is two plain words in a row
+  outside an exception's name, the license is unreadable.
 - A stanza whose license is missing or unreadable still governs its files, and they aren't approved.
   Parentheses that nest about 200 deep are unreadable.
 - A stanza's wording is its own text, and every stand-alone License stanza for a license that it

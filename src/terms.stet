@@ -168,17 +168,34 @@ fn folded_title_lines(field: Field) -> Size {
   claim result <= field.more_lines.size
 
   // What's left as wording never begins with a word that would have added a license or a condition.
-  claim if field.more_lines.get(result) is some(line) and first_word(line) is some(word) {
+  claim if field.more_lines.get(result) is some(line) and title_words(line).first() is some(word) {
     word is not "and" | "or" | "with" | "and/or" | ","
   }
 
-  var title_end = last_word(field.first_line)
+  var title = title_words(field.first_line)
   for count, line in field.more_lines {
-    if not is_joining_word(title_end) and not is_joining_word(first_word(line)) { return count }
-    if last_word(line) is some(word) { title_end = word }
+    words = title_words(line)
+    goes_on = (title.last() is some(end) and is_joining_word(end))
+      or (words.first() is some(start) and is_joining_word(start))
+      or (is_in_exception(title) and ends_exception(words))
+    if not goes_on { return count }
+    title.append(words)
   }
 
   field.more_lines.size
+}
+
+// As in "GPL-2+ with OpenSSL".
+fn is_in_exception(title: [Text]) -> Bool {
+  title.last_where(word => is_separator(word)) == "with"
+    and not title[title.size - 1].ends_with("exception")
+}
+
+// As in "exception, and Closed", but not "As a special exception, you may".
+fn ends_exception(line: [Text]) -> Bool {
+  end = line.find_where(word => is_separator(word)) else line.size
+  next = line[end..].first_where(word => word != ",")
+  line[..end].last() == "exception" and (next is none or next is some(word) and is_separator(word))
 }
 
 // A text that begins "With a subscription you may use GPL-3 or MIT" is joined to the title too, but
@@ -186,7 +203,7 @@ fn folded_title_lines(field: Field) -> Size {
 fn has_choice_in_prose(field: Field) -> Bool {
   words = title_words(field.more_lines[..folded_title_lines(field)].join(" "))
   last_choice = words.find_last_where(word => word == "or") else return false
-  runs = words[..last_choice].split_where(word => is_joining_word(word) or word is "(" | ")")
+  runs = words[..last_choice].split_where(word => is_separator(word))
   runs.any(run => run.size > 1 and run.last() != "exception")
 }
 
@@ -195,10 +212,8 @@ fn title_words(line: Str) -> List<Text> {
   licenses.spaced_out(line).words().map(word => word.lower_ascii())
 }
 
-fn first_word(line: Str) -> Text? { title_words(line).first() }
-fn last_word(line: Str) -> Text? { title_words(line).last() }
-
-fn is_joining_word(word: Text?) -> Bool { word is some("and" | "or" | "with" | "and/or" | ",") }
+fn is_joining_word(word: Str) -> Bool { word is "and" | "or" | "with" | "and/or" | "," }
+fn is_separator(word: Str) -> Bool { is_joining_word(word) or word is "(" | ")" }
 
 fn without_years(copyright: Str) -> Text {
   spaced = copyright.replace(",", " ")

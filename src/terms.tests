@@ -37,6 +37,11 @@ test "wording isn't taken for a part of the expression" {
   expect terms_of("License: MIT\n {text}").license_title == "MIT"
 }
 
+test "a text's first line isn't taken for the end of a finished name" {
+  title = each("A", "A with X exception", "A WITH X-exception", "A with X or B")
+  expect terms_of("License: {title}\n Font exception").license_title == title
+}
+
 test "a folded choice is read, unless prose comes before its or" {
   names = each("or A with X Y exception or (B) or C", "with X or B", "or Public Domain")
   expect terms_of("License: Public Domain\n {names}\n Text").license is :stated(:choice(_))
