@@ -37,3 +37,7 @@ test "a combination isn't lost when the title is folded inside an exception's na
   title = "MIT or GPL-2+ with OpenSSL\n exception, and Closed"
   expect verdict_of("Files: *\nLicense: {title}\n Text") is :unapproved(_)
 }
+
+test "\"or later\" doesn't turn a combination into a choice" {
+  expect verdict_of("Files: *\nLicense: MIT or later and Closed\n Text") is :unapproved(_)
+}
