@@ -179,3 +179,20 @@ test "no sentence under a license that's off the list gets it approved" (
     }
   }
 }
+
+test "a version \"or later\" is one name, wherever a name can be" (
+  first: OneOfThree,
+  links: Links,
+) {
+  var tokens: List<Token> = [name_tokens[first]]
+  for link in links {
+    tokens.extend([loosest_first[link.operator], name_tokens[link.name]])
+  }
+
+  title = tokens.map(token => token.spellings[0]).join(" ")
+  for later in ["B or later", "B OR Newer", "B or higher", "B or any later version"] {
+    expression = licenses.parse(title.replace("B+", later)) else panic("it's valid")
+    expect (parse("A-1\nB").elect(expression) is not none) == model_allows(tokens, [:a])
+    expect (parse("A-1\n{later}").elect(expression) is not none) == model_allows(tokens, [:a, :b])
+  }
+}
