@@ -24,6 +24,8 @@
 
 ## Other rules
 - License names ignore case and a version's final ".0", so `apache-2` is `Apache-2.0`.
+- `GPL-2 or later` is one name, which the list has to have. So is a name that goes on with "or" and
+  "newer", "higher", "greater", "above" or "any".
 - If an expression mixes ", and" with ", or", the ", or" binds tighter, which asks for more licenses.
 - An expression goes on to the next line if the break is beside "and", "or", "and/or", "with" or a
   comma, in any case, or inside `with … exception`. So a text that begins with "With" needs a " ."

@@ -67,12 +67,23 @@ fn Tokens.expression(edit self, level: Size = 0) -> Expression {
 
 fn Tokens.name(edit self) -> Name {
   start = @at
-  while @words.get(@at) is some(word) and word.lower_ascii() is not "and" | "or" | "," | "(" | ")" {
+  while @words.get(@at) is some(word) {
+    lower = word.lower_ascii()
+    if lower is "and" | "," | "(" | ")" or (lower == "or" and not @says_later(@at + 1)) { break }
     @at += 1
   }
 
-  if @at == start { fail Unexpected {} }
+  if @at == start or @says_later(start) or @words[start].equals_no_case_ascii("or") {
+    fail Unexpected {}
+  }
+
   Name.new(@words[start..@at])
+}
+
+// These words end a name such as "GPL-2 or later". They're no option of their own.
+fn Tokens.says_later(self, at: Size) -> Bool {
+  word = @words.get(at) else return false
+  word.lower_ascii() is "later" | "newer" | "higher" | "greater" | "above" | "any"
 }
 
 fn Tokens.eat(edit self, wanted: [Str]) -> Bool {

@@ -37,6 +37,11 @@ test "different licenses have different keys" {
   expect Set.of(names.filter_map(name => key_of(name))).size == names.size
 }
 
+test "\"later\" is no license" {
+  expect parse(each("later", "or later", "A, or later and B", "A or (later)", "A and or later"))
+    is none
+}
+
 test "anything else is unreadable" {
   expect parse(each("", "or", "A or", "and B", "A, B", "A and or B", "(A", "A)", "A (B)")) is none
   expect parse("(".repeat(100_000) + "A" + ")".repeat(100_000)) is none
