@@ -41,3 +41,7 @@ test "a combination isn't lost when the title is folded inside an exception's na
 test "\"or later\" doesn't turn a combination into a choice" {
   expect verdict_of("Files: *\nLicense: MIT or later and Closed\n Text") is :unapproved(_)
 }
+
+test "a no-break space doesn't hide a folded license" {
+  expect verdict_of("Files: *\nLicense: MIT\n and\u{a0}Closed\n Text") is :unapproved(_)
+}

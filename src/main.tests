@@ -288,3 +288,11 @@ test "no report passes on a character that could hide or reorder text" with scen
     }
   })
 }
+
+test "a byte-order mark from a second list doesn't take a file out of its stanza" with scenarios {
+  with_tool(() => {
+    write_file("files", "\u{feff}a.c\nlib/b.c\n" + "\u{feff}lib/c.c\n")
+    write_file("copyright", "Files: *\nLicense: MIT\n Text\n\nFiles: lib/*\nLicense: Closed\n Pay.")
+    expect review_command().stdout.starts_with("3 files: 2 not approved")
+  })
+}
