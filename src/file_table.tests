@@ -193,3 +193,28 @@ test "the audit agrees with a model" (
     expect notice_text.count(line) == if is_listed { 1 } else { 0 }
   }
 }
+
+// The gap is written before and after each path, each approved name and each word of a title.
+fn table_with(gap: Char) -> Text {
+  files = "{gap}a.c{gap}\n{gap}lib/{gap}\n{gap}./lib/b.c{gap}\n"
+  title = "A{gap}\n {gap}and{gap}\n {gap}B{gap}with{gap}X\n {gap}exception{gap}"
+  copyright = "Files: *.c\nLicense: {gap}A{gap}\n\nFiles: lib/*\nLicense: {title}\n Text"
+  list = policy.parse("{gap}A{gap}\n{gap}# and no other\n")
+  release = release_of(files, copyright)
+  render(release, audit.audit(release, list))
+}
+
+test "any character that looks blank counts as a space in a name or around a path" {
+  expected = """
+    file,stanza_line,license,approved,terms,needs_review
+    a.c,1,A,yes,,no
+    lib/b.c,4,A and B with X exception,no,,yes
+
+    """
+
+  for code in 0..0x10000 {
+    gap = Char.of(u32(code)) else continue
+    if gap is '\n' | '\r' or not "{gap}".is_blank() { continue }
+    expect (gap, table_with(gap)) == (gap, expected)
+  }
+}
