@@ -48,7 +48,9 @@
 - Paths and patterns are case-sensitive. A leading `./` or `/`, a doubled slash and the spaces
   around a path are ignored. Brackets are literal, and a folder's name doesn't cover its files.
 - Lines of the file list that end in `/` are folders, and are skipped. A list is refused if it names
-  no file, or has a path with `..`, in quotes, or with a NUL or a carriage return in it.
+  no file, or has a path with `..`, in quotes, or with a NUL, a carriage return or a byte-order
+  mark inside it.
+- Around a path and in a license's title, any character that looks blank counts as a space.
 - A removed file is listed, and needs no review.
 - With no accepted release, wording is compared with nothing, so a first review goes by names alone.
 - `accept` replaces only a record, and not one with another Upstream-Name. After a package is

@@ -1,5 +1,6 @@
 // The vendor's file list, and the wildcard patterns that are matched against it.
 import glob
+import ./blanks
 import ./stanzas { Malformed }
 
 // Gives a path one spelling, so that "./lib//a.c" can't slip past the stanza for "lib/*".
@@ -10,7 +11,10 @@ fn normalized(path: Str) -> Text {
 // Such a line would miss its own stanza, and yet match "Files: *".
 fn flaw(line: Str) -> Str? {
   if line.split('/').has("..") { return "a path can't go through \"..\"" }
-  if line.has('\u{0}') or line.has('\r') { return "expected one path on each line" }
+  if line.has('\u{0}') or line.has('\r') or line.contains("\u{feff}") {
+    return "expected one path on each line"
+  }
+
   if line.starts_with("\"") and line.ends_with("\"") {
     return "expected a path without quotes (git adds them unless core.quotePath is off)"
   }
@@ -38,9 +42,9 @@ pub fn parse_list(list: Str) -> List<Text> {
   // No line that names a file is passed over.
   claim if succeeds {
     every line in list.lines() {
-      line.trim().ends_with("/")
-        or normalized(line.trim()).is_empty()
-        or result.has(normalized(line.trim()))
+      blanks.trim(line).ends_with("/")
+        or normalized(blanks.trim(line)).is_empty()
+        or result.has(normalized(blanks.trim(line)))
     }
   }
 
@@ -48,12 +52,12 @@ pub fn parse_list(list: Str) -> List<Text> {
   lines = list.lines()
   for index, line in lines {
     invariant every seen in lines[..index] {
-      seen.trim().ends_with("/")
-        or normalized(seen.trim()).is_empty()
-        or paths.has(normalized(seen.trim()))
+      blanks.trim(seen).ends_with("/")
+        or normalized(blanks.trim(seen)).is_empty()
+        or paths.has(normalized(blanks.trim(seen)))
     }
 
-    written = line.trim()
+    written = blanks.trim(line)
     if flaw(written) is some(message) { fail Malformed { line: index + 1, message } }
     path = normalized(written)
     if not path.is_empty() and not written.ends_with("/") { paths.push(path) }

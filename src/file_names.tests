@@ -13,9 +13,9 @@ test "a list that's empty or climbs out of a folder is refused" {
 }
 
 test "a list that's quoted, or isn't split into lines, is refused" {
-  expect parse_list(each(`"lib/caf\303\251.c"`, "a\u{0}lib/b\u{0}", "a\rlib/b")) fails Malformed {
-    ..,
-  }
+  expect parse_list(
+    each(`"lib/caf\303\251.c"`, "a\u{0}lib/b\u{0}", "a\rlib/b", "a\u{feff}lib/b")
+  ) fails Malformed { .. }
 }
 
 test "a path may have a quote at one end" {

@@ -1,4 +1,5 @@
 // License names, and the expressions that join them with "and" and "or".
+import ./blanks
 
 // Two names stand for the same license if their keys are equal.
 pub data Name { written: Text, key: Text }
@@ -26,7 +27,7 @@ fn without_zero_version(word: Str) -> Text {
 
 // Makes each comma and parenthesis a word of its own.
 pub fn spaced_out(text: Str) -> Text {
-  text.replace(",", " , ").replace("(", " ( ").replace(")", " ) ")
+  blanks.to_spaces(text).replace(",", " , ").replace("(", " ( ").replace(")", " ) ")
 }
 
 // Returns none if the text is empty, or isn't an expression.

@@ -1,4 +1,5 @@
 // What one stanza says about the files that it covers.
+import ./blanks
 import ./license_keys { LicenseKey }
 import ./licenses { Expression, Name }
 import ./policy { Policy }
@@ -159,7 +160,10 @@ pub fn Terms.read(stanza: Stanza) -> Terms {
 fn split_license(field: Field) -> (Text, Text) {
   text_start = folded_title_lines(field)
   title = ([field.first_line] + field.more_lines[..text_start]).join(" ")
-  (collapse_spaces(title), field.more_lines[text_start..].join("\n").trim_chars("\n"))
+  (
+    collapse_spaces(blanks.to_spaces(title)),
+    field.more_lines[text_start..].join("\n").trim_chars("\n"),
+  )
 }
 
 // The format ends the title at the first line break. But if a vendor folds "and Proprietary" onto
