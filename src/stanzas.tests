@@ -30,3 +30,8 @@ test "two stanzas that were run together are refused" {
 test "repeated comments are joined" {
   expect parse("Comment: a\nFiles: *\nComment: b\n c")[0].fields["comment"].text() == "a\nb\nc"
 }
+
+test "a stanza that's set off by bare carriage returns isn't taken for wording" {
+  document = "Files: *\nLicense: MIT\n Text\r\rFiles: lib/*\rLicense: Closed\r"
+  expect parse(document) fails Malformed { line: 3, .. }
+}
