@@ -35,3 +35,24 @@ test "a stanza that's set off by bare carriage returns isn't taken for wording" 
   document = "Files: *\nLicense: MIT\n Text\r\rFiles: lib/*\rLicense: Closed\r"
   expect parse(document) fails Malformed { line: 3, .. }
 }
+
+table Ending | text: Str {
+  lf         | "\n"
+  cr_lf      | "\r\n"
+  cr_cr_lf   | "\r\r\n"
+  cr         | "\r"
+}
+
+test "whatever ends each line, a document is refused or has the fields that an editor shows" (
+  endings: [Ending; 8],
+) {
+  lines = ["Files: *", "License: A", " Text", "", "# Note", "Files: b", "License: B", " More"]
+  document = List.filled_by(lines.size, at => lines[at] + endings[at].text).join("")
+  stanzas = parse(document) catch _ {
+    expect endings[..7].has(:cr)
+    return
+  }
+
+  expect stanzas.map(stanza => stanza.fields.values().map(field => field.text()).join("|"))
+    == ["*|A\nText", "b|B\nMore"]
+}
