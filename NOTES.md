@@ -44,7 +44,8 @@
 - The notice is marked DRAFT if the release isn't all approved.
 - The header is optional. Its license covers no file.
 - A document is refused if it has a line that's no field, a repeated field other than Comment, an
-  empty Files field, or a backslash in a pattern before anything but `*`, `?` or a backslash.
+  empty Files field, a carriage return inside a line, or a backslash in a pattern before anything
+  but `*`, `?` or a backslash. A line that begins with `#` is a comment, and isn't compared.
 - Paths and patterns are case-sensitive. A leading `./` or `/`, a doubled slash and the spaces
   around a path are ignored. Brackets are literal, and a folder's name doesn't cover its files.
 - Lines of the file list that end in `/` are folders, and are skipped. A list is refused if it names

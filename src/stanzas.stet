@@ -18,6 +18,10 @@ pub fn parse(document: Str) -> List<Stanza> {
   var stanzas = List<Stanza>(), open_field: Text? = none
   for index, line in document.lines() {
     line_number = index + 1
+    if line.trim_end().has('\r') {
+      fail Malformed { line: line_number, message: "expected LF or CR LF, but found a bare CR" }
+    }
+
     if line.starts_with("#") { continue }
     if line.is_blank() {
       open_field = none
