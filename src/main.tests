@@ -296,3 +296,18 @@ test "a byte-order mark from a second list doesn't take a file out of its stanza
     expect review_command().stdout.starts_with("3 files: 2 not approved")
   })
 }
+
+test "a stanza whose Files field is misspelled needs review" with scenarios {
+  with_tool(() => {
+    write_file("copyright", copyright + "\n\nFile: src/b.c\nLicense: MIT and Closed")
+    expect review_command().exit_code == 1
+  })
+}
+
+test "a header's license is held to the list, though it has no Format field" with scenarios {
+  with_tool(() => {
+    header = "Source: https://example.org\nLicense: MIT and Closed"
+    write_file("copyright", header + "\n\nFiles: *\nLicense: MIT\n Text")
+    expect run_command(accept_command).exit_code == 1
+  })
+}
