@@ -44,3 +44,30 @@ test "an accepted stray stanza comes up again if its holders or notes change" {
 test "the text of the header's license isn't a stray" {
   expect kinds("a", "Format: 1.0\nLicense: ISC\n\n{everything}License: ISC\n Text").is_empty()
 }
+
+// Fields that no license's text has.
+table Foreign | line: Str {
+  file        | "File: a"
+  path        | "Path: a"
+  holder      | "Copyright: Bo"
+  format      | "Format: 1.0"
+  old_format  | "Format-Specification: dep5"
+  name        | "Upstream-Name: inner"
+  contact     | "Upstream-Contact: Bo"
+  source      | "Source: https://example.org"
+}
+
+test "a stanza that's more than a license's text is the header or a loose end" (
+  first: Foreign,
+  others: List<Foreign>,
+  has_text: Bool,
+) {
+  fields = Foreign.all.filter(field => field == first or others.has(field))
+  for title in ["MIT", "MIT and Closed", "Closed"] {
+    stanza = fields.map(field => "{field.line}\n").join("")
+      + "License: {title}\n{if has_text { " Pay us.\n" } else { "" }}\n"
+    expect release_of("a", stanza + everything).document.header.license_title == title
+    expect kinds("a", everything + stanza) == [:stray_stanza]
+    expect kinds("a", "Format: 1.0\n\n" + stanza + everything) == [:stray_stanza]
+  }
+}
