@@ -43,6 +43,8 @@
 - From a choice, the notice uses the first approved option, and prints the texts of all the options.
 - The notice is marked DRAFT if the release isn't all approved.
 - The header is optional. Its license covers no file.
+- A stanza with no Files field is just a license's text only if its fields are License, Comment and
+  the likes of License-Reference. Any other is the header if it comes first, or else a loose end.
 - A document is refused if it has a line that's no field, a repeated field other than Comment, an
   empty Files field, a carriage return inside a line, or a backslash in a pattern before anything
   but `*`, `?` or a backslash. A line that begins with `#` is a comment, and isn't compared.

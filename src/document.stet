@@ -31,7 +31,7 @@ pub fn parse(text: Str) -> Document {
       }
 
       document.stanzas.push(terms)
-    } else if index == 0 and is_header(stanza) {
+    } else if index == 0 and not terms.is_license_text {
       document.header = terms
     } else {
       document.definitions.push(terms)
@@ -51,10 +51,6 @@ fn with_wordings(take document: Document) -> Document {
 
   proof same_texts_apply(document, bare)
   document
-}
-
-fn is_header(first: Stanza) -> Bool {
-  first.fields.has("format") or first.fields.has("upstream-name") or not first.fields.has("license")
 }
 
 fn read_patterns(field: Str, line: Int) -> List<Pattern> {

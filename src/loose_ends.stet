@@ -49,9 +49,9 @@ fn stray_stanzas(document: Document) -> List<LooseEnd> {
   names = document.header.names() + document.stanzas.flat_map(stanza => stanza.names())
   used_keys = Set.of(names.flat_map(name => glossary.related_keys(name)))
 
-  // One with a Copyright field is probably a Files stanza whose Files field is misspelled.
+  // One with other fields is probably a second header, or has a misspelled Files field.
   strays = document.definitions.filter(terms => {
-    not terms.copyright.is_empty() or not terms.names().any(name => used_keys.has(name.key))
+    not terms.is_license_text or not terms.names().any(name => used_keys.has(name.key))
   })
 
   strays.map(terms => LooseEnd {

@@ -24,7 +24,8 @@ test "a license with no wording is found once" {
 test "a stanza that applies to nothing is found" {
   stray = each("File: a\nCopyright: Bo\nLicense: MIT", "License: Closed\n Pay us.", "Comment: No")
   expect kinds("a", everything + stray) == [:stray_stanza]
-  expect kinds("a", everything + "License: MIT\n More text").is_empty()
+  notes = each("", "\nComment: See above", "\nLicense-Reference: COPYING")
+  expect kinds("a", everything + "License: MIT\n More text" + notes).is_empty()
 }
 
 test "a loose end that was accepted comes up again only if it changes" {

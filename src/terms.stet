@@ -24,6 +24,7 @@ pub type Terms {
   pub readonly copyright: Text,
   pub readonly holders: Text,  // the copyright without its years
   pub readonly other_fields: Text,
+  pub readonly is_license_text: Bool,  // it has a License field, and nothing else but notes on that
   pub wordings: List<Frozen<Wording>> = [],  // from the whole document, sorted by fingerprint
   pub unworded: List<Name> = [],  // the licenses that it names, and that have no text anywhere
 }
@@ -154,7 +155,13 @@ pub fn Terms.read(stanza: Stanza) -> Terms {
     copyright,
     holders: without_years(copyright),
     other_fields: other_fields(stanza),
+    is_license_text: field is not none and stanza.fields.all((name, _) => is_about_license(name)),
   }
+}
+
+// Some vendors add a field such as License-Reference.
+fn is_about_license(field_name: Str) -> Bool {
+  field_name.cut('-').0 is "license" | "licence" | "comment"
 }
 
 fn split_license(field: Field) -> (Text, Text) {
