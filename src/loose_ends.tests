@@ -72,3 +72,12 @@ test "a stanza that's more than a license's text is the header or a loose end" (
     expect kinds("a", "Format: 1.0\n\n" + stanza + everything) == [:stray_stanza]
   }
 }
+
+test "the header's license needs a text too" {
+  expect kinds("a", "Format: 1.0\nLicense: ISC\n\n" + everything) == [:no_wording("ISC")]
+}
+
+test "the text of an exception isn't the text of its license" {
+  copyright = "Files: *\nLicense: GPL-2 with Font exception\n\nLicense: Font exception\n Extra"
+  expect kinds("a", copyright) == [:no_wording("GPL-2 with Font exception")]
+}
