@@ -161,3 +161,32 @@ test "each stanza's wordings agree with a model" (body: Paragraphs, header: Para
   expect sources_of(parsed.header) == model_sources(all, body.size)
   expect parsed.stanzas.map(sources_of) == with_files.map(at => model_sources(all, at))
 }
+
+// Whether one of the stanza's texts is for the license itself, and not only for its exception.
+fn is_spelled_out(name: Str, all: [Paragraph], at: Int) -> Bool {
+  model_sources(all, at).any(source => {
+    all[source].title.names.any(titled => titled == name or titled == parts_of(name).get(1))
+  })
+}
+
+test "a license that's in use and has no text is always a loose end" (
+  body: Paragraphs,
+  header: Paragraph,
+) {
+  all = body + [header]
+  var text = "Format: 1.0\n" + header.license_field(body.size), files = "uncovered"
+  for position, paragraph in body {
+    text.add(if paragraph.has_files { "\nFiles: {position}\n" } else { "\n" })
+    text.add(paragraph.license_field(position))
+    files.add(" {position}")
+  }
+
+  reported = audit.audit(release_of(files, text), policy.parse("")).loose_ends
+    .filter_map(end => if end.kind is :no_wording(name) { name.lower_ascii() } else { none })
+  for position, paragraph in all {
+    if not paragraph.has_files and position < body.size { continue }
+    for name in paragraph.title.names {
+      expect is_spelled_out(name, all, position) or reported.has(name.lower_ascii())
+    }
+  }
+}
