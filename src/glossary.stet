@@ -190,10 +190,16 @@ fn Glossary.wordings_by_name(self, name: Name, terms: Terms) -> List<Frozen<Word
 }
 
 fn Glossary.lacks_text(self, name: Name, terms: Terms) -> Bool {
-  terms.text.is_empty()
-    and not related_keys(name).any(key => @defined.has(key))
-    and not @inline_texts.has(:named(name.key))
-    and not @inline_texts.has(terms.license_key)
+  if not terms.text.is_empty()
+      or @inline_texts.has(:named(name.key))
+      or @inline_texts.has(terms.license_key) {
+    return false
+  }
+
+  // The first two keys are for the license itself. An exception's text can't stand in for that.
+  keys = related_keys(name)
+  has_base = keys.first_items(2).any(key => @defined.has(key) or @inline_texts.has(:named(key)))
+  not has_base or not keys.any(key => @defined.has(key))
 }
 
 // Sorts the wordings, and drops the repeats.

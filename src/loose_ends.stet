@@ -3,7 +3,7 @@
 import ./audit { Release }
 import ./document { Document }
 import ./glossary
-import ./terms { collapse_spaces }
+import ./terms { Terms, collapse_spaces }
 
 pub type Kind =
   | idle_pattern(Text)  // It matches no file, or later stanzas take all that it matches.
@@ -24,7 +24,7 @@ pub fn new_since(accepted: Release?, release: Release) -> List<LooseEnd> {
 }
 
 fn find(release: Release) -> List<LooseEnd> {
-  var ends = stray_stanzas(release.document), unworded = Set<Text>()
+  var ends = stray_stanzas(release.document)
   governed = release.paths.group_by(path => release.document.governor(path))
   for entry in release.document.coverage.entries {
     if entry.pattern.matches_any(governed.get(entry.stanza) else []) { continue }
@@ -33,16 +33,21 @@ fn find(release: Release) -> List<LooseEnd> {
     ends.push(LooseEnd { line: terms.line, kind, subject: "{terms.license_key}" })
   }
 
+  var missing = missing_texts(release.document.header)
   for index, terms in release.document.stanzas {
-    for name in terms.unworded {
-      if governed.has(index) and not unworded.has(name.key) {
-        unworded.add(name.key)
-        ends.push(LooseEnd { line: terms.line, kind: :no_wording(name.written), subject: name.key })
-      }
-    }
+    if governed.has(index) { missing.append(missing_texts(terms)) }
   }
 
+  for _, alike in missing.group_by(end => copy end.subject) { ends.push(alike[0]) }
   ends.sorted_by(end => end.line)
+}
+
+fn missing_texts(terms: Terms) -> List<LooseEnd> {
+  terms.unworded.map(name => LooseEnd {
+    line: terms.line,
+    kind: :no_wording(name.written),
+    subject: name.key,
+  })
 }
 
 fn stray_stanzas(document: Document) -> List<LooseEnd> {

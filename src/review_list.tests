@@ -126,6 +126,11 @@ test "the header's terms are tested and compared too" {
       - The stanza's notes changed:
           disclaimer: Fit for [-all-]\{+none+}
 
+    Loose ends in the copyright document
+    ====================================
+
+      - Stanza at line 1: the document has no text for Closed.
+
     """)
 }
 
