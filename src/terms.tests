@@ -77,6 +77,10 @@ test "years, folding and the order of options aren't differences" {
   expect differences_after("A or B", "b or a") == no_differences
 }
 
+test "a new year isn't a difference in a range with spaces or a long dash" {
+  expect differences_after("2020", each("2020 - 2027", "2020–2027")) == no_differences
+}
+
 test "a line that's added to a text is a change, whatever it begins with" {
   line = each("# Not for banks", ". Not for banks", "..", "Files: b", "2027", "\t-")
   expect differences_after("use it.", "use it.\n {line}").wording
