@@ -81,6 +81,31 @@ test "a new year isn't a difference in a range with spaces or a long dash" {
   expect differences_after("2020", each("2020 - 2027", "2020–2027")) == no_differences
 }
 
+type Year = Int where 1900 <= it <= 2099
+
+// The ways in which vendors write years. A and B stand for them.
+const year_forms: [Str] = [
+  "A", "A.", "A+", "(A)", "(A-B).", "A, B", "A-", "A-B", "A - B", "A–B", "A — B", "A-present",
+]
+
+fn holders_of(mark: Str, form: Str, years: (Year, Year), holder: Str) -> Text {
+  written = form.replace("A", "{years.0}").replace("B", "{years.1}")
+  terms_of("Copyright: {mark}{written} {holder}\n {holder} {written}").holders
+}
+
+test "however the years are written, only the holder counts" (
+  before: (Year, Year),
+  after: (Year, Year),
+) {
+  for mark in ["", "©", "© ", "(c)", "Copyright (C)"] {
+    for form in year_forms {
+      expect (form, holders_of(mark, form, after, "Ann"))
+        == (form, holders_of(mark, "A", before, "Ann"))
+      expect holders_of(mark, form, before, "Ann") != holders_of(mark, form, before, "Bo")
+    }
+  }
+}
+
 test "a line that's added to a text is a change, whatever it begins with" {
   line = each("# Not for banks", ". Not for banks", "..", "Files: b", "2027", "\t-")
   expect differences_after("use it.", "use it.\n {line}").wording
