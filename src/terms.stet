@@ -227,16 +227,19 @@ fn is_joining_word(word: Str) -> Bool { word is "and" | "or" | "with" | "and/or"
 fn is_separator(word: Str) -> Bool { is_joining_word(word) or word is "(" | ")" }
 
 fn without_years(copyright: Str) -> Text {
-  spaced = copyright.replace(",", " ")
-  spaced.words().filter(word => not is_years(word)).join(" ")
+  var spaced = copyright.replace(",", " ").replace("–", "-").replace("—", "-")
+  for mark in ["©", "(c)", "(C)"] { spaced = spaced.replace(mark, "{mark} ") }
+  spaced.words().filter(word => word != "-" and not is_years(word)).join(" ")
 }
 
-// As in 2026, 2019-2026, 1998-99 and 2020-.
+// As in 2026, (2019-2026), 1998-99, 2020-, 2020+ and 2020-present.
 fn is_years(word: Str) -> Bool {
-  (first, last) = word.trim_suffix(".").cut('-')
-  is_year(first)
-    and (last is none or last is some(end) and (is_year(end) or end.size <= 2 and is_digits(end)))
+  (first, last) = word.trim_prefix("(").trim_end_chars(year_endings).cut('-')
+  end = last else return is_year(first)
+  is_year(first) and (is_year(end) or end == "present" or end.size <= 2 and is_digits(end))
 }
+
+const year_endings = ascii_set(".)+")
 
 fn is_year(word: Str) -> Bool { word.size == 4 and word.to_u64() is some(1900..=2099) }
 fn is_digits(word: Str) -> Bool { word.bytes.all(byte => byte.is_digit()) }
