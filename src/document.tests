@@ -28,3 +28,9 @@ test "only the first stanza names the package, and in any case" {
   expect not document.is_other_package(parse(each("Upstream-Name: DEMO", "Format: 1.0")))
   expect document.is_other_package(parse("Upstream-Name: zlib"))
 }
+
+test "an empty Upstream-Name names no package" {
+  unnamed = parse("Upstream-Name:" + each("", " ", "\n ."))
+  expect unnamed.package_title() == "an unnamed package"
+  expect not unnamed.is_other_package(parse("Upstream-Name: demo"))
+}
