@@ -19,9 +19,10 @@ pub fn parse(text: Str) -> Document {
 
   var document = Document { header: Terms.read(Stanza { line: 1 }) }
   for index, stanza in stanzas.parse(text) {
-    if index == 0 {
-      document.package_name =
-        stanza.fields.get("upstream-name").map(field => collapse_spaces(field.text()))
+    if index == 0
+        and stanza.fields.get("upstream-name") is some(name)
+        and not name.text().is_empty() {
+      document.package_name = collapse_spaces(name.text())
     }
 
     terms = Terms.read(stanza)
