@@ -1,0 +1,45 @@
+#!/bin/sh
+# Audits large packages in the shapes that could make the work grow faster than the input.
+set -eu
+
+# Each run takes a second or two. One that tries every pair of something takes minutes.
+ulimit -t 20
+
+printf 'MIT\n' > approved
+
+# Writes the file list and the document of a package whose modules are in the folder $1, and whose
+# license says $2. $pattern is a stanza's pattern, and $texts says where the license's text is.
+write_release() {
+  awk -v top="$1" -v modules="$modules" 'BEGIN {
+    for (i = 0; i < 10 * modules; i++) printf "%s/m%d/src/f%d.c\n", top, i % modules, i
+  }' > files
+  awk -v top="$1" -v verb="$2" -v modules="$modules" -v pattern="$pattern" -v texts="$texts" 'BEGIN {
+    for (i = 0; i < (texts == "once" ? 500 : 40); i++) text = text " Clause " i " is about use.\n"
+    text = text " You " verb " use it.\n"
+    sub("TOP", top, pattern)
+    for (i = 0; i < modules; i++) {
+      printf "Files: " pattern "\nCopyright: Acme\nLicense: MIT\n", i
+      printf "%s\n", texts == "repeated" ? "\nLicense: MIT\n" text : ""
+    }
+    if (texts == "once") printf "License: MIT\n%s", text
+  }' > copyright
+}
+
+# Accepts a release, and reviews the next, which has moved to the folder $1 and is reworded.
+check() {
+  echo "$modules modules, pattern $pattern, texts $texts, now in $1"
+  inputs='--files files --copyright copyright --approved approved --accepted record'
+  write_release old can
+  "$PROGRAM" accept $inputs > out
+  write_release "$1" may
+  code=0
+  "$PROGRAM" review $inputs --out reports > out || code=$?
+  [ "$code" = 1 ]
+  [ "$(grep -c ',MIT,yes,.*,yes$' reports/files.csv)" = $((10 * modules)) ]
+  if grep -q 'Loose ends' reports/review.txt; then exit 1; fi
+}
+
+modules=20000
+pattern='*/m%d/*' texts=once; check old
+pattern='TOP/m%d/*' texts=repeated; check old
+pattern='TOP/m%d/*' texts=once; check new
