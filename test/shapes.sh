@@ -19,7 +19,9 @@ write_release() {
     sub("TOP", top, pattern)
     for (i = 0; i < modules; i++) {
       printf "Files: " pattern "\nCopyright: Acme\nLicense: MIT\n", i
-      printf "%s\n", texts == "repeated" ? "\nLicense: MIT\n" text : ""
+      if (texts != "once") printf "\nLicense: MIT\n%s", text
+      if (texts == "distinct") printf " Copyright holder %d\n", i
+      print ""
     }
     if (texts == "once") printf "License: MIT\n%s", text
   }' > copyright
@@ -39,7 +41,20 @@ check() {
   if grep -q 'Loose ends' reports/review.txt; then exit 1; fi
 }
 
-modules=20000
-pattern='*/m%d/*' texts=once; check old
-pattern='TOP/m%d/*' texts=repeated; check old
-pattern='TOP/m%d/*' texts=once; check new
+for pattern in 'TOP/m%d/*' '*/m%d/src/*.c'; do
+  for texts in once repeated distinct; do
+    # Every stanza takes in all of the distinct texts, so there the notice itself grows faster.
+    if [ "$texts" = distinct ]; then modules=1000; else modules=20000; fi
+    check old
+    check new
+  done
+done
+
+# One stanza has all of the patterns.
+awk 'BEGIN { for (i = 0; i < 200000; i++) printf "lib/m%d/f%d.c\n", i % 20000, i }' > files
+awk 'BEGIN {
+  print "Files:"
+  for (i = 0; i < 20000; i++) printf " */m%d/*\n", i
+  print "License: MIT\n Text"
+}' > copyright
+"$PROGRAM" review --files files --copyright copyright --approved approved --out reports
