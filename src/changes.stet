@@ -1,6 +1,7 @@
 // How a file's terms compare with those in the last accepted release.
 import ./audit { Release }
-import ./terms { Terms }
+import ./license_keys { LicenseKey }
+import ./terms { Digest, Terms }
 
 // Where a file stood in the accepted release. A stanza is an index into that release's document.
 pub type Past = absent | present(stanza: Size?)
@@ -19,21 +20,38 @@ pub type Baseline {
   paths: Set<Text>,
 
   // The stanzas that governed a file. Nobody has accepted the terms of any other.
-  stanzas_in_use: List<Size>,
+  in_use: Map<Digest, List<Size>>,
+
+  // The first of them for each license, and for each license with its wordings.
+  first_by_license: Map<LicenseKey, Size>,
+  first_by_wording: Map<(LicenseKey, List<u64>), Size>,
 }
   claim every path: Text { @paths.has(path) == @release.paths.has(path) }
-  claim every index in @stanzas_in_use {
-    any path in @release.paths { @release.document.governor(path) == index }
+  claim every _, stanzas in @in_use {
+    every index in stanzas {
+      any path in @release.paths { @release.document.governor(path) == index }
+    }
   }
   claim every path in @release.paths {
-    if @release.document.governor(path) is some(index) { @stanzas_in_use.has(index) }
+    if @release.document.governor(path) is some(index)
+        and @release.document.stanzas.get(index) is some(terms) {
+      @in_use.get(terms.digest()) is some(stanzas) and stanzas.has(index)
+    }
   }
 
 pub fn Baseline.new(take release: Release) -> Baseline {
   claim identical(result.release, old release)
 
-  stanzas_in_use = Set.of(release.paths.filter_map(path => release.document.governor(path))).keys()
-  Baseline { paths: Set.of(release.paths), stanzas_in_use, release }
+  governors = Set.of(release.paths.filter_map(path => release.document.governor(path))).keys()
+  in_use = governors.group_by(index => release.document.stanzas[index].digest())
+  var first_by_license = Map<LicenseKey, Size>()
+  var first_by_wording = Map<(LicenseKey, List<u64>), Size>()
+  for digest, stanzas in in_use {
+    _ = first_by_license.get_or_insert(digest.license_key, stanzas[0])
+    _ = first_by_wording.get_or_insert((digest.license_key, digest.checksums), stanzas[0])
+  }
+
+  Baseline { paths: Set.of(release.paths), in_use, first_by_license, first_by_wording, release }
 }
 
 pub fn Baseline.terms(self, stanza: Size) -> read Terms { @release.document.stanzas[stanza] }
@@ -83,16 +101,20 @@ pub fn Baseline.change(self, past: Past, now: Terms?) -> Change {
     (:present(some(before)), some(terms)) if @terms(before).is_same(terms) => :unchanged
     (:present(before), _) => :changed(before)
     (:absent, none) => :added
-    (:absent, some(terms)) if @stanzas_in_use.any(known => @terms(known).is_same(terms)) => :added
+    (:absent, some(terms)) if @has_terms(terms) => :added
     (:absent, some(_)) => :added_on_new_terms
   }
+}
+
+fn Baseline.has_terms(self, terms: Terms) -> Bool {
+  @in_use.get(terms.digest()) is some(alike) and alike.any(known => @terms(known).is_same(terms))
 }
 
 // The accepted stanza that new terms are best explained against: one with the same license, and if
 // possible the same wording.
 pub fn Baseline.nearest_stanza(self, terms: Terms) -> Size? {
-  alike = @stanzas_in_use.filter(known => @terms(known).license_key == terms.license_key)
-  alike.first_where(known => @terms(known).has_wording_of(terms)) else alike.first()
+  Digest { license_key, checksums, .. } = terms.digest()
+  @first_by_wording.get((license_key, checksums)) else @first_by_license.get(terms.license_key)
 }
 
 pub fn Baseline.removed_paths(self, release: Release) -> List<Text> {

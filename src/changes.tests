@@ -49,3 +49,12 @@ test "removed files are found" {
   expect Baseline.new(release_of("a b u", accepted)).removed_paths(release_of("b c", ""))
     == ["a", "u"]
 }
+
+test "new terms are explained against the same wording if there is one, or else the same license" {
+  stanzas =
+    "Files: a\nLicense: ISC\n Two\n\nFiles: b\nLicense: MIT\n One\n\nFiles: c\nLicense: MIT\n Two"
+  baseline = Baseline.new(release_of("a b c", stanzas))
+  (license, nearest) = each(("MIT\n Two", some(2)), ("MIT\n Three", some(1)), ("Zlib\n Two", none))
+  now = release_of("d", "Files: d\nCopyright: Bo\nLicense: {license}").document.stanzas[0]
+  expect baseline.nearest_stanza(now) == nearest
+}

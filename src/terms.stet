@@ -1,4 +1,5 @@
 // What one stanza says about the files that it covers.
+import xxh
 import ./blanks
 import ./license_keys { LicenseKey }
 import ./licenses { Expression, Name }
@@ -42,7 +43,8 @@ pub type Wording {
   // No change to a text is hidden by its fingerprint, other than one of spacing.
   claim @fingerprint.words == words_of(@text)
 
-pub data Fingerprint { license: Text, words: Text }
+// The checksum is of the words. It comes first, so that two long texts are told apart at once.
+pub data Fingerprint { checksum: u64, license: Text, words: Text }
 
 // Borrows the texts, which may be long.
 pub fn Fingerprint.sort_key(self) -> (Str, Str) { (@license, @words) }
@@ -52,11 +54,12 @@ pub spec fn words_of(text: [u8]) -> [u8] { text.word_list().join(" ") }
 pub fn Wording.new(source: Terms, text: Str) -> Wording {
   claim result.text == text
 
+  words = collapse_spaces(text)
   Wording {
     title: source.license_title,
     license_key: source.license_key,
     text,
-    fingerprint: Fingerprint { license: "{source.license_key}", words: collapse_spaces(text) },
+    fingerprint: Fingerprint { checksum: xxh.xxh64(words), license: "{source.license_key}", words },
   }
 }
 
@@ -106,14 +109,23 @@ pub fn Terms.is_same(self, other: Terms) -> Bool {
     }
   }
 
-  // The first two tests are only for speed.
-  @holders == other.holders
-    and @license_key == other.license_key
-    and @differences(other)
-      == Differences { license: false, wording: false, holders: false, other_fields: false }
+  @differences(other)
+    == Differences { license: false, wording: false, holders: false, other_fields: false }
 }
 
-pub fn Terms.has_wording_of(self, other: Terms) -> Bool {
+// A short key to look terms up by. Those that agree have the same one.
+pub data Digest { license_key: LicenseKey, checksums: List<u64>, holders: Text, notes: Text }
+
+pub fn Terms.digest(self) -> Digest {
+  Digest {
+    license_key: @license_key,
+    checksums: @wordings.map(wording => wording.fingerprint.checksum),
+    holders: @holders,
+    notes: collapse_spaces(@other_fields),
+  }
+}
+
+fn Terms.has_wording_of(self, other: Terms) -> Bool {
   if @wordings.size != other.wordings.size { return false }
   for i, wording in @wordings {
     if wording.fingerprint != other.wordings[i].fingerprint { return false }
