@@ -103,7 +103,9 @@ fn Glossary.define(edit self, definition: Terms) {
       }
     }
 
-    @defined.get_or_insert(name.key, []).push(defined)
+    // Some documents repeat a text after every stanza that uses it.
+    edit known = @defined.get_or_insert(name.key, [])
+    if not known.any(other => other.fingerprint == defined.fingerprint) { known.push(defined) }
   }
 }
 

@@ -202,10 +202,9 @@ fn has_text_for(terms: Terms, license_key: LicenseKey) -> Bool {
 }
 
 fn text_only_in(side: Terms, other: Terms, license_key: LicenseKey) -> Text {
-  own = side.wordings.filter(found => {
-    found.license_key == license_key
-      and not other.wordings.any(theirs => theirs.fingerprint == found.fingerprint)
-  })
+  own = side.wordings.filter(
+    found => found.license_key == license_key and not other.has_wording(found.fingerprint)
+  )
 
   own.map(found => copy found.text).join("\n")
 }

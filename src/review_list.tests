@@ -111,6 +111,17 @@ test "each other kind of change has its reason" {
   expect text.contains("[1] MIT\n    [-Text-]\n")
 }
 
+test "of a license's many texts, only the one that changed is shown" {
+  copyright = "Files: *\nLicense: MIT\n Own"
+    + ["C", "A", "D", "B"].map(word => "\n\nLicense: MIT\n {word} text").join("")
+  word = each("A", "B", "C", "D")
+  text = review_of(
+    release_of("a", copyright),
+    release_of("a", copyright.replace("{word} text", "{word} terms")),
+  )
+  expect text.ends_with("[1] MIT\n    {word} [-text-]\{+terms+}\n")
+}
+
 test "the header's terms are tested and compared too" {
   files = "\n\nFiles: *\nLicense: MIT\n Text"
   text = review_of(

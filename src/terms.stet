@@ -134,6 +134,11 @@ fn Terms.has_wording_of(self, other: Terms) -> Bool {
   true
 }
 
+pub fn Terms.has_wording(self, wanted: Fingerprint) -> Bool {
+  at = @wordings.partition_point(wording => wording.fingerprint.sort_key() < wanted.sort_key())
+  @wordings.get(at) is some(found) and found.fingerprint == wanted
+}
+
 pub fn Terms.names(self) -> List<Name> {
   claim result == @license.names()
 
