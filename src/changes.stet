@@ -35,7 +35,7 @@ pub type Baseline {
   claim every path in @release.paths {
     if @release.document.governor(path) is some(index)
         and @release.document.stanzas.get(index) is some(terms) {
-      @in_use.get(terms.digest()) is some(stanzas) and stanzas.has(index)
+      any digest, stanzas in @in_use { digest.is_of(terms) and stanzas.has(index) }
     }
   }
 
@@ -43,12 +43,28 @@ pub fn Baseline.new(take release: Release) -> Baseline {
   claim identical(result.release, old release)
 
   governors = Set.of(release.paths.filter_map(path => release.document.governor(path))).keys()
-  in_use = governors.group_by(index => release.document.stanzas[index].digest())
+  prove every index in governors {
+    any path in release.paths { release.document.governor(path) == index }
+  }
+
+  var in_use = Map<Digest, List<Size>>()
   var first_by_license = Map<LicenseKey, Size>()
   var first_by_wording = Map<(LicenseKey, List<u64>), Size>()
-  for digest, stanzas in in_use {
-    _ = first_by_license.get_or_insert(digest.license_key, stanzas[0])
-    _ = first_by_wording.get_or_insert((digest.license_key, digest.checksums), stanzas[0])
+  for done, index in governors {
+    invariant every _, stanzas in in_use {
+      every known in stanzas { governors.has(known) }
+    }
+
+    invariant every known in governors[..done] {
+      known < release.document.stanzas.size and any digest, stanzas in in_use {
+        digest.is_of(release.document.stanzas[known]) and stanzas.has(known)
+      }
+    }
+
+    digest = release.document.stanzas[index].digest()
+    in_use.get_or_insert(digest, []).push(index)
+    _ = first_by_license.get_or_insert(digest.license_key, index)
+    _ = first_by_wording.get_or_insert((digest.license_key, digest.checksums), index)
   }
 
   Baseline { paths: Set.of(release.paths), in_use, first_by_license, first_by_wording, release }
@@ -107,6 +123,8 @@ pub fn Baseline.change(self, past: Past, now: Terms?) -> Change {
 }
 
 fn Baseline.has_terms(self, terms: Terms) -> Bool {
+  claim result == any path in @release.paths { @release.gave(path, terms) }
+
   @in_use.get(terms.digest()) is some(alike) and alike.any(known => @terms(known).is_same(terms))
 }
 

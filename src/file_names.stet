@@ -76,7 +76,8 @@ pub fn parse_list(list: Str) -> List<Text> {
 // * matches any run of characters and ? matches one. Both match slashes and leading dots.
 pub data Pattern {
   text: Text,
-  prefix: List<u8>,  // the literal bytes that it begins with
+  prefix: List<u8>,   // the literal bytes that it begins with
+  names: List<Text>,  // the whole names of folders or files that it has after a wildcard
 }
 
 const special_characters = ascii_set(`*?\`)
@@ -94,19 +95,17 @@ pub fn Pattern.parse(written: Str) -> Pattern? {
   // One that names a folder keeps its slash and so matches no file, or "*/" would match them all.
   is_folder = written.ends_with("/") or written.ends_with("/.")
   text = if is_folder { normalized(written) + "/" } else { normalized(written) }
-  Pattern { prefix: copy text.bytes[..text.find_in(special_characters) else text.size], text }
+  prefix_size = text.find_in(special_characters) else text.size
+  names = text[prefix_size..].split('/')
+    .filter(part => not part.is_empty() and part.find_in(special_characters) is none)
+  Pattern { prefix: copy text.bytes[..prefix_size], names: names.map(name => Text(name)), text }
 }
 
+// The first two tests follow from the last. They're what the index of patterns relies on.
 pub fn Pattern.matches(self, path: Str) -> Bool {
-  path.bytes.starts_with(@prefix) and glob.matches_wildcard(@text, path)
+  path.bytes.starts_with(@prefix)
+    and @names.all(name => names_in(path).has(name))
+    and glob.matches_wildcard(@text, path)
 }
 
-pub fn Pattern.matches_any(self, sorted_paths: [Text]) -> Bool {
-  first = sorted_paths.partition_point(path => path.bytes < @prefix[..])
-  for path in sorted_paths[first..] {
-    if not path.bytes.starts_with(@prefix) { break }
-    if @matches(path) { return true }
-  }
-
-  false
-}
+pub fn names_in(path: Str) -> List<Str> { path.split('/').list() }

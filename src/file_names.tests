@@ -89,3 +89,26 @@ test "a pattern agrees with a model on every short path" (pieces: Pieces) {
     }
   }
 }
+
+// Slashes give a pattern names, which it's indexed by.
+table Part | text: Str {
+  a        | "a"
+  b        | "b"
+  any_run  | "*"
+  any_one  | "?"
+  starts   | "a*"
+  ends     | "*b"
+}
+
+type Parts = List<Part> where 1 <= it.size <= 4
+
+test "a pattern's prefix and names never rule out a path that it matches" (parts: Parts) {
+  written = parts.map(part => part.text).join("/")
+  names = ["a", "b", "ab"]
+  for size in 1..=5 {
+    for number in 0..names.size.pow(size) {
+      path = List.filled_by(size, at => names[number / names.size.pow(at) % names.size]).join("/")
+      expect (path, matches(written, path)) == (path, glob.matches_wildcard(written, path))
+    }
+  }
+}

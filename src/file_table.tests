@@ -24,6 +24,8 @@ table Glob   | text: Str {
   inner      | "lib/?.c"
   spanning   | "l*b.h"
   folder     | "lib"
+  any_folder | "*/x/*"
+  any_header | "*/b.h"
 }
 
 type Named = a | b | c

@@ -25,9 +25,14 @@ pub fn new_since(accepted: Release?, release: Release) -> List<LooseEnd> {
 
 fn find(release: Release) -> List<LooseEnd> {
   var ends = stray_stanzas(release.document)
-  governed = release.paths.group_by(path => release.document.governor(path))
-  for entry in release.document.coverage.entries {
-    if entry.pattern.matches_any(governed.get(entry.stanza) else []) { continue }
+  is_at_work = patterns_at_work(release)
+  var governing = Set<Size>()
+  for at, entry in release.document.coverage.entries {
+    if is_at_work[at] {
+      governing.add(entry.stanza)
+      continue
+    }
+
     terms = release.document.stanzas[entry.stanza]
     kind = Kind.idle_pattern(entry.pattern.text)
     ends.push(LooseEnd { line: terms.line, kind, subject: "{terms.license_key}" })
@@ -35,11 +40,28 @@ fn find(release: Release) -> List<LooseEnd> {
 
   var missing = missing_texts(release.document.header)
   for index, terms in release.document.stanzas {
-    if governed.has(index) { missing.append(missing_texts(terms)) }
+    if governing.has(index) { missing.append(missing_texts(terms)) }
   }
 
   for _, alike in missing.group_by(end => copy end.subject) { ends.push(alike[0]) }
   ends.sorted_by(end => end.line)
+}
+
+// For each pattern, whether it matches a file that its stanza governs.
+fn patterns_at_work(release: Release) -> List<Bool> {
+  coverage = release.document.coverage
+  var is_at_work = List.filled(coverage.entries.size, false)
+  for path in release.paths {
+    stanza = coverage.governor(path) else continue
+    for at in coverage.candidates(path) {
+      entry = coverage.entries[at]
+      if not is_at_work[at] and entry.stanza == stanza {
+        is_at_work[at] = entry.pattern.matches(path)
+      }
+    }
+  }
+
+  is_at_work
 }
 
 fn missing_texts(terms: Terms) -> List<LooseEnd> {

@@ -202,10 +202,10 @@ fn has_text_for(terms: Terms, license_key: LicenseKey) -> Bool {
 }
 
 fn text_only_in(side: Terms, other: Terms, license_key: LicenseKey) -> Text {
+  theirs = Set.of(other.wordings.map(found => found.fingerprint.sort_key()))
   own = side.wordings.filter(
-    found => found.license_key == license_key and not other.has_wording(found.fingerprint)
+    found => found.license_key == license_key and not theirs.has(found.fingerprint.sort_key())
   )
-
   own.map(found => copy found.text).join("\n")
 }
 

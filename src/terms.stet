@@ -116,7 +116,22 @@ pub fn Terms.is_same(self, other: Terms) -> Bool {
 // A short key to look terms up by. Those that agree have the same one.
 pub data Digest { license_key: LicenseKey, checksums: List<u64>, holders: Text, notes: Text }
 
+pub spec fn Digest.is_of(self, terms: Terms) -> Bool {
+  @license_key == terms.license_key
+    and @checksums.size == terms.wordings.size
+    and (every i in 0..@checksums.size { @checksums[i] == terms.wordings[i].fingerprint.checksum })
+    and @holders == terms.holders
+    and @notes == words_of(terms.other_fields)
+}
+
 pub fn Terms.digest(self) -> Digest {
+  claim result.is_of(self)
+  claim every digest: Digest {
+    every other: Terms {
+      if digest.is_of(other) and other.agrees_with(self) { digest == result }
+    }
+  }
+
   Digest {
     license_key: @license_key,
     checksums: @wordings.map(wording => wording.fingerprint.checksum),
@@ -132,11 +147,6 @@ fn Terms.has_wording_of(self, other: Terms) -> Bool {
   }
 
   true
-}
-
-pub fn Terms.has_wording(self, wanted: Fingerprint) -> Bool {
-  at = @wordings.partition_point(wording => wording.fingerprint.sort_key() < wanted.sort_key())
-  @wordings.get(at) is some(found) and found.fingerprint == wanted
 }
 
 pub fn Terms.names(self) -> List<Name> {
