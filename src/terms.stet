@@ -1,10 +1,10 @@
 // What one stanza says about the files that it covers.
 import xxh
-import ./blanks
+import ./license_field { LicenseField }
 import ./license_keys { LicenseKey }
 import ./licenses { Expression, Name }
 import ./policy { Policy }
-import ./stanzas { Field, Stanza }
+import ./stanzas { Stanza }
 
 pub type License = unstated | unreadable | stated(Expression)
 
@@ -156,11 +156,9 @@ pub fn Terms.names(self) -> List<Name> {
 }
 
 pub fn Terms.read(stanza: Stanza) -> Terms {
-  field = stanza.fields.get("license")
-  (license_title, text) = field.map(split_license) else (Text(), Text())
-  license = if field is some(written) and has_choice_in_prose(written) {
-    License.unreadable
-  } else if licenses.parse(license_title) is some(expression) {
+  written = stanza.fields.get("license").map(license_field.split) else LicenseField {}
+  LicenseField { title: license_title, expression: stated, text } = take written
+  license = if stated is some(expression) {
     License.stated(expression)
   } else if license_title.is_empty() and text.is_empty() {
     License.unstated
@@ -168,7 +166,7 @@ pub fn Terms.read(stanza: Stanza) -> Terms {
     License.unreadable
   }
 
-  copyright = stanza.fields.get("copyright").map(found => found.text()) else ""
+  copyright = stanza.fields.get("copyright").map(field => field.text()) else ""
   Terms {
     line: stanza.line,
     license,
@@ -182,7 +180,8 @@ pub fn Terms.read(stanza: Stanza) -> Terms {
     copyright,
     holders: without_years(copyright),
     other_fields: other_fields(stanza),
-    is_license_text: field is not none and stanza.fields.all((name, _) => is_about_license(name)),
+    is_license_text: stanza.fields.has("license")
+      and stanza.fields.all((name, _) => is_about_license(name)),
   }
 }
 
@@ -190,68 +189,6 @@ pub fn Terms.read(stanza: Stanza) -> Terms {
 fn is_about_license(field_name: Str) -> Bool {
   field_name.cut('-').0 is "license" | "licence" | "comment"
 }
-
-fn split_license(field: Field) -> (Text, Text) {
-  text_start = folded_title_lines(field)
-  title = ([field.first_line] + field.more_lines[..text_start]).join(" ")
-  (
-    collapse_spaces(blanks.to_spaces(title)),
-    field.more_lines[text_start..].join("\n").trim_chars("\n"),
-  )
-}
-
-// The format ends the title at the first line break. But if a vendor folds "and Proprietary" onto
-// the next line, it mustn't pass for wording. Returns how many folded lines belong to the title.
-fn folded_title_lines(field: Field) -> Size {
-  claim result <= field.more_lines.size
-
-  // What's left as wording never begins with a word that would have added a license or a condition.
-  claim if field.more_lines.get(result) is some(line) and title_words(line).first() is some(word) {
-    word is not "and" | "or" | "with" | "and/or" | ","
-  }
-
-  var title = title_words(field.first_line)
-  for count, line in field.more_lines {
-    words = title_words(line)
-    goes_on = (title.last() is some(end) and is_joining_word(end))
-      or (words.first() is some(start) and is_joining_word(start))
-      or (is_in_exception(title) and ends_exception(words))
-    if not goes_on { return count }
-    title.append(words)
-  }
-
-  field.more_lines.size
-}
-
-// As in "GPL-2+ with OpenSSL".
-fn is_in_exception(title: [Text]) -> Bool {
-  title.last_where(word => is_separator(word)) == "with"
-    and not title[title.size - 1].ends_with("exception")
-}
-
-// As in "exception, and Closed", but not "As a special exception, you may".
-fn ends_exception(line: [Text]) -> Bool {
-  end = line.find_where(word => is_separator(word)) else line.size
-  next = line[end..].first_where(word => word != ",")
-  line[..end].last() == "exception" and (next is none or next is some(word) and is_separator(word))
-}
-
-// A text that begins "With a subscription you may use GPL-3 or MIT" is joined to the title too, but
-// its "or" offers no choice. Only the name of an exception has several plain words in a row.
-fn has_choice_in_prose(field: Field) -> Bool {
-  words = title_words(field.more_lines[..folded_title_lines(field)].join(" "))
-  last_choice = words.find_last_where(word => word == "or") else return false
-  runs = words[..last_choice].split_where(word => is_separator(word))
-  runs.any(run => run.size > 1 and run.last() != "exception")
-}
-
-// Finds words as the reader of expressions does, so ",And(" begins with a comma.
-fn title_words(line: Str) -> List<Text> {
-  licenses.spaced_out(line).words().map(word => word.lower_ascii())
-}
-
-fn is_joining_word(word: Str) -> Bool { word is "and" | "or" | "with" | "and/or" | "," }
-fn is_separator(word: Str) -> Bool { is_joining_word(word) or word is "(" | ")" }
 
 fn without_years(copyright: Str) -> Text {
   var spaced = copyright.replace(",", " ").replace("–", "-").replace("—", "-")
