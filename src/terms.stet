@@ -43,6 +43,9 @@ pub type Wording {
   // No change to a text is hidden by its fingerprint, other than one of spacing.
   claim @fingerprint.words == words_of(@text)
 
+  // And its checksum never sets two texts apart that have the same words.
+  claim @fingerprint.checksum == xxh.xxh64(@fingerprint.words)
+
 // The checksum is of the words. It comes first, so that two long texts are told apart at once.
 pub data Fingerprint { checksum: u64, license: Text, words: Text }
 
