@@ -11,6 +11,28 @@
 - **May a release be accepted with unapproved files?** Taken as only if the reviewer says so. The
   files stay unapproved, and come up again at every review.
 
+In each of the cases below, a review can exit with 0 where the bank might want a look.
+- **Should an accepted loose end come up again when it gains files?** Taken as no. Say a proprietary
+  stanza's pattern governs nothing, because it's written `vendor/` or a later `Files: *` overrides
+  it. Once that's accepted, new files in vendor/ pass under `*`. The other way is to bring up every
+  such pattern at every review.
+- **Should a first review ask for the wording to be read?** Taken as no: it goes by names alone. So
+  it misses a condition under `License: MIT` that doesn't begin with a joining word, such as "plus
+  Commons Clause", or the rest of a title that's folded inside a name such as `Public Domain`.
+- **Is a line such as "Or MIT" under a title a part of it?** Taken as yes, though DEP-5 ends the title
+  at the first line break. So `GPL-3` / `Or MIT` / `if you pay us` is approved as MIT. The other way
+  is to send every folded choice to review. A text that begins "With this license" is joined too,
+  so its files aren't approved, or if it stands alone, it's a loose end and isn't in the notice.
+- **Should these count as terms?** Taken as no, since most change with every release: a year in the
+  Copyright field, even in "licensed until 2030"; Source, Format and the Upstream fields; and lines
+  that begin with `#`.
+- **Which inline texts apply to a stanza that only names license A?** Taken as just the first that's
+  under A. If a later one or one under `A or B` changes, only its own stanza's files are flagged,
+  and it may have none.
+- **Is a backslash in the file list a folder separator?** Taken as no, since a name can hold one. So
+  the files of a Windows list fall to `Files: *`, and the only sign is a loose end for each pattern
+  that governs nothing, which doesn't stop `accept`.
+
 ## Rules that must always hold
 1. The last stanza that matches a file governs it.
 2. A file that no stanza covers is never approved.
@@ -40,6 +62,7 @@
 - Any change of wording counts, apart from spacing. So does one in an option that the bank doesn't use.
 - The fields Format, Source, Upstream-Name and Upstream-Contact aren't terms, in any stanza. Package
   names ignore case, and differ only if both releases give one.
+- Commas and dashes between the holders don't count, but their order does.
 - From a choice, the notice uses the first approved option, and prints the texts of all the options.
 - The notice is marked DRAFT if the release isn't all approved.
 - The header is optional. Its license covers no file.
@@ -55,7 +78,6 @@
   mark inside it.
 - Around a path and in a license's title, any character that looks blank counts as a space.
 - A removed file is listed, and needs no review.
-- With no accepted release, wording is compared with nothing, so a first review goes by names alone.
 - `accept` replaces only a record, and not one with another Upstream-Name. After a package is
   renamed, accept it into a new file.
 - A report never overwrites an input. Each is replaced whole, but a run that's killed may leave some

@@ -52,20 +52,21 @@ All three are UTF-8 text.
 - A new file, unless some file in the accepted release had the same terms.
 - A header whose license isn't approved, or whose terms or package name changed.
 - A loose end that the accepted release didn't have: a pattern that governs no file, a stanza that
-  applies to nothing, or a license with no text.
+  applies to nothing, or a license with no text, in the header or a stanza that governs a file.
 
 NOTES.md has the finer rules, and the questions that the spec leaves open.
 
 ## What's proved, and what's tested
 
-The proofs begin once the inputs have been split into paths, stanzas and license expressions. They
-cover the runs that finish, and don't rule out a crash.
+The proofs begin once the inputs have been split into paths, stanzas and license expressions, and
+the header has been told from a license's text. They cover the runs that finish, and don't rule out
+a crash.
 
 | Proved | Where the proof stops, and tests take over |
 |-|-|
 | The last stanza with a matching pattern governs a file. | Reading a stanza's patterns, and matching one pattern against one path. |
 | A file is approved exactly if a stanza covers it and the list allows that stanza's license: one option of a choice, and every part of a combination. So an uncovered file is never approved. A header's license is held to the same list. | Reading an expression, a name and the approved list. |
-| The line after a License field's title is never left as wording if its first word is "and", "or", "and/or", "with" or a comma. | Finding that word in any case, following a break that comes after such a word, and joining the lines into the title. |
+| The line after a License field's title is never left as wording if its first word is "and", "or", "and/or", "with" or a comma. | Finding that word in any case, following a break after such a word or inside an exception's name, joining the lines into the title, and refusing an "or" that's in prose. |
 | Each stanza gets all the texts that apply to it by NOTES.md, and no others. Two stanzas count as the same only if those texts have the same words, and every possible list would allow both licenses or neither. | Unfolding a text's lines, telling which license each text is for when two trade places, and ignoring a change of spelling or order. |
 | A file is spared review exactly if it's approved and, given an accepted release, had the same license, wordings, holders and notes there. A new file needs some accepted file to have had them. The header is compared in the same way. | Picking out the holders and the notes. Renamed packages, loose ends and removed files. |
 | Each listed file gets exactly one verdict, and is in the notice. Each one that needs review is in the review list. | Putting a path in its one spelling. What the reports say about a file, and in which section. Replacing control characters in the finished text. All of files.csv. |
@@ -74,4 +75,6 @@ cover the runs that finish, and don't rule out a crash.
 
 The tests compare the program with separate models of the whole audit, the grammar of expressions,
 the wordings and the patterns, on generated inputs. They also try damaged documents, crashes while
-saving the record, simultaneous runs, and a package of a million files, which takes a few seconds.
+saving the record, simultaneous runs, a package of a million files, and 20,000 stanzas in several
+shapes, each of which takes a few seconds. Thousands of patterns such as `*name*`, which spell out
+neither a path's start nor a whole name in it, are still slow: each is tried on every file.
