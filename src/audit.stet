@@ -181,6 +181,12 @@ pub fn audit(release: Release, policy: Policy, baseline: Baseline? = none) -> Au
     groups.push(audit_group(batch, release, policy, baseline))
   }
 
+  prove if baseline is some(accepted) {
+    every batch in all {
+      every path in batch.paths { batch.past == accepted.past(path) }
+    }
+  }
+
   Audit {
     groups,
     removed_paths: baseline?.removed_paths(release) else [],
