@@ -311,3 +311,70 @@ test "a header's license is held to the list, though it has no Format field" wit
     expect run_command(accept_command).exit_code == 1
   })
 }
+
+test "new files come up for review if an accepted pattern that governs nothing was meant for them"
+    with scenarios {
+  with_tool(() => {
+    everything = "Files: *\nLicense: MIT\n Use it.\n\n"
+    closed = "Files: PATTERN\nLicense: Proprietary\n Pay us.\n\n"
+    (pattern, text) = each(
+      ("vendor/", everything + closed),
+      ("vendor", everything + closed),
+      ("vendor/*", closed + everything),
+    )
+
+    write_file("copyright", text.replace("PATTERN", pattern))
+    expect run_command(accept_command).exit_code == 0
+    write_file("files", "src/a.c\nsrc/b.c\nvendor/x.c\n")
+    expect run_command(compare_command).exit_code == 1
+    expect run_command(accept_command).exit_code == 0
+    expect run_command(compare_command).exit_code == 0
+  })
+}
+
+const ledger = """
+  Format: https://www.debian.org/doc/packaging-manuals/copyright-format/1.0/
+  Upstream-Name: ledger
+  Source: https://example.org/ledger-1
+
+  Files: extras/*
+  Copyright: 2020 Cy
+  License: Proprietary
+   Pay us.
+
+  Files: *
+  Copyright: 2019/2021 Ann
+  License: MIT
+   Use it.
+
+  Files: vendor/ plugins
+  Copyright: 2020 Bo
+  License: Proprietary
+   Pay us.
+  """
+
+fn accept_ledger() {
+  write_file("files", "a.c\nvendor/old.c\n")
+  write_file("copyright", ledger)
+  expect run_command(accept_command) == CommandResult { stdout: "Accepted ledger, with 2 files.\n" }
+}
+
+test "a loose end that comes up again counts once, and names its first new file" with scenarios {
+  with_tool(() => {
+    accept_ledger()
+    write_file("files", "a.c\nvendor/old.c\nvendor/y.c\nvendor/x.c\nplugins/p.c\nextras/e.c\n")
+    expect run_command(compare_command) == CommandResult {
+      exit_code: 1,
+      stdout: "6 files: 0 not approved, 0 to review.\n"
+        + "Since the accepted release: 0 changed terms, 4 new, 0 removed.\n"
+        + "The copyright document has 3 loose ends to review.\n",
+    }
+
+    expect read_file("out/review.txt") is some(text) and text.contains("""
+        - Stanza at line 5: the pattern extras/* governs no file. It points at 1 new file, extras/e.c
+        - Stanza at line 15: the pattern vendor/ governs no file. It points at 2 new files, starting with vendor/x.c
+        - Stanza at line 15: the pattern plugins governs no file. It points at 1 new file, plugins/p.c
+
+      """)
+  })
+}
