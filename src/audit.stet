@@ -3,7 +3,7 @@ import ./changes { Baseline, Change, Past }
 import ./document { Document }
 import ./file_names { is_listed_once, is_sorted_set }
 import ./licenses { Name }
-import ./loose_ends { LooseEnd }
+import ./loose_ends { LooseEnd, is_idle, points_at }
 import ./policy { Policy }
 import ./terms { Terms }
 import ./wording_rules { is_all_worded }
@@ -161,6 +161,17 @@ pub fn audit(release: Release, policy: Policy, baseline: Baseline? = none) -> Au
   // If there's nothing to review, then no file at all was left in doubt.
   claim if not result.needs_review() {
     every path in release.paths { is_cleared(path, release, policy, baseline) }
+  }
+
+  // Nor does a pattern that governs nothing point at a new file.
+  claim if not result.needs_review() {
+    every entry in release.document.coverage.entries {
+      every path in release.paths {
+        if is_idle(entry, release) and points_at(entry, path, release.document) {
+          baseline is some(accepted) and accepted.release.paths.has(path)
+        }
+      }
+    }
   }
 
   all = batches(release, baseline)

@@ -101,6 +101,11 @@ pub fn Pattern.parse(written: Str) -> Pattern? {
   Pattern { prefix: copy text.bytes[..prefix_size], names: names.map(name => Text(name)), text }
 }
 
+// Adds "/*", to match all that's in a folder of this name. A doubled slash counts as one.
+pub fn Pattern.as_folder(self) -> Pattern {
+  Pattern.parse("{@text}/*") else panic("a pattern never ends inside an escape")
+}
+
 // The first two tests follow from the last. They're what the index of patterns relies on.
 pub fn Pattern.matches(self, path: Str) -> Bool {
   path.bytes.starts_with(@prefix)

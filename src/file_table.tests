@@ -1,7 +1,7 @@
 // Compares the whole audit, from the documents' text to the table, with a slow model of the spec.
 // The model calls none of the program's code.
 import ./changes { Baseline }
-import ./helpers { release_of }
+import ./helpers { glob_matches, release_of }
 import ./notice
 import ./policy
 import ./review_list
@@ -83,14 +83,6 @@ fn Model.release(self) -> Release {
   }
 
   release_of(@files.map(file => file.path).join(" "), text)
-}
-
-fn glob_matches(glob: [Char], path: [Char]) -> Bool {
-  first = glob.first() else return path.is_empty()
-  if first == '*' and glob_matches(glob[1..], path) { return true }
-  next = path.first() else return false
-  if first == '*' { return glob_matches(glob, path[1..]) }
-  (first == '?' or first == next) and glob_matches(glob[1..], path[1..])
 }
 
 fn Model.governing(self, file: File) -> Int? {

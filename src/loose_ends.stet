@@ -1,6 +1,7 @@
 // Finds the parts of a copyright document that don't do what they seem meant to. These matter
 // because a file that its own stanza misses falls to "Files: *", and may be approved by mistake.
 import ./audit { Release }
+import ./coverage { Entry }
 import ./document { Document }
 import ./glossary
 import ./terms { Terms, collapse_spaces }
@@ -12,6 +13,20 @@ pub type Kind =
 
 // A loose end is the same one in a later release if its kind and its subject are.
 pub data LooseEnd { line: Int, kind: Kind, subject: Text }
+
+// The pattern governs no file.
+pub spec fn is_idle(entry: Entry, release: Release) -> Bool {
+  not any path in release.paths {
+    entry.pattern.matches(path) and release.document.governor(path) == entry.stanza
+  }
+}
+
+// The pattern's stanza doesn't govern the file, though the pattern matches it, or would with "/*"
+// added.
+pub spec fn points_at(entry: Entry, path: Text, document: Document) -> Bool {
+  document.governor(path) != entry.stanza
+    and (entry.pattern.matches(path) or entry.pattern.as_folder().matches(path))
+}
 
 // Leaves out those that the accepted release had, since a reviewer has seen them.
 pub fn new_since(accepted: Release?, release: Release) -> List<LooseEnd> {

@@ -1,4 +1,8 @@
-import ./helpers { release_of }
+import ./audit
+import ./changes { Baseline }
+import ./helpers { glob_matches, release_of }
+import ./policy
+import ./review_list
 
 const everything = "Files: *\nLicense: MIT\n Text\n\n"
 
@@ -80,4 +84,116 @@ test "the header's license needs a text too" {
 test "the text of an exception isn't the text of its license" {
   copyright = "Files: *\nLicense: GPL-2 with Font exception\n\nLicense: Font exception\n Extra"
   expect kinds("a", copyright) == [:no_wording("GPL-2 with Font exception")]
+}
+
+// The rest compares what review.txt says of patterns with a slow model, which calls none of the
+// program's code. The files are in path order.
+const model_files: [Str] = ["a.c", "lib.c", "lib/a.c", "lib/x/b.h", "lib/x/x/a.c", "x", "x/lib/b.h"]
+
+table Glob     | text: Str {
+  everything   | "*"
+  sources      | "*.c"
+  exact        | "lib/a.c"
+  name         | "lib"
+  folder       | "lib/"
+  contents     | "lib/*"
+  inner_folder | "lib/?/"
+  any_folder   | "*/"
+  any_name     | "*/x"
+  any_contents | "*/x/*"
+  file_too     | "x"
+}
+
+type Globs = List<Glob> where 1 <= it.size <= 3
+data Rule { globs: Globs, is_closed: Bool }
+type Rules = List<Rule> where it.size <= 4
+type FileSet = Int where 1 <= it < 128  // a bit for each of the model's files
+
+data Model { rules: List<Rule>, files: List<Str> }
+
+fn Model.new(rules: [Rule], chosen: FileSet) -> Model {
+  var files = List<Str>()
+  for bit, file in model_files {
+    if ((chosen >> bit) & 1) == 1 { files.push(file) }
+  }
+
+  Model { rules, files }
+}
+
+// Each rule takes 4 lines.
+fn Model.release(self) -> Release {
+  stanzas = @rules.map(rule => {
+    patterns = rule.globs.map(glob => glob.text).join(" ")
+    "Files: {patterns}\nLicense: {if rule.is_closed { "Closed" } else { "MIT" }}\n Text\n"
+  })
+
+  release_of(@files.reversed().join(" "), stanzas.join("\n"))
+}
+
+fn fits(glob: Str, file: Str) -> Bool { glob_matches(glob.char_list(), file.char_list()) }
+
+fn Model.governs(self, at: Int, file: Str) -> Bool {
+  @rules.find_last_where(rule => rule.globs.any(glob => fits(glob.text, file))) == at
+}
+
+fn Model.idle_globs(self, at: Int) -> List<Glob> {
+  @rules[at].globs.filter(glob => {
+    not @files.any(file => fits(glob.text, file) and @governs(at, file))
+  })
+}
+
+fn Model.has_idle(self, glob: Glob, is_closed: Bool) -> Bool {
+  for at, rule in @rules {
+    if rule.is_closed == is_closed and @idle_globs(at).has(glob) { return true }
+  }
+
+  false
+}
+
+fn Model.pointed_at(self, at: Int, glob: Str) -> List<Str> {
+  widened = if glob.ends_with("/") { "{glob}*" } else { "{glob}/*" }
+  @files.filter(file => not @governs(at, file) and (fits(glob, file) or fits(widened, file)))
+}
+
+fn expected_lines(before: Model?, now: Model) -> List<Text> {
+  var lines = List<Text>()
+  for at, rule in now.rules {
+    for glob in now.idle_globs(at) {
+      var files = now.pointed_at(at, glob.text), noun = "file"
+      if before is some(accepted) and accepted.has_idle(glob, rule.is_closed) {
+        files.retain(file => not accepted.files.has(file))
+        noun = "new file"
+        if files.is_empty() { continue }
+      }
+
+      ending = match files {
+        [] => Text()
+        [only] => " It points at 1 {noun}, {only}"
+        [first, ..] => " It points at {files.size} {noun}s, starting with {first}"
+      }
+
+      lines.push(
+        "  - Stanza at line {4 * at + 1}: the pattern {glob.text} governs no file.{ending}"
+      )
+    }
+  }
+
+  lines
+}
+
+test "the patterns that are listed, and the files that they point at, agree with a model" (
+  kept: Rules,
+  added: Rule?,
+  old_files: FileSet,
+  files: FileSet,
+) {
+  now = Model(if added is some(rule) { kept + [rule] } else { kept }, files)
+  release = now.release()
+  for before in [none, some(Model(kept, old_files))] {
+    baseline = before.map(accepted => Baseline.new(accepted.release()))
+    result = audit.audit(release, policy.parse("MIT"), baseline)
+    report = review_list.render(release, result, baseline)
+    listed = report.lines().filter(line => line.contains("governs no file"))
+    expect listed.map(line => Text(line)).sorted() == expected_lines(before, now).sorted()
+  }
 }
