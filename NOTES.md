@@ -12,10 +12,6 @@
   files stay unapproved, and come up again at every review.
 
 In each of the cases below, a review can exit with 0 where the bank might want a look.
-- **Should an accepted loose end come up again when it gains files?** Taken as no. Say a proprietary
-  stanza's pattern governs nothing, because it's written `vendor/` or a later `Files: *` overrides
-  it. Once that's accepted, new files in vendor/ pass under `*`. The other way is to bring up every
-  such pattern at every review.
 - **Should a first review ask for the wording to be read?** Taken as no: it goes by names alone. So
   it misses a condition under `License: MIT` that doesn't begin with a joining word, such as "plus
   Commons Clause", or the rest of a title that's folded inside a name such as `Public Domain`.
@@ -43,6 +39,7 @@ In each of the cases below, a review can exit with 0 where the bank might want a
 5. No file drops out: each listed file gets one verdict, and is in the notice.
 6. The accepted release changes only when a reviewer accepts another, and one with unapproved files
    is never accepted by accident.
+7. A review never exits with 0 while a pattern that governs nothing points at a new file.
 
 ## Other rules
 - License names ignore case and a version's final ".0", so `apache-2` is `Apache-2.0`.
@@ -77,6 +74,8 @@ In each of the cases below, a review can exit with 0 where the bank might want a
   no file, or has a path with `..`, in quotes, or with a NUL, a carriage return or a byte-order
   mark inside it.
 - Around a path and in a license's title, any character that looks blank counts as a space.
+- A loose end that points at files changes no file's stanza or verdict, and doesn't stop `accept`.
+  An accepted one is known again by its pattern and its stanza's license.
 - A removed file is listed, and needs no review.
 - `accept` replaces only a record, and not one with another Upstream-Name. After a package is
   renamed, accept it into a new file.

@@ -53,6 +53,13 @@ All three are UTF-8 text.
 - A header whose license isn't approved, or whose terms or package name changed.
 - A loose end that the accepted release didn't have: a pattern that governs no file, a stanza that
   applies to nothing, or a license with no text, in the header or a stanza that governs a file.
+- An accepted pattern that governs no file, if it points at a file that the accepted release didn't
+  have. It counts as one loose end, however many files there are.
+
+A pattern that governs no file *points at* each file that its stanza doesn't govern, if it matches
+that file or would with `/*` added. So `vendor` and `vendor/` point at vendor/x.c, and so does a
+`vendor/*` that a later stanza overrides. review.txt says how many files such a pattern points at,
+and names the first in path order. For an accepted pattern, those are just the new files.
 
 NOTES.md has the finer rules, and the questions that the spec leaves open.
 

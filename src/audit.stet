@@ -202,7 +202,7 @@ pub fn audit(release: Release, policy: Policy, baseline: Baseline? = none) -> Au
     groups,
     removed_paths: baseline?.removed_paths(release) else [],
     package: audit_package(release.document, policy, baseline),
-    loose_ends: loose_ends.new_since(baseline?.release, release),
+    loose_ends: loose_ends.new_since(baseline, release),
   }
 }
 

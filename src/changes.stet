@@ -135,6 +135,10 @@ pub fn Baseline.nearest_stanza(self, terms: Terms) -> Size? {
   @first_by_wording.get((license_key, checksums)) else @first_by_license.get(terms.license_key)
 }
 
+pub fn Baseline.new_paths(self, release: Release) -> List<Text> {
+  release.paths.filter(path => not @paths.has(path))
+}
+
 pub fn Baseline.removed_paths(self, release: Release) -> List<Text> {
   kept = Set.of(release.paths)
   @release.paths.filter(path => not kept.has(path))

@@ -103,6 +103,16 @@ pub fn Coverage.candidates(self, path: Str) -> List<Size> {
   found
 }
 
+// Returns each stanza that has a pattern for the path, once.
+pub fn Coverage.matching_stanzas(self, path: Str) -> List<Size> {
+  var stanzas = @candidates(path)
+    .filter(at => @entries[at].pattern.matches(path))
+    .map(at => @entries[at].stanza)
+  stanzas.sort()
+  stanzas.dedup()
+  stanzas
+}
+
 // Returns the stanza that governs a file, or none if the file is uncovered.
 pub fn Coverage.governor(self, path: Str) -> Size? {
   claim never panics

@@ -1,7 +1,8 @@
 // Finds the parts of a copyright document that don't do what they seem meant to. These matter
 // because a file that its own stanza misses falls to "Files: *", and may be approved by mistake.
 import ./audit { Release }
-import ./coverage { Entry }
+import ./changes { Baseline }
+import ./coverage { Coverage, Entry }
 import ./document { Document }
 import ./glossary
 import ./terms { Terms, collapse_spaces }
@@ -12,7 +13,16 @@ pub type Kind =
   | stray_stanza        // It has no Files field, and isn't just the text of a license in use.
 
 // A loose end is the same one in a later release if its kind and its subject are.
-pub data LooseEnd { line: Int, kind: Kind, subject: Text }
+pub data LooseEnd {
+  line: Int,
+  kind: Kind,
+  subject: Text,
+  entry: Entry? = none,          // the pattern, if it's an idle one
+  new_targets: Targets? = none,  // the new files that have brought up an accepted one again
+}
+
+// Files that a pattern points at. `first` is in path order.
+pub data Targets { count: Int, first: Text }
 
 // The pattern governs no file.
 pub spec fn is_idle(entry: Entry, release: Release) -> Bool {
@@ -28,14 +38,60 @@ pub spec fn points_at(entry: Entry, path: Text, document: Document) -> Bool {
     and (entry.pattern.matches(path) or entry.pattern.as_folder().matches(path))
 }
 
-// Leaves out those that the accepted release had, since a reviewer has seen them.
-pub fn new_since(accepted: Release?, release: Release) -> List<LooseEnd> {
-  var seen = Set<(Kind, Text)>()
-  if accepted is some(earlier) {
-    for end in find(earlier) { seen.add((end.kind, end.subject)) }
+// Leaves out those that the accepted release had, since a reviewer has seen them, unless they point
+// at a file that it didn't have.
+pub fn new_since(baseline: Baseline?, release: Release) -> List<LooseEnd> {
+  ends = find(release)
+  accepted = baseline else return ends
+  seen = Set.of(find(accepted.release).map(end => (end.kind, end.subject)))
+  known = ends.map(end => if seen.has((end.kind, end.subject)) { end.entry } else { none })
+  new_targets = find_targets(known, accepted.new_paths(release), release.document)
+
+  var listed = List<LooseEnd>()
+  for at, end in ends {
+    if not seen.has((end.kind, end.subject)) or new_targets[at] is not none {
+      listed.push(LooseEnd { ..end, new_targets: new_targets[at] })
+    }
   }
 
-  find(release).filter(end => not seen.has((end.kind, end.subject)))
+  listed
+}
+
+// For each loose end, the files to tell the reviewer of. Only the report needs these.
+pub fn targets_to_show(ends: [LooseEnd], release: Release) -> List<Targets?> {
+  unseen = ends.map(end => if end.new_targets is none { end.entry } else { none })
+  found = find_targets(unseen, release.paths, release.document)
+  List.filled_by(ends.size, at => ends[at].new_targets else found[at])
+}
+
+// For each pattern that's given, which of the paths it points at.
+fn find_targets(entries: [Entry?], paths: [Text], document: Document) -> List<Targets?> {
+  var found = List<Targets?>.filled(entries.size, none)
+
+  // In this index, `stanza` is a position in `entries`.
+  var index = Coverage.new()
+  for at, entry in entries {
+    pattern = entry?.pattern else continue
+    index.add(Entry { stanza: at, pattern })
+    index.add(Entry { stanza: at, pattern: pattern.as_folder() })
+  }
+
+  if index.entries.is_empty() { return found }
+  for path in paths {
+    matched = index.matching_stanzas(path)
+    if matched.is_empty() { continue }
+    governor = document.governor(path)
+    for at in matched {
+      if entries[at]?.stanza == governor { continue }
+      if edit found[at] is some(targets) {
+        targets.count += 1
+      } else {
+        found[at] = Targets { count: 1, first: path }
+      }
+    }
+  }
+
+  found
 }
 
 fn find(release: Release) -> List<LooseEnd> {
@@ -50,7 +106,7 @@ fn find(release: Release) -> List<LooseEnd> {
 
     terms = release.document.stanzas[entry.stanza]
     kind = Kind.idle_pattern(entry.pattern.text)
-    ends.push(LooseEnd { line: terms.line, kind, subject: "{terms.license_key}" })
+    ends.push(LooseEnd { line: terms.line, kind, subject: "{terms.license_key}", entry })
   }
 
   var missing = missing_texts(release.document.header)

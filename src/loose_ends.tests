@@ -34,16 +34,23 @@ test "a stanza that applies to nothing is found" {
 
 test "a loose end that was accepted comes up again only if it changes" {
   copyright = everything + "Files: debian/*\nLicense: GPL-2\n\nLicense: Unused\n Text"
-  accepted = release_of("a", copyright)
+  accepted = Baseline.new(release_of("a", copyright))
   expect new_since(accepted, release_of("a b", "Format: 1.0\n\n" + copyright)).is_empty()
   edited = each(copyright.replace("GPL-2", "Closed"), copyright + " and more")
   expect new_since(accepted, release_of("a", edited)).size == 1
 }
 
+test "a pattern for the package's top points at every file, and one with an escape at its own" {
+  (pattern, count) = each((".", 3), ("./", 3), ("/", 3), ("./lib/.", 1), (`\*`, 1), (`lib\\`, 0))
+  release = release_of("a lib/b */c", everything + "Files: {pattern}\nLicense: Closed")
+  expect targets_to_show(new_since(none, release), release).map(found => found?.count else 0)
+    == [count]
+}
+
 test "an accepted stray stanza comes up again if its holders or notes change" {
   copyright = everything + "File: a\nCopyright: Bo\nLicense: MIT\nComment: Free"
   edited = each(copyright.replace("Bo", "Cy"), copyright.replace("Free", "Paid"))
-  expect new_since(release_of("a", copyright), release_of("a", edited)).size == 1
+  expect new_since(Baseline.new(release_of("a", copyright)), release_of("a", edited)).size == 1
 }
 
 test "the text of the header's license isn't a stray" {
@@ -194,6 +201,6 @@ test "the patterns that are listed, and the files that they point at, agree with
     result = audit.audit(release, policy.parse("MIT"), baseline)
     report = review_list.render(release, result, baseline)
     listed = report.lines().filter(line => line.contains("governs no file"))
-    expect listed.map(line => Text(line)).sorted() == expected_lines(before, now).sorted()
+    expect listed.map(line => Text(line)) == expected_lines(before, now)
   }
 }

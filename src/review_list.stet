@@ -3,7 +3,7 @@ import ./audit { Audit, Group, Package, Release, Verdict }
 import ./changes { Baseline, Change }
 import ./layout { heading, indented, joining_keeps_paths, lists, path_lines, printable }
 import ./license_keys { LicenseKey }
-import ./loose_ends { Kind }
+import ./loose_ends { Kind, Targets, targets_to_show }
 import ./redline { redline }
 import ./terms { Terms }
 
@@ -42,19 +42,21 @@ fn compose(release: Release, checked: Audit, baseline: Baseline?) -> Text {
     writer.add_group(release, group, baseline)
   }
 
-  closing = closing_sections(checked, writer.edits)
+  closing = closing_sections(release, checked, writer.edits)
   proof joining_keeps_paths(writer.text, closing)
   writer.text + closing
 }
 
-fn closing_sections(result: Audit, edits: Str) -> Text {
+fn closing_sections(release: Release, result: Audit, edits: Str) -> Text {
   var writer = Writer { text: "" }
   if not edits.is_empty() { writer.text.add(heading("Changes of wording") + edits) }
 
   if not result.loose_ends.is_empty() {
     writer.text.add(heading("Loose ends in the copyright document") + "\n")
-    for end in result.loose_ends {
-      writer.add_reason("Stanza at line {end.line}: {explain(end.kind)}")
+    targets = targets_to_show(result.loose_ends, release)
+    for at, end in result.loose_ends {
+      files = targets[at].map(found => mention(found, end.new_targets is not none)) else ""
+      writer.add_reason("Stanza at line {end.line}: {explain(end.kind)}{files}")
     }
   }
 
@@ -144,6 +146,14 @@ fn explain(kind: Kind) -> Text {
     :no_wording(name) => "the document has no text for {name}."
     :stray_stanza => "it has no Files field, and doesn't read as the text of a license in use."
   }
+}
+
+// The path comes last, with no period that could pass for a part of it.
+fn mention(targets: Targets, are_new: Bool) -> Text {
+  Targets { count, first } = targets
+  noun = if are_new { "new file" } else { "file" }
+  lead = if count == 1 { "" } else { "starting with " }
+  " It points at {count.with_noun(noun, "{noun}s")}, {lead}{first}"
 }
 
 fn Writer.add_change(edit self, change: Change, terms: Terms?, accepted: Baseline) {

@@ -58,3 +58,20 @@ awk 'BEGIN {
   print "License: MIT\n Text"
 }' > copyright
 "$PROGRAM" review --files files --copyright copyright --approved approved --out reports
+
+# Each stanza's pattern governs nothing, and points at ten accepted files and ten new ones.
+inputs='--files files --copyright copyright --approved approved --accepted record'
+for pattern in 'lib/m%d' '*/m%d/'; do
+  awk -v pattern="$pattern" 'BEGIN {
+    print "Files: *\nLicense: MIT\n Text"
+    for (i = 0; i < 20000; i++) printf "\nFiles: " pattern "\nLicense: Closed\n", i
+  }' > copyright
+  awk 'BEGIN { for (i = 0; i < 400000; i++) printf "lib/m%d/f%d.c\n", i % 20000, i }' > next
+  head -n 200000 next > files
+  "$PROGRAM" accept $inputs > out
+  mv next files
+  code=0
+  "$PROGRAM" review $inputs --out reports > out || code=$?
+  [ "$code" = 1 ]
+  [ "$(grep -c 'points at 10 new files' reports/review.txt)" = 20000 ]
+done
