@@ -75,13 +75,14 @@ a crash.
 | A file is approved exactly if a stanza covers it and the list allows that stanza's license: one option of a choice, and every part of a combination. So an uncovered file is never approved. A header's license is held to the same list. | Reading an expression, a name and the approved list. |
 | The line after a License field's title is never left as wording if its first word is "and", "or", "and/or", "with" or a comma. | Finding that word in any case, following a break after such a word or inside an exception's name, joining the lines into the title, and refusing an "or" that's in prose. |
 | Each stanza gets all the texts that apply to it by NOTES.md, and no others. Two stanzas count as the same only if those texts have the same words, and every possible list would allow both licenses or neither. | Unfolding a text's lines, telling which license each text is for when two trade places, and ignoring a change of spelling or order. |
-| A file is spared review exactly if it's approved and, given an accepted release, had the same license, wordings, holders and notes there. A new file needs some accepted file to have had them. The header is compared in the same way. | Picking out the holders and the notes. Renamed packages, loose ends and removed files. |
+| A file is spared review exactly if it's approved and, given an accepted release, had the same license, wordings, holders and notes there. A new file needs some accepted file to have had them. The header is compared in the same way. | Picking out the holders and the notes. Renamed packages and removed files. |
+| An audit always finds something to review if a pattern that governs nothing points at a new file. | Adding `/*` to a pattern. Which loose ends are listed, and the number and the first of the files that each points at. |
 | Each listed file gets exactly one verdict, and is in the notice. Each one that needs review is in the review list. | Putting a path in its one spelling. What the reports say about a file, and in which section. Replacing control characters in the finished text. All of files.csv. |
 | A `review` that saves its reports exits with 0 exactly if its audit found nothing to review, and the three reports are that audit's. If `--accepted` is given, it compares with a record or fails. A command that fails never exits with 0. | Reading each input from the file that its option names, and saving each report under its own name. Which of 1, 2 and 3 a failure gets. |
 | Only `accept` saves a record, and only if every file and the header are approved, or with `--allow-unapproved`. Then it always tries to. The record reads back as the very release that was audited. | That the disk holds the old record or the new one, whatever fails. That a report doesn't overwrite an input, and a record doesn't replace another package's, both of which are checked on every run. |
 
 The tests compare the program with separate models of the whole audit, the grammar of expressions,
-the wordings and the patterns, on generated inputs. They also try damaged documents, crashes while
+the wordings, the patterns and the files that they point at, on generated inputs. They also try damaged documents, crashes while
 saving the record, simultaneous runs, a package of a million files, and 20,000 stanzas in several
 shapes, each of which takes a few seconds. Thousands of patterns such as `*name*`, which spell out
 neither a path's start nor a whole name in it, are still slow: each is tried on every file.

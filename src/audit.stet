@@ -3,7 +3,7 @@ import ./changes { Baseline, Change, Past }
 import ./document { Document }
 import ./file_names { is_listed_once, is_sorted_set }
 import ./licenses { Name }
-import ./loose_ends { LooseEnd, is_idle, points_at }
+import ./loose_ends { LooseEnd, is_nothing_missed }
 import ./policy { Policy }
 import ./terms { Terms }
 import ./wording_rules { is_all_worded }
@@ -164,15 +164,7 @@ pub fn audit(release: Release, policy: Policy, baseline: Baseline? = none) -> Au
   }
 
   // Nor does a pattern that governs nothing point at a new file.
-  claim if not result.needs_review() {
-    every entry in release.document.coverage.entries {
-      every path in release.paths {
-        if is_idle(entry, release) and points_at(entry, path, release.document) {
-          baseline is some(accepted) and accepted.release.paths.has(path)
-        }
-      }
-    }
-  }
+  claim if not result.needs_review() { is_nothing_missed(release, baseline) }
 
   all = batches(release, baseline)
   var groups = List<Group>()

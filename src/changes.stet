@@ -136,6 +136,8 @@ pub fn Baseline.nearest_stanza(self, terms: Terms) -> Size? {
 }
 
 pub fn Baseline.new_paths(self, release: Release) -> List<Text> {
+  claim every path in release.paths { result.has(path) == not @release.paths.has(path) }
+
   release.paths.filter(path => not @paths.has(path))
 }
 

@@ -105,6 +105,10 @@ pub fn Coverage.candidates(self, path: Str) -> List<Size> {
 
 // Returns each stanza that has a pattern for the path, once.
 pub fn Coverage.matching_stanzas(self, path: Str) -> List<Size> {
+  claim every entry in @entries {
+    if entry.pattern.matches(path) { result.has(entry.stanza) }
+  }
+
   var stanzas = @candidates(path)
     .filter(at => @entries[at].pattern.matches(path))
     .map(at => @entries[at].stanza)

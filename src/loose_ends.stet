@@ -4,6 +4,7 @@ import ./audit { Release }
 import ./changes { Baseline }
 import ./coverage { Coverage, Entry }
 import ./document { Document }
+import ./file_names { Pattern }
 import ./glossary
 import ./terms { Terms, collapse_spaces }
 
@@ -25,7 +26,9 @@ pub data LooseEnd {
 pub data Targets { count: Int, first: Text }
 
 // The pattern governs no file.
-pub spec fn is_idle(entry: Entry, release: Release) -> Bool {
+spec fn is_idle(entry: Entry, release: Release) -> Bool {
+  opaque
+
   not any path in release.paths {
     entry.pattern.matches(path) and release.document.governor(path) == entry.stanza
   }
@@ -33,27 +36,68 @@ pub spec fn is_idle(entry: Entry, release: Release) -> Bool {
 
 // The pattern's stanza doesn't govern the file, though the pattern matches it, or would with "/*"
 // added.
-pub spec fn points_at(entry: Entry, path: Text, document: Document) -> Bool {
+spec fn points_at(entry: Entry, path: Text, document: Document) -> Bool {
+  opaque
+
   document.governor(path) != entry.stanza
     and (entry.pattern.matches(path) or entry.pattern.as_folder().matches(path))
+}
+
+// No pattern that governs nothing points at a new file. With no accepted release, all are new.
+pub spec fn is_nothing_missed(release: Release, baseline: Baseline?) -> Bool {
+  every entry in release.document.coverage.entries {
+    every path in release.paths {
+      if is_idle(entry, release) and points_at(entry, path, release.document) {
+        baseline is some(accepted) and accepted.release.paths.has(path)
+      }
+    }
+  }
 }
 
 // Leaves out those that the accepted release had, since a reviewer has seen them, unless they point
 // at a file that it didn't have.
 pub fn new_since(baseline: Baseline?, release: Release) -> List<LooseEnd> {
+  claim if result.is_empty() { is_nothing_missed(release, baseline) }
+
   ends = find(release)
+  prove every entry in release.document.coverage.entries {
+    if is_idle(entry, release) { not ends.is_empty() }
+  }
+
   accepted = baseline else return ends
   seen = Set.of(find(accepted.release).map(end => (end.kind, end.subject)))
   known = ends.map(end => if seen.has((end.kind, end.subject)) { end.entry } else { none })
-  new_targets = find_targets(known, accepted.new_paths(release), release.document)
+  new_paths = accepted.new_paths(release)
+  new_targets = find_targets(known, new_paths, release.document)
 
   var listed = List<LooseEnd>()
   for at, end in ends {
+    invariant if listed.is_empty() {
+      every i in 0..at { known[i] == ends[i].entry and new_targets[i] is none }
+    }
+
     if not seen.has((end.kind, end.subject)) or new_targets[at] is not none {
       listed.push(LooseEnd { ..end, new_targets: new_targets[at] })
     }
   }
 
+  prove if listed.is_empty() {
+    every end in ends {
+      every path in new_paths {
+        if end.entry is some(entry) { not points_at(entry, path, release.document) }
+      }
+    }
+  }
+
+  prove if listed.is_empty() {
+    every entry in release.document.coverage.entries {
+      if is_idle(entry, release) {
+        every path in new_paths { not points_at(entry, path, release.document) }
+      }
+    }
+  }
+
+  prove every path in release.paths { accepted.release.paths.has(path) or new_paths.has(path) }
   listed
 }
 
@@ -66,22 +110,52 @@ pub fn targets_to_show(ends: [LooseEnd], release: Release) -> List<Targets?> {
 
 // For each pattern that's given, which of the paths it points at.
 fn find_targets(entries: [Entry?], paths: [Text], document: Document) -> List<Targets?> {
+  claim result.size == entries.size
+  claim every at, given in entries {
+    every path in paths {
+      if given is some(entry) and points_at(entry, path, document) { result[at] is not none }
+    }
+  }
+
   var found = List<Targets?>.filled(entries.size, none)
 
   // In this index, `stanza` is a position in `entries`.
   var index = Coverage.new()
   for at, entry in entries {
+    invariant every i, given in entries[..at] {
+      if given is some(earlier) { is_indexed(index, i, earlier.pattern) }
+    }
+
     pattern = entry?.pattern else continue
     index.add(Entry { stanza: at, pattern })
     index.add(Entry { stanza: at, pattern: pattern.as_folder() })
   }
 
   if index.entries.is_empty() { return found }
-  for path in paths {
+  for done, path in paths {
+    invariant found.size == entries.size
+    invariant every at, given in entries {
+      every seen in paths[..done] {
+        if given is some(entry) and points_at(entry, seen, document) { found[at] is not none }
+      }
+    }
+
     matched = index.matching_stanzas(path)
+    prove every at, given in entries {
+      if given is some(entry) and points_at(entry, path, document) { matched.has(at) }
+    }
+
     if matched.is_empty() { continue }
     governor = document.governor(path)
-    for at in matched {
+    spec before = found
+    for count, at in matched {
+      invariant found.size == entries.size
+      invariant every i, given in entries {
+        if before[i] is not none or (matched[..count].has(i) and given?.stanza != governor) {
+          found[i] is not none
+        }
+      }
+
       if entries[at]?.stanza == governor { continue }
       if edit found[at] is some(targets) {
         targets.count += 1
@@ -94,11 +168,28 @@ fn find_targets(entries: [Entry?], paths: [Text], document: Document) -> List<Ta
   found
 }
 
+spec fn is_indexed(index: Coverage, at: Size, pattern: Pattern) -> Bool {
+  (any entry in index.entries { entry.stanza == at and entry.pattern == pattern })
+    and any entry in index.entries { entry.stanza == at and entry.pattern == pattern.as_folder() }
+}
+
 fn find(release: Release) -> List<LooseEnd> {
+  claim every entry in release.document.coverage.entries {
+    if is_idle(entry, release) {
+      any end in result { end.entry is some(own) and identical(own, entry) }
+    }
+  }
+
   var ends = stray_stanzas(release.document)
   is_at_work = patterns_at_work(release)
   var governing = Set<Size>()
   for at, entry in release.document.coverage.entries {
+    invariant every i in 0..at {
+      is_at_work[i] or any end in ends {
+        end.entry is some(own) and identical(own, release.document.coverage.entries[i])
+      }
+    }
+
     if is_at_work[at] {
       governing.add(entry.stanza)
       continue
@@ -114,12 +205,17 @@ fn find(release: Release) -> List<LooseEnd> {
     if governing.has(index) { missing.append(missing_texts(terms)) }
   }
 
-  for _, alike in missing.group_by(end => copy end.subject) { ends.push(alike[0]) }
+  ends.append(missing.group_by(end => copy end.subject).map((_, alike) => alike[0]))
   ends.sorted_by(end => end.line)
 }
 
 // For each pattern, whether it matches a file that its stanza governs.
 fn patterns_at_work(release: Release) -> List<Bool> {
+  claim result.size == release.document.coverage.entries.size
+  claim every at, entry in release.document.coverage.entries {
+    if result[at] { not is_idle(entry, release) }
+  }
+
   coverage = release.document.coverage
   var is_at_work = List.filled(coverage.entries.size, false)
   for path in release.paths {
