@@ -378,3 +378,26 @@ test "a loose end that comes up again counts once, and names its first new file"
       """)
   })
 }
+
+const closed_vendor =
+  "Files: *\nLicense: MIT\n Use it.\n\nFiles: vendor/*\nLicense: Proprietary\n Pay us."
+
+fn backslash_refusal(line: Int) -> CommandResult {
+  refusal("files:{line}: expected slashes between folders, but the list has only backslashes")
+}
+
+test "a Windows list is refused" with scenarios {
+  with_tool(() => {
+    write_file("files", "a.c\r\nvendor\\x.c\r\n")
+    write_file("copyright", closed_vendor)
+    expect run_command(accept_command) == backslash_refusal(2)
+    expect review_command() == backslash_refusal(2)
+    expect read_file("record") is none
+
+    write_file("files", "a.c\n./b\\c.txt\n")
+    write_file("copyright", "Files: *\nLicense: MIT\n Use it.")
+    expect review_command() == CommandResult {
+      stdout: "2 files: 0 not approved, 0 to review.\nNot compared with an accepted release.\n",
+    }
+  })
+}
