@@ -401,3 +401,41 @@ test "a Windows list is refused" with scenarios {
     }
   })
 }
+
+table ListLine   | text: Str         | has_slash: Bool | has_backslash: Bool {
+  blank          | ""                | false           | false
+  top            | "b.c"             | false           | false
+  nested         | "lib/a.c"         | true            | false
+  folder         | "lib/"            | true            | false
+  windows        | `vendor\x.c`      | false           | true
+  windows_dotted | `.\vendor\x.c`    | false           | true
+  windows_drive  | `C:\p\vendor\x.c` | false           | true
+  windows_folder | `vendor\`         | false           | true
+  odd_name       | `./b\c.txt`       | true            | true
+}
+
+type ListLines = List<ListLine> where it.size <= 4
+
+test "a list is refused exactly if its only separator is a backslash, but its record still opens" (
+  lines: ListLines,
+  has_crlf: Bool,
+) with scenarios {
+  with_tool(() => {
+    list = lines.map(line => line.text + if has_crlf { "\r\n" } else { "\n" }).join("") + "a.c"
+    write_file("files", list)
+    write_file("copyright", closed_vendor)
+    results = [review_command(), run_command(accept_command)]
+    if lines.find_where(line => line.has_backslash) is some(first)
+        and not lines.any(line => line.has_slash) {
+      expect results == [backslash_refusal(first + 1), backslash_refusal(first + 1)]
+    } else {
+      expect results.all(result => result.stderr.is_empty())
+    }
+
+    // Earlier versions recorded any of these lists.
+    write_file("record", Record { file_list: list, copyright: closed_vendor }.encode())
+    write_file("files", "a.c\nvendor/x.c\n")
+    expect run_command(compare_command).stdout.contains("0 changed terms, 1 new")
+    expect run_command("{accept_command} --allow-unapproved").exit_code == 0
+  })
+}
