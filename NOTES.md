@@ -25,9 +25,6 @@ In each of the cases below, a review can exit with 0 where the bank might want a
 - **Which inline texts apply to a stanza that only names license A?** Taken as just the first that's
   under A. If a later one or one under `A or B` changes, only its own stanza's files are flagged,
   and it may have none.
-- **Is a backslash in the file list a folder separator?** Taken as no, since a name can hold one. So
-  the files of a Windows list fall to `Files: *`, and the only sign is a loose end for each pattern
-  that governs nothing, which doesn't stop `accept`.
 
 ## Rules that must always hold
 1. The last stanza that matches a file governs it.
@@ -40,6 +37,7 @@ In each of the cases below, a review can exit with 0 where the bank might want a
 6. The accepted release changes only when a reviewer accepts another, and one with unapproved files
    is never accepted by accident.
 7. A review never exits with 0 while a pattern that governs nothing points at a new file.
+8. A record that opens today opens in later versions too, even one made from a Windows list.
 
 ## Other rules
 - License names ignore case and a version's final ".0", so `apache-2` is `Apache-2.0`.

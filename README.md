@@ -38,7 +38,9 @@ or the release was refused, 2 for bad input, and 3 if a file couldn't be written
 
 All three are UTF-8 text.
 
-- `--files` has a path on each line, relative to the package's top.
+- `--files` has a path on each line, relative to the package's top. A list that has a backslash and
+  no slash anywhere is taken for a Windows list, and refused. In any other list a backslash is a
+  part of a name, so `./b\c.txt` works, but one slash is enough to let `vendor\x.c` miss `vendor/*`.
 - `--approved` has a license name on each line. `#` begins a comment.
 - `--copyright` is in Debian's machine-readable format (DEP-5), as in demo/2.0/copyright. In a
   `Files` field, `*` and `?` match slashes too. `A or B and C` means `A or (B and C)`, and

@@ -35,8 +35,18 @@ pub proof fn is_listed_once(paths: [Text], path: Text) {
   claim paths.count_of(path) == if paths.has(path) { 1 } else { 0 }
 }
 
-// Reads one path from each line. Folders are left out.
+// Reads a list that a vendor has sent. The files of a Windows list would all miss their stanzas.
 pub fn parse_list(list: Str) -> List<Text> {
+  if not list.has('/') and list.lines().find_where(line => line.has('\\')) is some(index) {
+    message = "expected slashes between folders, but the list has only backslashes"
+    fail Malformed { line: index + 1, message }
+  }
+
+  parse_paths(list)
+}
+
+// Reads one path from each line. Folders are left out.
+pub fn parse_paths(list: Str) -> List<Text> {
   claim if succeeds { is_sorted_set(result) }
 
   // No line that names a file is passed over.

@@ -19,7 +19,9 @@ pub fn Record.encode(self) -> Text {
 // Returns none if the bytes aren't a record, or are a damaged one.
 pub fn decode_release(saved: [u8]) -> Release? {
   record = json.decode_saved<Record>(saved) catch _ { return none }
-  paths = file_names.parse_list(record.file_list) catch _ { return none }
+
+  // Not `parse_list`, since an old record may hold a Windows list, and still has to open.
+  paths = file_names.parse_paths(record.file_list) catch _ { return none }
   Release(paths, document.parse(record.copyright) catch _ { return none })
 }
 
