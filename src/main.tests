@@ -439,3 +439,36 @@ test "a list is refused exactly if its only separator is a backslash, but its re
     expect run_command("{accept_command} --allow-unapproved").exit_code == 0
   })
 }
+
+test "wording under a license doesn't pass for a choice" with scenarios {
+  with_tool(() => {
+    write_file("files", "a.c\nb.c\nc.c\n")
+    write_file(
+      "copyright",
+      """
+        Files: a.c
+        License: GPL-3
+         Or MIT
+         if you pay us
+
+        Files: b.c
+        License: GPL-3
+         or MIT
+         .
+         Use it.
+
+        Files: c.c
+        License: GPL-3 or
+         MIT
+         Use it.
+        """,
+    )
+    expect review_command() == CommandResult {
+      exit_code: 1,
+      stdout: "3 files: 1 not approved, 1 to review.\nNot compared with an accepted release.\n",
+    }
+
+    expect read_file("out/review.txt") is some(text)
+      and text.contains("title can't be read.\n  1 file:\n    a.c\n")
+  })
+}
