@@ -108,10 +108,11 @@ test "a License field is approved as the model says, however it's spelled and fo
 ) {
   var tokens: List<Token> = [name_tokens[first]]
   var title = Text(name_tokens[first].spellings[0])
-  var depth = 0
+  var depth = 0, has_folded_choice = false
   for link in links {
     (operator, name) = (loosest_first[link.operator], name_tokens[link.name])
     title.add(if link.fold is :before_operator | :both_sides { "\n " } else { " " })
+    if operator is :either | :comma_either and title.has('\n') { has_folded_choice = true }
     title.add(operator.spellings[link.spelling])
     title.add(if link.fold is :after_operator | :both_sides { "\n\t" } else { " " })
     tokens.push(operator)
@@ -131,11 +132,21 @@ test "a License field is approved as the model says, however it's spelled and fo
   }
 
   tokens.grow_by(depth, :close)
-  release = release_of("a.c", "Files: *\nLicense: {title}{")".repeat(depth)}\n Text")
-  expect release.document.stanzas[0].text == "Text"
-  for bits in 0..8 {
-    approved = name_tokens.filter(name => ((bits >> Int(name)) & 1) == 1)
-    expect audit.audit(release, policy_of(approved)).is_approved() == model_allows(tokens, approved)
+  title.add(")".repeat(depth))
+  for (below, text) in [("", ""), ("\n .\n Text", "Text"), ("\n Text", "Text")] {
+    field = "License: {title}{below}"
+    is_readable = not (has_folded_choice and below == "\n Text")
+    release = release_of("a.c", "Format: 1.0\n{field}\n\nFiles: *\n{field}\n\n{field}")
+    expect release.document.stanzas[0].text == text
+
+    // A stand-alone stanza approves nothing, so its text is never lost to this rule.
+    expect release.document.definitions[0].license is :stated(_)
+    for bits in 0..8 {
+      approved = name_tokens.filter(name => ((bits >> Int(name)) & 1) == 1)
+      expected = is_readable and model_allows(tokens, approved) == true
+      result = audit.audit(release, policy_of(approved))
+      expect (result.groups[0].is_approved(), result.package.is_approved()) == (expected, expected)
+    }
   }
 }
 
@@ -177,6 +188,26 @@ test "no sentence under a license that's off the list gets it approved" (
       release = release_of("a.c", "Files: *\nLicense: Closed\n {opening}{sentence} {ending}")
       expect not audit.audit(release, list).is_approved()
     }
+  }
+}
+
+test "no wording that's right under a license that's off the list gets it approved" (
+  phrases: Phrases,
+  listed: OneOfThree,
+) {
+  list = policy_of(name_tokens)
+  name = name_tokens[listed].spellings[0]
+  middle = phrases.map(phrase => phrase.written()).join("")
+  for opening in [
+    "Or {name}",
+    ", or {name}",
+    "With X or {name}",
+    "Or\n .\n {name}",
+    "Or ({name})",
+  ] {
+    field = "License: Closed\n {opening}{middle}\n if you\n pay us"
+    result = audit.audit(release_of("a.c", "Format: 1.0\n{field}\n\nFiles: *\n{field}"), list)
+    expect not result.groups[0].is_approved() and not result.package.is_approved()
   }
 }
 
