@@ -15,10 +15,6 @@ In each of the cases below, a review can exit with 0 where the bank might want a
 - **Should a first review ask for the wording to be read?** Taken as no: it goes by names alone. So
   it misses a condition under `License: MIT` that doesn't begin with a joining word, such as "plus
   Commons Clause", or the rest of a title that's folded inside a name such as `Public Domain`.
-- **Is a line such as "Or MIT" under a title a part of it?** Taken as yes, though DEP-5 ends the title
-  at the first line break. So `GPL-3` / `Or MIT` / `if you pay us` is approved as MIT. The other way
-  is to send every folded choice to review. A text that begins "With this license" is joined too,
-  so its files aren't approved, or if it stands alone, it's a loose end and isn't in the notice.
 - **Should these count as terms?** Taken as no, since most change with every release: a year in the
   Copyright field, even in "licensed until 2030"; Source, Format and the Upstream fields; and lines
   that begin with `#`.
@@ -46,10 +42,13 @@ In each of the cases below, a review can exit with 0 where the bank might want a
 - If an expression mixes ", and" with ", or", the ", or" binds tighter, which asks for more licenses.
 - An expression goes on to the next line if the break is beside "and", "or", "and/or", "with" or a
   comma, in any case, or inside `with … exception`. So a text that begins with "With" needs a " ."
-  line above it. If the folded lines have prose before an "or", which is two plain words in a row
-  outside an exception's name, the license is unreadable.
+  line above it, or it's joined to the title. If the folded lines have prose before an "or", which
+  is two plain words in a row outside an exception's name, the license is unreadable.
+- The "or" of "or later" and of "and/or" offers no choice, so it may be folded with wording right
+  under it. So may any "or" in a stanza that's neither a Files stanza nor the header.
 - A stanza whose license is missing or unreadable still governs its files, and they aren't approved.
-  Parentheses that nest about 200 deep are unreadable.
+  It names no license, so it lends its text to none. Parentheses that nest about 200 deep are
+  unreadable.
 - A stanza's wording is its own text, and every stand-alone License stanza for a license that it
   names. If there's neither, it's the first text that another Files stanza, or else the header,
   gives under that name, or failing that under the same whole expression.

@@ -46,6 +46,12 @@ All three are UTF-8 text.
   `Files` field, `*` and `?` match slashes too. `A or B and C` means `A or (B and C)`, and
   `A or B, and C` means `(A or B) and C`. Parentheses work too.
 
+A License field's title may be folded. But in a Files stanza or the header, if an "or" that offers a
+choice is below the field's first line, a ` .` line has to come between the title and any wording.
+Without it the license is unreadable, and isn't approved. Other folded titles are taken at their
+word: `GPL-3 or` / `MIT` / `if you pay us` is approved as MIT, and so is `GPL-3` / `or MIT` with
+nothing under it, or with a condition after a ` .` line.
+
 ## What needs review
 
 - A file that isn't approved: no stanza covers it, or the list doesn't allow its license.
@@ -75,7 +81,7 @@ a crash.
 |-|-|
 | The last stanza with a matching pattern governs a file. | Reading a stanza's patterns, and matching one pattern against one path. |
 | A file is approved exactly if a stanza covers it and the list allows that stanza's license: one option of a choice, and every part of a combination. So an uncovered file is never approved. A header's license is held to the same list. | Reading an expression, a name and the approved list. |
-| The line after a License field's title is never left as wording if its first word is "and", "or", "and/or", "with" or a comma. | Finding that word in any case, following a break after such a word or inside an exception's name, joining the lines into the title, and refusing an "or" that's in prose. |
+| The line after a License field's title is never left as wording if its first word is "and", "or", "and/or", "with" or a comma. | Finding that word in any case, following a break after such a word or inside an exception's name, joining the lines into the title, and refusing an "or" that's in prose or runs into the wording. |
 | Each stanza gets all the texts that apply to it by NOTES.md, and no others. Two stanzas count as the same only if those texts have the same words, and every possible list would allow both licenses or neither. | Unfolding a text's lines, telling which license each text is for when two trade places, and ignoring a change of spelling or order. |
 | A file is spared review exactly if it's approved and, given an accepted release, had the same license, wordings, holders and notes there. A new file needs some accepted file to have had them. The header is compared in the same way. | Picking out the holders and the notes. Renamed packages and removed files. |
 | An audit always finds something to review if a pattern that governs nothing points at a new file. | Adding `/*` to a pattern. Which loose ends are listed, and the number and the first of the files that each points at. |

@@ -3,7 +3,7 @@ import ./coverage { Coverage, Entry }
 import ./file_names { Pattern }
 import ./glossary { Glossary }
 import ./stanzas { Malformed, Stanza }
-import ./terms { Terms, collapse_spaces }
+import ./terms { Terms, collapse_spaces, is_header }
 import ./wording_rules { is_all_worded, same_texts_apply }
 
 pub data Document {
@@ -18,8 +18,8 @@ pub fn parse(text: Str) -> Document {
   claim if succeeds { is_all_worded(result) }
 
   var document = Document { header: Terms.read(Stanza { line: 1 }) }
-  for index, stanza in stanzas.parse(text) {
-    if index == 0
+  for stanza in stanzas.parse(text) {
+    if stanza.is_first
         and stanza.fields.get("upstream-name") is some(name)
         and not name.text().is_empty() {
       document.package_name = collapse_spaces(name.text())
@@ -32,7 +32,7 @@ pub fn parse(text: Str) -> Document {
       }
 
       document.stanzas.push(terms)
-    } else if index == 0 and not terms.is_license_text {
+    } else if is_header(stanza) {
       document.header = terms
     } else {
       document.definitions.push(terms)

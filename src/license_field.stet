@@ -7,12 +7,18 @@ import ./terms { collapse_spaces }
 // `expression` is none if the title is empty or can't be read.
 pub data LicenseField { title: Text = "", expression: Expression? = none, text: Text = "" }
 
-pub fn split(field: Field) -> LicenseField {
+// `needs_approval` is true for a Files stanza and the header, where a choice can approve something.
+pub fn split(field: Field, needs_approval: Bool) -> LicenseField {
   text_start = folded_title_lines(field)
   folded = field.more_lines[..text_start].join(" ")
   title = collapse_spaces(blanks.to_spaces("{field.first_line} {folded}"))
+
+  // "Or MIT" may be the start of the wording, if "if you pay us" is right under it.
+  runs_into_wording = field.more_lines.get(text_start) is some(line) and not line.is_empty()
+  is_in_doubt = has_choice_in_prose(folded)
+    or (needs_approval and runs_into_wording and licenses.offers_choice(folded))
   LicenseField {
-    expression: if has_choice_in_prose(folded) { none } else { licenses.parse(title) },
+    expression: if is_in_doubt { none } else { licenses.parse(title) },
     title,
     text: field.more_lines[text_start..].join("\n").trim_chars("\n"),
   }

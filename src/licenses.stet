@@ -38,6 +38,17 @@ pub fn parse(text: Str) -> Expression? {
   if input.at == input.words.size { expression } else { none }
 }
 
+// Whether a part of an expression has an "or" that isn't in a name such as "GPL-2 or later".
+pub fn offers_choice(text: Str) -> Bool {
+  spaced = spaced_out(text)
+  input = Tokens { words: spaced.words().list() }
+  for at, word in input.words {
+    if word.equals_no_case_ascii("or") and not input.says_later(at + 1) { return true }
+  }
+
+  false
+}
+
 // From the loosest to the tightest. The format doesn't rank ", and" against ", or", so this takes
 // the order that asks for the most licenses.
 table Operator | words: [Str] | is_choice: Bool {

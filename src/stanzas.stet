@@ -9,7 +9,7 @@ pub data Field {
   more_lines: List<Text> = [],  // the folded lines, without their leading space
 }
 
-pub data Stanza { line: Int, fields: Map<Text, Field> = Map() }
+pub data Stanza { line: Int, is_first: Bool = false, fields: Map<Text, Field> = Map() }
 
 pub fn Field.text(self) -> Text { ([@first_line] + @more_lines).join("\n").trim() }
 
@@ -34,7 +34,10 @@ pub fn parse(document: Str) -> List<Stanza> {
       stanzas[stanzas.size - 1].fields[name].more_lines.push(unfold(line))
     } else {
       field = parse_field(line, line_number)
-      if open_field is none { stanzas.push(Stanza { line: line_number }) }
+      if open_field is none {
+        stanzas.push(Stanza { line: line_number, is_first: stanzas.is_empty() })
+      }
+
       edit stanza = stanzas[stanzas.size - 1]
       open_field = field.name
       stanza.add(field, line_number)

@@ -159,7 +159,9 @@ pub fn Terms.names(self) -> List<Name> {
 }
 
 pub fn Terms.read(stanza: Stanza) -> Terms {
-  written = stanza.fields.get("license").map(license_field.split) else LicenseField {}
+  needs_approval = stanza.fields.has("files") or is_header(stanza)
+  written = stanza.fields.get("license").map(field => license_field.split(field, needs_approval))
+    else LicenseField {}
   LicenseField { title: license_title, expression: stated, text } = take written
   license = if stated is some(expression) {
     License.stated(expression)
@@ -183,9 +185,16 @@ pub fn Terms.read(stanza: Stanza) -> Terms {
     copyright,
     holders: without_years(copyright),
     other_fields: other_fields(stanza),
-    is_license_text: stanza.fields.has("license")
-      and stanza.fields.all((name, _) => is_about_license(name)),
+    is_license_text: is_license_text(stanza),
   }
+}
+
+pub fn is_header(stanza: Stanza) -> Bool {
+  stanza.is_first and not stanza.fields.has("files") and not is_license_text(stanza)
+}
+
+fn is_license_text(stanza: Stanza) -> Bool {
+  stanza.fields.has("license") and stanza.fields.all((name, _) => is_about_license(name))
 }
 
 // Some vendors add a field such as License-Reference.

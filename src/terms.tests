@@ -48,6 +48,21 @@ test "a folded choice is read, unless prose comes before its or" {
   expect terms_of("License: A\n With our consent, or B\n Text").license is :unreadable
 }
 
+test "a title may run into its wording, unless it has a choice below its first line" {
+  field = each("Files: *", "Format: 1.0") + "\nLicense: "
+  title = each("A or\n B", "A or B\n and C", "A\n or later", "A\n OR\n Newer", "A\n and/or B")
+  expect terms_of("{field}{title}\n Text").license is :stated(_)
+  doubtful = each("A or\n B or C", "A\n or later or B", "A,\n OR(B)", "A\n or\u{a0}B")
+  expect terms_of("{field}{doubtful}\n Text\n .\n More").license is :unreadable
+  expect terms_of("{field}{doubtful}\n .\n Text").license is :stated(_)
+}
+
+test "only a Files stanza or the header is unreadable for running into its wording" {
+  field = "License: A\n or B\n Text"
+  definitions = document.parse("{field}\n\nSource: elsewhere\n{field}").definitions
+  expect definitions.map(terms => terms.names().size) == [2, 2]
+}
+
 test "a license may be missing or unreadable" {
   expect terms_of(each("Files: *", "Files: *\nLicense:")).license is :unstated
   expect terms_of(each("License: A, B", "License:\n Some text")).license is :unreadable
