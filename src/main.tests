@@ -472,3 +472,17 @@ test "wording under a license doesn't pass for a choice" with scenarios {
       and text.contains("title can't be read.\n  1 file:\n    a.c\n")
   })
 }
+
+test "a Source field that's added to a Files stanza needs review" with scenarios {
+  with_tool(() => {
+    accept_ledger()
+    write_file("copyright", ledger.replace("Ann\n", "Ann\nSource: No commercial use\n"))
+    expect run_command(compare_command) == CommandResult {
+      exit_code: 1,
+      stdout: "2 files: 0 not approved, 2 to review.\n"
+        + "Since the accepted release: 2 changed terms, 0 new, 0 removed.\n",
+    }
+
+    expect read_file("out/review.txt") is some(text) and text.contains("source: No commercial use")
+  })
+}
