@@ -58,3 +58,31 @@ test "new terms are explained against the same wording if there is one, or else 
   now = release_of("d", "Files: d\nCopyright: Bo\nLicense: {license}").document.stanzas[0]
   expect baseline.nearest_stanza(now) == nearest
 }
+
+table Note         | field: Str         | is_origin: Bool {
+  format           | "Format"           | true
+  source           | "Source"           | true
+  source_capitals  | "SOURCE"           | true
+  upstream_name    | "Upstream-Name"    | true
+  upstream_contact | "Upstream-Contact" | true
+  upstream_other   | "Upstream-Terms"   | false
+  comment          | "Comment"          | false
+  disclaimer       | "Disclaimer"       | false
+  made_up          | "X-Source"         | false
+}
+
+test "any note in any stanza needs review, except for the package's origin in the first" {
+  note = each(Note.all)
+  body: List<Text> = ["Files: a\nLicense: MIT", "Files: b\nLicense: MIT", "License: MIT\n Text"]
+  stanzas = each(body, [Text("Copyright: Ann")] + body)
+  for at in 0..stanzas.size {
+    var before = copy stanzas, now = copy stanzas
+    before[at].add(each("", "\n{note.field}: Any use"))
+    now[at].add("\n{note.field}: No commercial use")
+    baseline = Baseline.new(release_of("a b", before.join("\n\n")))
+    result = audit.audit(release_of("a b", now.join("\n\n")), policy.parse("MIT"), baseline)
+    has_changed_terms = result.package.has_changed_terms
+      or result.groups.any(group => group.change is some(:changed(_)))
+    expect (at, has_changed_terms) == (at, at > 0 or not note.is_origin)
+  }
+}
