@@ -16,8 +16,7 @@ In each of the cases below, a review can exit with 0 where the bank might want a
   it misses a condition under `License: MIT` that doesn't begin with a joining word, such as "plus
   Commons Clause", or the rest of a title that's folded inside a name such as `Public Domain`.
 - **Should these count as terms?** Taken as no, since most change with every release: a year in the
-  Copyright field, even in "licensed until 2030"; Source, Format and the Upstream fields; and lines
-  that begin with `#`.
+  Copyright field, even in "licensed until 2030"; and lines that begin with `#`.
 - **Which inline texts apply to a stanza that only names license A?** Taken as just the first that's
   under A. If a later one or one under `A or B` changes, only its own stanza's files are flagged,
   and it may have none.
@@ -54,8 +53,9 @@ In each of the cases below, a review can exit with 0 where the bank might want a
   gives under that name, or failing that under the same whole expression.
 - `A with X exception` also takes in the texts of `A`, `X exception` and `X`, in both of those ways.
 - Any change of wording counts, apart from spacing. So does one in an option that the bank doesn't use.
-- The fields Format, Source, Upstream-Name and Upstream-Contact aren't terms, in any stanza. Package
-  names ignore case, and differ only if both releases give one.
+- The fields Format, Source, Upstream-Name and Upstream-Contact aren't terms in the document's first
+  stanza, even if that's a Files stanza. In any other they're notes.
+- Package names ignore case, and differ only if both releases give one.
 - Commas and dashes between the holders don't count, but their order does.
 - From a choice, the notice uses the first approved option, and prints the texts of all the options.
 - The notice is marked DRAFT if the release isn't all approved.

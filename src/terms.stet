@@ -220,19 +220,16 @@ const year_endings = ascii_set(".)+")
 fn is_year(word: Str) -> Bool { word.size == 4 and word.to_u64() is some(1900..=2099) }
 fn is_digits(word: Str) -> Bool { word.bytes.all(byte => byte.is_digit()) }
 
-// Fields that are read elsewhere, or that only say where the package came from.
-const known_fields: [Str] = [
-  "files",
-  "license",
-  "copyright",
-  "format",
-  "source",
-  "upstream-name",
-  "upstream-contact",
-]
+const fields_read_elsewhere: [Str] = ["files", "license", "copyright"]
+
+// In the first stanza, these only say where the package came from.
+const origin_fields: [Str] = ["format", "source", "upstream-name", "upstream-contact"]
 
 fn other_fields(stanza: Stanza) -> Text {
-  names = stanza.fields.keys().filter(name => not known_fields.has(name)).sorted()
+  names = stanza.fields.keys()
+    .filter(name => not fields_read_elsewhere.has(name))
+    .filter(name => not (stanza.is_first and origin_fields.has(name)))
+    .sorted()
   names.map(name => "{name}: {stanza.fields[name].text()}").join("\n")
 }
 
