@@ -486,3 +486,16 @@ test "a Source field that's added to a Files stanza needs review" with scenarios
     expect read_file("out/review.txt") is some(text) and text.contains("source: No commercial use")
   })
 }
+
+test "new years, a new source and files that no pattern points at need no review" with scenarios {
+  with_tool(() => {
+    accept_ledger()
+    write_file("files", "a.c\nvendor/old.c\nvendors.c\nplugins.txt\n")
+    years = each("2019/2022", "2019/2021-2022/2027")
+    write_file("copyright", ledger.replace("2019/2021", years).replace("ledger-1", "ledger-2"))
+    expect run_command(compare_command) == CommandResult {
+      stdout: "4 files: 0 not approved, 0 to review.\n"
+        + "Since the accepted release: 0 changed terms, 2 new, 0 removed.\n",
+    }
+  })
+}
