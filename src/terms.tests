@@ -121,6 +121,27 @@ test "however the years are written, only the holder counts" (
   }
 }
 
+type Slash = Int where 0 <= it < 4
+type YearForm = Int where 0 <= it < year_forms.size
+type MoreYears = List<(Slash, YearForm)> where 1 <= it.size <= 4
+
+test "any years or ranges that are joined by slashes are years" (
+  first: YearForm,
+  more: MoreYears,
+  years: (Year, Year),
+) {
+  var form = Text(year_forms[first])
+  for (slash, next) in more { form.add(["/", " / ", "/ ", " /"][slash] + year_forms[next]) }
+  expect (form, holders_of("©", form, years, "Ann")) == (form, holders_of("©", "", years, "Ann"))
+}
+
+test "a slash doesn't turn anything else into years" {
+  word =
+    each("2020/", "/2020", "/", "2020//2021", "2020/21", "2020/Bo", "Bo/2020/2021", "2020/2100")
+  expect terms_of("Copyright: Ann {word} Cy").holders == "Ann {word} Cy"
+  expect terms_of("Copyright: 2020 / Ann / 2021").holders == "/ Ann /"
+}
+
 test "a line that's added to a text is a change, whatever it begins with" {
   line = each("# Not for banks", ". Not for banks", "..", "Files: b", "2027", "\t-")
   expect differences_after("use it.", "use it.\n {line}").wording
