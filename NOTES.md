@@ -56,6 +56,8 @@ In each of the cases below, a review can exit with 0 where the bank might want a
 - The fields Format, Source, Upstream-Name and Upstream-Contact aren't terms in the document's first
   stanza, even if that's a Files stanza. In any other they're notes.
 - Package names ignore case, and differ only if both releases give one.
+- Years, or ranges of years, that are joined by slashes are years, with or without spaces. So
+  `2019/2021-2022` is left out of the holders, but `2019/21` isn't.
 - Commas and dashes between the holders don't count, but their order does.
 - From a choice, the notice uses the first approved option, and prints the texts of all the options.
 - The notice is marked DRAFT if the release isn't all approved.

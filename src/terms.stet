@@ -205,7 +205,26 @@ fn is_about_license(field_name: Str) -> Bool {
 fn without_years(copyright: Str) -> Text {
   var spaced = copyright.replace(",", " ").replace("–", "-").replace("—", "-")
   for mark in ["©", "(c)", "(C)"] { spaced = spaced.replace(mark, "{mark} ") }
-  spaced.words().filter(word => word != "-" and not is_years(word)).join(" ")
+  words = spaced.words().list()
+  var kept = List<Str>()
+  for at, word in words {
+    if word != "-" and not is_joined_years(words, at) { kept.push(word) }
+  }
+
+  kept.join(" ")
+}
+
+// As in 2019 and 2019/2021-2022. A slash at the end of a word joins it to the word beside it.
+fn is_joined_years(words: [Str], at: Size) -> Bool {
+  word = words[at]
+  before = if word.starts_with("/") and at > 0 { words[at - 1].trim_prefix("/") } else { "" }
+  after = if word.ends_with("/") and words.get(at + 1) is some(next) {
+    next.trim_suffix("/")
+  } else {
+    ""
+  }
+
+  "{before}{word}{after}".split('/').all(part => is_years(part))
 }
 
 // As in 2026, (2019-2026), 1998-99, 2020-, 2020+ and 2020-present.
