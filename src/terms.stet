@@ -214,7 +214,7 @@ fn without_years(copyright: Str) -> Text {
   kept.join(" ")
 }
 
-// As in 2019 and 2019/2021-2022. A slash at the end of a word joins it to the word beside it.
+// As in 2019 and 2019/2021-2022. A slash at either end of a word joins it to the word beside it.
 fn is_joined_years(words: [Str], at: Size) -> Bool {
   word = words[at]
   before = if word.starts_with("/") and at > 0 { words[at - 1].trim_prefix("/") } else { "" }
