@@ -1,25 +1,9 @@
 # Notes
 
 ## Open questions about the spec
-- **Which format is the copyright document in?** SPEC.md doesn't name one. It describes Debian's
-  machine-readable copyright format 1.0 (DEP-5), so the program reads that.
-- **Does approving `GPL-3` approve `GPL-2+`, or `GPL-3 with Bison exception`?** Taken as no. The
-  approved list has to name each, since that's a legal judgment and the bank's to make.
-- **What counts as a file's terms?** Taken as its license, the wording of each license that it
-  names, its copyright holders and its stanza's other fields, since a vendor can put a restriction
-  in any of them. Copyright years don't count.
-- **May a release be accepted with unapproved files?** Taken as only if the reviewer says so. The
-  files stay unapproved, and come up again at every review.
-
-In each of the cases below, a review can exit with 0 where the bank might want a look.
-- **Should a first review ask for the wording to be read?** Taken as no: it goes by names alone. So
-  it misses a condition under `License: MIT` that doesn't begin with a joining word, such as "plus
-  Commons Clause", or the rest of a title that's folded inside a name such as `Public Domain`.
-- **Should these count as terms?** Taken as no, since most change with every release: a year in the
-  Copyright field, even in "licensed until 2030"; and lines that begin with `#`.
-- **Which inline texts apply to a stanza that only names license A?** Taken as just the first that's
-  under A. If a later one or one under `A or B` changes, only its own stanza's files are flagged,
-  and it may have none.
+- **Should a stanza whose folded choice is unreadable still lend its text?** Taken as no, as for any
+  unreadable license. So a stanza that names the same choice, and has no text elsewhere, has a loose
+  end, and its files aren't flagged if the unreadable stanza's text changes.
 
 ## Rules that must always hold
 1. The last stanza that matches a file governs it.
@@ -35,6 +19,14 @@ In each of the cases below, a review can exit with 0 where the bank might want a
 8. A record that opens today opens in later versions too, even one made from a Windows list.
 
 ## Other rules
+- A name is approved only as it's listed. `GPL-3` approves neither `GPL-2+` nor `GPL-3 with Bison
+  exception`.
+- A file's terms are its license, the wording of each license that it names, its copyright holders
+  and its stanza's other fields. A year in the Copyright field isn't one, even in "until 2030".
+- Unapproved files that are accepted on request stay unapproved, and come up at every review.
+- A first review goes by names alone. So it misses a condition under `License: MIT` that doesn't
+  begin with a joining word, such as "plus Commons Clause", and the rest of a title that's folded
+  inside a name such as `Public Domain`.
 - License names ignore case and a version's final ".0", so `apache-2` is `Apache-2.0`.
 - `GPL-2 or later` is one name, which the list has to have. So is a name that goes on with "or" and
   "newer", "higher", "greater", "above" or "any".
@@ -46,11 +38,11 @@ In each of the cases below, a review can exit with 0 where the bank might want a
 - The "or" of "or later" and of "and/or" offers no choice, so it may be folded with wording right
   under it. So may any "or" in a stanza that's neither a Files stanza nor the header.
 - A stanza whose license is missing or unreadable still governs its files, and they aren't approved.
-  It names no license, so it lends its text to none. Parentheses that nest about 200 deep are
-  unreadable.
+  Parentheses that nest about 200 deep are unreadable.
 - A stanza's wording is its own text, and every stand-alone License stanza for a license that it
   names. If there's neither, it's the first text that another Files stanza, or else the header,
-  gives under that name, or failing that under the same whole expression.
+  gives under that name, or failing that under the same whole expression. Only that first one is
+  lent, so a change to a later one flags just its own stanza's files.
 - `A with X exception` also takes in the texts of `A`, `X exception` and `X`, in both of those ways.
 - Any change of wording counts, apart from spacing. So does one in an option that the bank doesn't use.
 - The fields Format, Source, Upstream-Name and Upstream-Contact aren't terms in the document's first
@@ -61,6 +53,7 @@ In each of the cases below, a review can exit with 0 where the bank might want a
 - Commas and dashes between the holders don't count, but their order does.
 - From a choice, the notice uses the first approved option, and prints the texts of all the options.
 - The notice is marked DRAFT if the release isn't all approved.
+- The copyright document is in Debian's machine-readable format 1.0 (DEP-5).
 - The header is optional. Its license covers no file.
 - A stanza with no Files field is just a license's text only if its fields are License, Comment and
   the likes of License-Reference. Any other is the header if it comes first, or else a loose end.
