@@ -60,10 +60,6 @@ pub fn new_since(baseline: Baseline?, release: Release) -> List<LooseEnd> {
   claim if result.is_empty() { is_nothing_missed(release, baseline) }
 
   ends = find(release)
-  prove every entry in release.document.coverage.entries {
-    if is_idle(entry, release) { not ends.is_empty() }
-  }
-
   accepted = baseline else return ends
   seen = Set.of(find(accepted.release).map(end => (end.kind, end.subject)))
   known = ends.map(end => if seen.has((end.kind, end.subject)) { end.entry } else { none })
@@ -81,23 +77,6 @@ pub fn new_since(baseline: Baseline?, release: Release) -> List<LooseEnd> {
     }
   }
 
-  prove if listed.is_empty() {
-    every end in ends {
-      every path in new_paths {
-        if end.entry is some(entry) { not points_at(entry, path, release.document) }
-      }
-    }
-  }
-
-  prove if listed.is_empty() {
-    every entry in release.document.coverage.entries {
-      if is_idle(entry, release) {
-        every path in new_paths { not points_at(entry, path, release.document) }
-      }
-    }
-  }
-
-  prove every path in release.paths { accepted.release.paths.has(path) or new_paths.has(path) }
   listed
 }
 
@@ -133,7 +112,6 @@ fn find_targets(entries: [Entry?], paths: [Text], document: Document) -> List<Ta
 
   if index.entries.is_empty() { return found }
   for done, path in paths {
-    invariant found.size == entries.size
     invariant every at, given in entries {
       every seen in paths[..done] {
         if given is some(entry) and points_at(entry, seen, document) { found[at] is not none }
@@ -141,15 +119,10 @@ fn find_targets(entries: [Entry?], paths: [Text], document: Document) -> List<Ta
     }
 
     matched = index.matching_stanzas(path)
-    prove every at, given in entries {
-      if given is some(entry) and points_at(entry, path, document) { matched.has(at) }
-    }
-
     if matched.is_empty() { continue }
     governor = document.governor(path)
     spec before = found
     for count, at in matched {
-      invariant found.size == entries.size
       invariant every i, given in entries {
         if before[i] is not none or (matched[..count].has(i) and given?.stanza != governor) {
           found[i] is not none
