@@ -35,8 +35,20 @@ pub proof fn is_listed_once(paths: [Text], path: Text) {
   claim paths.count_of(path) == if paths.has(path) { 1 } else { 0 }
 }
 
+// No line that names a file is passed over.
+spec fn has_every_file(paths: [Text], list: Str) -> Bool {
+  every line in list.lines() {
+    blanks.trim(line).ends_with("/")
+      or normalized(blanks.trim(line)).is_empty()
+      or paths.has(normalized(blanks.trim(line)))
+  }
+}
+
 // Reads a list that a vendor has sent. The files of a Windows list would all miss their stanzas.
 pub fn parse_list(list: Str) -> List<Text> {
+  claim if succeeds { is_sorted_set(result) }
+  claim if succeeds { has_every_file(result, list) }
+
   if not list.has('/') and list.lines().find_where(line => line.has('\\')) is some(index) {
     message = "expected slashes between folders, but the list has only backslashes"
     fail Malformed { line: index + 1, message }
@@ -48,15 +60,7 @@ pub fn parse_list(list: Str) -> List<Text> {
 // Reads one path from each line. Folders are left out.
 pub fn parse_paths(list: Str) -> List<Text> {
   claim if succeeds { is_sorted_set(result) }
-
-  // No line that names a file is passed over.
-  claim if succeeds {
-    every line in list.lines() {
-      blanks.trim(line).ends_with("/")
-        or normalized(blanks.trim(line)).is_empty()
-        or result.has(normalized(blanks.trim(line)))
-    }
-  }
+  claim if succeeds { has_every_file(result, list) }
 
   var paths = List<Text>()
   lines = list.lines()
