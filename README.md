@@ -90,7 +90,8 @@ a crash.
 | Only `accept` saves a record, and only if every file and the header are approved, or with `--allow-unapproved`. Then it always tries to. The record reads back as the very release that was audited. | That the disk holds the old record or the new one, whatever fails. That a report doesn't overwrite an input, and a record doesn't replace another package's, both of which are checked on every run. |
 
 The tests compare the program with separate models of the whole audit, the grammar of expressions,
-the wordings, the patterns and the files that they point at, on generated inputs. They also try damaged documents, crashes while
-saving the record, simultaneous runs, a package of a million files, and 20,000 stanzas in several
-shapes, each of which takes a few seconds. Thousands of patterns such as `*name*`, which spell out
-neither a path's start nor a whole name in it, are still slow: each is tried on every file.
+the wordings, the patterns and the files that they point at, on generated inputs. They also try
+damaged documents, crashes while saving the record, simultaneous runs, a package of a million files,
+and 20,000 stanzas in several shapes, each of which takes a few seconds. Thousands of patterns such
+as `*name*`, which spell out neither a path's start nor a whole name in it, are still slow: each is
+tried on every file, and tried again if it governs nothing.
