@@ -1,9 +1,10 @@
 # Notes
 
 ## Open questions about the spec
-- **Should a stanza whose folded choice is unreadable still lend its text?** Taken as no, as for any
-  unreadable license. So a stanza that names the same choice, and has no text elsewhere, has a loose
-  end, and its files aren't flagged if the unreadable stanza's text changes.
+- **Should a withdrawal reach files that the release no longer has?** Taken as no: like any waiver,
+  it names the files that its stanza governs now. So a waived file that's missing from the list on
+  that day is still waived if it comes back on the same terms. To withdraw that one, run `waive`
+  with the list and the document that had it.
 
 ## Rules that must always hold
 1. The last stanza that matches a file governs it.
@@ -13,17 +14,24 @@
 4. A file whose license or license wording changed since the accepted release is flagged, even if
    the license's name is the same.
 5. No file drops out: each listed file gets one verdict, and is in the notice.
-6. The accepted release changes only when a reviewer accepts another, and one with unapproved files
-   is never accepted by accident.
+6. The accepted release changes only when a reviewer accepts another, and one with files that are
+   neither approved nor waived is never accepted by accident.
 7. A review never exits with 0 while a pattern that governs nothing points at a new file.
 8. A record that opens today opens in later versions too, even one made from a Windows list.
+9. A file is waived only if a reviewer waived that very path, on the terms that it has now, and the
+   waiver hasn't expired. Only the latest waiver for a path counts. The same goes for the header.
+10. A waiver approves nothing, and an uncovered file is never waived. Nor does a waiver hide changed
+    terms, new terms or a loose end.
+11. Only `waive` changes the waivers, and it never touches the accepted release.
+12. The notice never has a waiver's name, reason or date.
 
 ## Other rules
 - A name is approved only as it's listed. `GPL-3` approves neither `GPL-2+` nor `GPL-3 with Bison
   exception`.
 - A file's terms are its license, the wording of each license that it names, its copyright holders
   and its stanza's other fields. A year in the Copyright field isn't one, even in "until 2030".
-- Unapproved files that are accepted on request stay unapproved, and come up at every review.
+- Unapproved files that are accepted on request stay unapproved, and come up at every review unless
+  they're waived.
 - A first review goes by names alone. So it misses a condition under `License: MIT` that doesn't
   begin with a joining word, such as "plus Commons Clause", and the rest of a title that's folded
   inside a name such as `Public Domain`.
@@ -43,6 +51,8 @@
   names. If there's neither, it's the first text that another Files stanza, or else the header,
   gives under that name, or failing that under the same whole expression. Only that first one is
   lent, so a change to a later one flags just its own stanza's files.
+- A stanza that's unreadable only because wording follows its folded choice still lends its text,
+  under that choice. No other unreadable stanza lends one.
 - `A with X exception` also takes in the texts of `A`, `X exception` and `X`, in both of those ways.
 - Any change of wording counts, apart from spacing. So does one in an option that the bank doesn't use.
 - The fields Format, Source, Upstream-Name and Upstream-Contact aren't terms in the document's first
@@ -52,7 +62,8 @@
   `2019/2021-2022` is left out of the holders, but `2019/21` isn't.
 - Commas and dashes between the holders don't count, but their order does.
 - From a choice, the notice uses the first approved option, and prints the texts of all the options.
-- The notice is marked DRAFT if the release isn't all approved.
+- The notice is marked DRAFT unless every file and the header are approved or waived. It gives a
+  stanza's waived files an entry apart from its unapproved ones, and doesn't say that they're waived.
 - The copyright document is in Debian's machine-readable format 1.0 (DEP-5).
 - The header is optional. Its license covers no file.
 - A stanza with no Files field is just a license's text only if its fields are License, Comment and
@@ -71,6 +82,12 @@
 - A removed file is listed, and needs no review.
 - `accept` replaces only a record, and not one with another Upstream-Name. After a package is
   renamed, accept it into a new file.
+- A waivers file is of another package if any of its waivers, even a withdrawn one, was given under
+  another Upstream-Name. `waive` calls that, or damage, bad input even if it would also refuse.
+- The latest waiver is the one that was added last, whatever its date.
+- A waiver for something that's now approved isn't in use, and isn't mentioned. A file that has lost
+  its stanza, or whose license can no longer be read, has changed terms since its waiver.
+- `--today` does nothing without `--waivers`.
 - A report never overwrites an input. Each is replaced whole, but a run that's killed may leave some
   from the run before. Bad input leaves them all as they were.
 - In the reports, control characters and marks that change the direction of text become U+FFFD.
