@@ -110,7 +110,7 @@ fn Glossary.define(edit self, definition: Terms) {
 }
 
 fn Glossary.remember_inline(edit self, terms: Terms) {
-  key = terms.license_key
+  key = terms.text_key
   if not terms.text.is_empty() and not @inline_texts.has(key) {
     @inline_texts[key] = wording(terms, terms.text)
   }

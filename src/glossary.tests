@@ -41,6 +41,8 @@ test "a reworded text is flagged on a file that takes it from elsewhere" {
     "Files: a\nLicense: B\n\nLicense: A or B\n You may",
     "Format: 1.0\nLicense: A\n You may\n\nFiles: a\nLicense: A",
     "Files: a\nLicense: A or B\n\nFiles: b\nLicense: b or a\n You may",
+    "Files: a\nLicense: A or B\n\nFiles: b\nLicense: A\n or B\n You may",
+    "Format: 1.0\nLicense: A\n or B\n You may\n\nFiles: a\nLicense: A or B",
     "Files: a\nLicense: A\n\nFiles: b\nLicense: A\n You may\n\nFiles: c\nLicense: A\n Other",
     "Files: a\nLicense: A with X exception\n\nLicense: X\n You may",
     "Files: a\nLicense: A with X exception\n\nFiles: b\nLicense: A\n You may\n\nLicense: X\n Other",
@@ -51,6 +53,16 @@ test "a reworded text is flagged on a file that takes it from elsewhere" {
   result =
     audit.audit(release_of("a", copyright.replace("may", "may not")), policy.parse(""), baseline)
   expect result.groups[0].change == :changed(0)
+}
+
+test "mending a lender's folded choice changes nothing for the stanzas that borrow its text" {
+  stanzas = "Files: a\nLicense: A or B\n\nFiles: b\nLicense: A\n or B\n"
+  expect fingerprints(stanzas + " Text") == fingerprints(stanzas + " .\n Text")
+}
+
+test "a stanza whose choice is in prose lends nothing" {
+  title = "A\n with a fee or B"
+  expect texts("Files: a\nLicense: A with a fee or B\n\nFiles: b\nLicense: {title}\n Text") == ""
 }
 
 test "a license that's never spelled out is noted" {
@@ -96,6 +108,7 @@ table Title      | text: Str                  | meaning: Str         | names: [S
   a_with_x       | "A with X exception"       | "A with X exception" | ["A with X exception"]
   a_or_b         | "A or B"                   | "A or B"             | ["A", "B"]
   b_or_a         | "b OR a"                   | "A or B"             | ["B", "A"]
+  folded_choice  | "A\n or B"                 | "A or B"             | ["A", "B"]
   b_and_a_with_x | "B and A with X exception" | "B and AX"           | ["B", "A with X exception"]
   unreadable     | "A, B"                     | "A, B"               | []
 }
@@ -103,10 +116,15 @@ table Title      | text: Str                  | meaning: Str         | names: [S
 data Paragraph { has_files: Bool, title: Title, has_text: Bool }
 type Paragraphs = List<Paragraph> where it.size <= 8
 
+// In a Files stanza or the header, such a license is unreadable. It takes in no text but its own,
+// and still lends that.
+fn Paragraph.runs_into_wording(self) -> Bool { @title == :folded_choice and @has_text }
+
 // Returns the positions of the paragraphs whose texts apply to the one at `at`. The last is the
 // header.
 fn model_sources(all: [Paragraph], at: Int) -> Set<Int> {
   own = all[at]
+  if own.runs_into_wording() { return Set.of([at]) }
   var sources = Set<Int>(), defined = Set<Str>(), first_inline = Map<Str, Int>()
   for position, other in all {
     if not other.has_text { continue }

@@ -4,8 +4,12 @@ import ./licenses { Expression }
 import ./stanzas { Field }
 import ./terms { collapse_spaces }
 
-// `expression` is none if the title is empty or can't be read.
-pub data LicenseField { title: Text = "", expression: Expression? = none, text: Text = "" }
+pub data LicenseField {
+  title: Text = "",
+  expression: Expression? = none,  // none if the title is empty or can't be read
+  is_in_doubt: Bool = false,       // its choice runs into the wording, so it mustn't be approved
+  text: Text = "",
+}
 
 // `needs_approval` is true for a Files stanza and the header, where a choice can approve something.
 pub fn split(field: Field, needs_approval: Bool) -> LicenseField {
@@ -15,10 +19,9 @@ pub fn split(field: Field, needs_approval: Bool) -> LicenseField {
 
   // "Or MIT" may be the start of the wording, if "if you pay us" is right under it.
   runs_into_wording = field.more_lines.get(text_start) is some(line) and not line.is_empty()
-  is_in_doubt = has_choice_in_prose(folded)
-    or (needs_approval and runs_into_wording and licenses.offers_choice(folded))
   LicenseField {
-    expression: if is_in_doubt { none } else { licenses.parse(title) },
+    expression: if has_choice_in_prose(folded) { none } else { licenses.parse(title) },
+    is_in_doubt: needs_approval and runs_into_wording and licenses.offers_choice(folded),
     title,
     text: field.more_lines[text_start..].join("\n").trim_chars("\n"),
   }

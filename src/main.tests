@@ -499,3 +499,28 @@ test "new years, a new source and files that no pattern points at need no review
     }
   })
 }
+
+test "a stanza whose folded choice is unreadable still lends its text" with scenarios {
+  with_tool(() => {
+    text = "Files: *\nLicense: GPL-3 or MIT\n\nFiles: b.c\nLicense: GPL-3\n or MIT\n Use it.\n"
+    write_file("files", "a.c\nb.c\n")
+    write_file("copyright", text)
+    expect review_command() == CommandResult {
+      exit_code: 1,
+      stdout: "2 files: 1 not approved, 1 to review.\nNot compared with an accepted release.\n",
+    }
+
+    expect read_file("out/NOTICE.txt")?.count("Use it.") == 1
+
+    // Now the lender governs nothing, so only the borrower can bring a change to light.
+    write_file("files", "a.c\n")
+    expect run_command(accept_command).exit_code == 0
+    expect run_command(compare_command).exit_code == 0
+    write_file("copyright", text.replace("Use it.", "Pay us."))
+    expect run_command(compare_command) == CommandResult {
+      exit_code: 1,
+      stdout: "1 file: 0 not approved, 1 to review.\n"
+        + "Since the accepted release: 1 changed terms, 0 new, 0 removed.\n",
+    }
+  })
+}

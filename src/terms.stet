@@ -21,7 +21,8 @@ pub type Terms {
   pub readonly license: License,
   pub readonly license_title: Text,  // as the vendor wrote it
   pub readonly license_key: LicenseKey,
-  pub readonly text: Text,  // the lines below the title
+  pub readonly text: Text,            // the lines below the title
+  pub readonly text_key: LicenseKey,  // the license that they're for, even if it's in doubt
   pub readonly copyright: Text,
   pub readonly holders: Text,  // the copyright without its years
   pub readonly other_fields: Text,
@@ -60,9 +61,9 @@ pub fn Wording.new(source: Terms, text: Str) -> Wording {
   words = collapse_spaces(text)
   Wording {
     title: source.license_title,
-    license_key: source.license_key,
+    license_key: source.text_key,
     text,
-    fingerprint: Fingerprint { checksum: xxh.xxh64(words), license: "{source.license_key}", words },
+    fingerprint: Fingerprint { checksum: xxh.xxh64(words), license: "{source.text_key}", words },
   }
 }
 
@@ -162,8 +163,10 @@ pub fn Terms.read(stanza: Stanza) -> Terms {
   needs_approval = stanza.fields.has("files") or is_header(stanza)
   written = stanza.fields.get("license").map(field => license_field.split(field, needs_approval))
     else LicenseField {}
-  LicenseField { title: license_title, expression: stated, text } = take written
-  license = if stated is some(expression) {
+  LicenseField { title: license_title, expression: stated, is_in_doubt, text } = take written
+  text_key =
+    stated.map(expression => license_keys.key_of(expression)) else LicenseKey.unread(license_title)
+  license = if stated is some(expression) and not is_in_doubt {
     License.stated(expression)
   } else if license_title.is_empty() and text.is_empty() {
     License.unstated
@@ -176,12 +179,9 @@ pub fn Terms.read(stanza: Stanza) -> Terms {
     line: stanza.line,
     license,
     license_title,
-    license_key: if license is :stated(expression) {
-      license_keys.key_of(expression)
-    } else {
-      :unread(license_title)
-    },
+    license_key: if license is :stated(_) { text_key } else { :unread(license_title) },
     text,
+    text_key,
     copyright,
     holders: without_years(copyright),
     other_fields: other_fields(stanza),

@@ -89,12 +89,12 @@ pub spec fn is_defined_as(key: [u8], words: [u8], definitions: [Terms]) -> Bool 
 pub spec fn first_inline(key: LicenseKey, stanzas: [Terms]) -> [u8]? {
   last = stanzas.last() else return none
   if first_inline(key, stanzas[..stanzas.size - 1]) is some(earlier) { return earlier }
-  if last.license_key == key and last.text.size > 0 { words_of(last.text) } else { none }
+  if last.text_key == key and last.text.size > 0 { words_of(last.text) } else { none }
 }
 
 pub spec fn have_same_texts(ours: [Terms], theirs: [Terms]) -> Bool {
   ours.size == theirs.size and every i in 0..ours.size {
-    ours[i].license_key == theirs[i].license_key and ours[i].text == theirs[i].text
+    ours[i].text_key == theirs[i].text_key and ours[i].text == theirs[i].text
   }
 }
 
