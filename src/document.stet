@@ -77,3 +77,8 @@ pub fn Document.is_other_package(self, other: Document) -> Bool {
 }
 
 pub fn Document.governor(self, path: Str) -> Size? { @coverage.governor(path) }
+
+// Returns the Files stanza that begins on this line.
+pub fn Document.stanza_at(self, line: Int) -> Size? {
+  @stanzas.find_where(terms => terms.line == line)
+}
