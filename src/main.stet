@@ -2,6 +2,7 @@
 import cli
 import io
 import system
+import time { Date }
 import ./audit { Release }
 import ./changes { Baseline }
 import ./document
@@ -13,10 +14,14 @@ import ./policy
 import ./record { Record }
 import ./review_list
 import ./stanzas { Malformed }
+import ./waivable { Place }
+import ./waiver_file { Filled, Grant, Waiver, WaiverFile }
 
-// Only `accept` saves a record, and nothing else is written but the reports.
-claim never uses files except [files.read, save_reports, save_record]
+// Only `accept` saves a record, only `waive` saves a waiver, and nothing else is written but the
+// reports.
+claim never uses files except [files.read, save_reports, save_record, save_waiver]
 claim never uses save_record except [accept]
+claim never uses save_waiver except [waive]
 
 // Audits a package's copyright document against its file list and the approved licenses.
 data Options { command: Command }
@@ -24,6 +29,7 @@ data Options { command: Command }
 type Command =
   | review(Review)  // write the review list, the notice and a table of the files
   | accept(Accept)  // record this release as the one to compare the next with
+  | waive(Waive)    // allow the files of one stanza, on their present terms, until a date
 
 data Review {
   files: cli.File,      // the vendor's file list, with a path on each line
@@ -41,8 +47,23 @@ data Accept {
   allow_unapproved: Bool,  // accept it even if some files aren't approved
 }
 
+data Waive {
+  files: cli.File,      // the vendor's file list
+  copyright: cli.File,  // the vendor's copyright document
+  approved: cli.File,   // the approved licenses
+  waivers: cli.File,    // the package's waivers, to create or add to
+  stanza: Place,        // a Files stanza's line, as in review.txt, or the word header
+  by: Filled,           // who gives the waiver
+  reason: Filled,       // why
+  until: Date,          // the last day that it holds
+}
+
 Options is cli.Cli { command as "COMMAND" }
 Review is cli.Cli { out as "--out FOLDER" }
+
+Waive is cli.Cli {
+  stanza as "--stanza LINE", by as "--by NAME", until as "--until YYYY-MM-DD"
+}
 
 // Each case holds the message for the user.
 type Failure = refused(Text) | bad_input(Text) | write_failed(Text)
@@ -199,16 +220,78 @@ fn decode_record(path: Path, contents: [u8]) -> Release {
     else fail Failure.bad_input("{path} isn't a record of an accepted release, or is damaged")
 }
 
+fn waive(options: Waive) -> u8 {
+  claim never uses files except [files.read, save_waiver]
+
+  file_list = read_input(options.files.path())
+  copyright = read_input(options.copyright.path())
+  release = parse_release(file_list, copyright)
+  approved = read_input(options.approved.path()).parse(policy.parse)
+  stanza: Size? = match options.stanza {
+    :header => none
+    :line(line) => release.document.stanza_at(line)
+      else fail Failure.bad_input("{copyright.name}:{line}: no Files stanza begins on this line")
+  }
+
+  // A file that can't be read as waivers is bad input, even if the stanza would be refused.
+  path = options.waivers.path()
+  has_file = io.exists(path) catch e { fail Failure.bad_input("{e}") }
+  if has_file { _ = read_waivers(path, release) }
+  scope = waivable.scope_of(release, approved, stanza) catch refusal {
+    fail Failure.refused("this stanza can't be waived, since {refusal.message}")
+  }
+
+  grant = Grant { by: options.by, reason: options.reason, until: options.until, scope }
+  save_waiver(path, grant, copyright.text, release) catch io.Error(e) {
+    fail Failure.write_failed("{e}")
+  }
+
+  subject = match grant.scope {
+    :header => Text("the header")
+    :files(files) => files.paths.size.with_noun("file", "files")
+  }
+
+  license = waivable.terms_at(release, stanza).label()
+  Console.print(layout.printable("Waived {subject} under {license}, until {grant.until}."))
+  0
+}
+
+// Adds only to a waivers file of the same package, so that a wrong path destroys nothing.
+fn save_waiver(path: Path, grant: Grant, copyright: Text, release: Release) {
+  io.update(path, existing => {
+    var saved =
+      existing.map(contents => decode_waivers(path, contents, release).0) else WaiverFile()
+    saved.add(grant, copyright)
+    saved.encode().into_bytes()
+  })
+}
+
+fn read_waivers(path: Path, release: Release) -> List<Waiver> {
+  contents = io.read(path) catch e { fail Failure.bad_input("{e}") }
+  decode_waivers(path, contents, release).1
+}
+
+fn decode_waivers(path: Path, contents: [u8], release: Release) -> (WaiverFile, List<Waiver>) {
+  waiver_file.decode(contents, release.document) catch problem {
+    fail Failure.bad_input(match problem {
+      :damaged => "{path} isn't a waivers file, or is damaged"
+      :other_package(title) => "{path} has the waivers of another package, {title}"
+    })
+  }
+}
+
 fn report_error(exit_code: u8, message: Str) -> u8 {
   io.report(exit_code, "license-audit: {system.unquoted_line(message)}")
 }
 
 fn run(command: Command) -> u8 {
   claim if command is not :accept(_) { save_record never called }
+  claim if command is not :waive(_) { save_waiver never called }
 
   match command {
     :review(options) => review(options)
     :accept(options) => accept(options)
+    :waive(options) => waive(options)
   }
 }
 
@@ -216,7 +299,8 @@ fn main() -> u8 {
   // A command's answer is the exit code, and one that fails never exits with 0.
   claim every review returned code { result == code }
   claim every accept returned code { result == code }
-  claim if review failed _ or accept failed _ { result != 0 }
+  claim every waive returned code { result == code }
+  claim if review failed _ or accept failed _ or waive failed _ { result != 0 }
 
   options = cli.read<Options>("license-audit") catch e { return cli.report(e) }
   run(options.command) catch failure {

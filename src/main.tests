@@ -524,3 +524,145 @@ test "a stanza whose folded choice is unreadable still lends its text" with scen
     }
   })
 }
+
+// The stanza for tools/* is on line 9.
+const with_tools = """
+  Format: https://www.debian.org/doc/packaging-manuals/copyright-format/1.0/
+  Upstream-Name: ledger
+
+  Files: *
+  Copyright: 2020 Ann
+  License: MIT
+   Use it.
+
+  Files: tools/*
+  Copyright: 2020 Bo
+  License: GPL-3
+
+  License: GPL-3
+   Share it alike.
+
+  """
+
+// This has the same number of lines.
+fn with_header_license(title: Str) -> Text {
+  with_tools.replace(with_tools.lines()[0], "License: {title}")
+}
+
+fn with_build_scripts(scene: fn()) {
+  with_tool(() => {
+    write_file("files", "a.c\ntools/x.sh\ntools/y.sh\n")
+    write_file("copyright", with_tools)
+    scene()
+  })
+}
+
+fn waive_command(stanza: Str = "9", until: Str = "2027-06-30") -> Text {
+  "waive {inputs} --waivers waivers --stanza {stanza} --by Dana --until {until}"
+    + " --reason 'Build scripts, never shipped'"
+}
+
+fn saved_grants() -> List<Grant> {
+  contents = read_file("waivers") else panic("it was written")
+  waiver_file.decode(contents, document.parse("")).1.map(waiver => copy waiver.grant)
+}
+
+test "a waiver names the files that its stanza governs, and earlier ones are kept" with scenarios {
+  with_build_scripts(() => {
+    expect run_command(waive_command())
+      == CommandResult { stdout: "Waived 2 files under GPL-3, until 2027-06-30.\n" }
+    write_file("copyright", with_header_license("gpl-3.0") + "\nFiles: */y.sh\nLicense: MIT")
+    expect run_command(waive_command(until: "2020-02-29"))
+      == CommandResult { stdout: "Waived 1 file under GPL-3, until 2020-02-29.\n" }
+    expect run_command(waive_command("header"))
+      == CommandResult { stdout: "Waived the header under gpl-3.0, until 2027-06-30.\n" }
+    expect saved_grants().map(grant => copy grant.scope) is [
+      :files(waiver_file.Files { paths: ["tools/x.sh", "tools/y.sh"], .. }),
+      :files(waiver_file.Files { paths: ["tools/x.sh"], .. }),
+      :header,
+    ]
+  })
+}
+
+// Checks that the command fails, whether or not there's a waivers file, and leaves that alone.
+fn expect_refused(command: Str, copyright_text: Str, exit_code: u8, message: Str) {
+  if each(false, true) { expect run_command(waive_command()).exit_code == 0 }
+  before = read_file("waivers")
+  write_file("copyright", copyright_text)
+  outcome = run_command(command)
+  expect (outcome.exit_code, outcome.stdout) == (exit_code, "") and outcome.stderr.contains(message)
+  expect read_file("waivers") == before
+}
+
+test "only a readable, unapproved license that's in use can be waived" with scenarios {
+  with_build_scripts(() => {
+    (stanza, text, message) = each(
+      ("4", Text(with_tools), "already approved"),
+      ("9", with_tools.replace("Bo\nLicense: GPL-3", "Bo"), "names no license"),
+      ("9", with_tools.replace("Bo\nLicense: GPL-3", "Bo\nLicense: A or"), "can't be read"),
+      ("9", with_tools.replace("tools/*", "tools"), "governs no file"),
+      ("9", with_tools + "\nFiles: *.sh\nLicense: GPL-3", "governs no file"),
+      ("header", Text(with_tools), "names no license"),
+      ("header", Text("Files: *\nLicense: GPL-3"), "names no license"),
+      ("header", with_header_license("A or"), "can't be read"),
+      ("header", with_header_license("GPL-3 or MIT"), "already approved"),
+    )
+
+    expect_refused(waive_command(stanza), text, 1, message)
+  })
+}
+
+test "a wrong line, a blank name or reason and an impossible date are bad input" with scenarios {
+  with_build_scripts(() => {
+    (command, message) = each(
+      (waive_command(each("0", "1", "10", "13", "99")), "no Files stanza begins on this line"),
+      (waive_command(each("tools", "''", "99999999999999999999")), "--stanza"),
+      (waive_command().replace("Dana", each("''", "' \t\u{a0}'")), "--by"),
+      (waive_command().replace("Build scripts, never shipped", " "), "--reason"),
+      (waive_command(until: each("2027-02-29", "2027-13-01", "2027-6-30", "never")), "--until"),
+    )
+
+    expect_refused(command, with_tools, 2, message)
+  })
+}
+
+test "waiving replaces nothing but the waivers of the same package" with scenarios {
+  with_build_scripts(() => {
+    command = waive_command(each("9", "4"))
+    expect run_command("{accept_command} --allow-unapproved").exit_code == 0
+    for name in ["record", "approved"] {
+      before = read_file(name)
+      expect run_command(command.replace("--waivers waivers", "--waivers {name}"))
+        == refusal("{name} isn't a waivers file, or is damaged")
+      expect read_file(name) == before
+    }
+
+    expect run_command(command.replace("--waivers waivers", "--waivers .")).exit_code == 2
+    expect run_command(waive_command()).exit_code == 0
+    before = read_file("waivers")
+    write_file("copyright", with_tools.replace("ledger", "other"))
+    expect run_command(command) == refusal("waivers has the waivers of another package, ledger")
+    expect read_file("waivers") == before
+  })
+}
+
+test "a waiver that can't be written exits with 3" with scenarios {
+  with_build_scripts(() => {
+    command = waive_command().replace("--waivers waivers", "--waivers files/waivers")
+    expect run_command(command).exit_code == 3
+  })
+}
+
+test "whatever fails, the waivers are the old ones or the new ones" with scenarios {
+  with_build_scripts(() => {
+    if each(false, true) { expect run_command(waive_command()).exit_code == 0 }
+    check_all_or_nothing(waive_command(until: "2028-01-01"))
+  })
+}
+
+test "two waivers that are given at once both land" with scenarios {
+  with_build_scripts(() => {
+    if each(false, true) { expect run_command(waive_command()).exit_code == 0 }
+    check_concurrent(waive_command(until: "2028-01-01"), waive_command(until: "2029-01-01"))
+  })
+}
