@@ -1,4 +1,5 @@
-// Decides, for each file of a release, whether it's approved and whether it needs review.
+// Decides, for each file of a release, whether it's approved or waived, and whether it needs
+// review.
 import ./changes { Baseline, Change, Past }
 import ./document { Document }
 import ./file_names { is_listed_once, is_sorted_set }
@@ -6,6 +7,7 @@ import ./licenses { Name }
 import ./loose_ends { LooseEnd, is_nothing_missed }
 import ./policy { Policy }
 import ./terms { Terms }
+import ./waivers { Standing, Waivers }
 import ./wording_rules { is_all_worded }
 
 pub type Release { pub readonly paths: List<Text>, pub readonly document: Document }
@@ -26,17 +28,19 @@ pub type Verdict =
   | unreadable_license
   | unapproved(unlisted: List<Name>)
 
-// Files that have the same stanza and the same past, and so get the same answer.
+// Files that have the same stanza, the same past and the same waiver, and so get the same answer.
 pub data Group {
   stanza: Size?,
   paths: List<Text>,
   verdict: Verdict,
-  change: Change?,  // none if there's no accepted release to compare with
+  change: Change?,    // none if there's no accepted release to compare with
+  waiver: Standing?,  // the latest one, if the files aren't approved
 }
 
 // What the header says about the package as a whole.
 pub data Package {
   verdict: Verdict?,  // none if the header names no license, as it needn't
+  waiver: Standing?,  // the latest one, if the header isn't approved
   has_changed_terms: Bool,
   is_renamed: Bool,
 }
@@ -46,20 +50,26 @@ pub data Audit {
   removed_paths: List<Text>,
   package: Package,
   loose_ends: List<LooseEnd>,
+  has_waivers: Bool,  // whether a waivers file was given
 }
 
 pub fn Package.is_approved(self) -> Bool { @verdict is none | some(:approved(_)) }
 
-pub fn Package.needs_review(self) -> Bool {
-  not @is_approved() or @has_changed_terms or @is_renamed
-}
+pub fn Package.is_waived(self) -> Bool { @waiver is some(latest) and latest.holds() }
+pub fn Package.is_usable(self) -> Bool { @is_approved() or @is_waived() }
+
+pub fn Package.needs_review(self) -> Bool { not @is_usable() or @has_changed_terms or @is_renamed }
 
 pub fn Group.is_approved(self) -> Bool { @verdict is :approved(_) }
+pub fn Group.is_waived(self) -> Bool { @waiver is some(latest) and latest.holds() }
+pub fn Group.is_usable(self) -> Bool { @is_approved() or @is_waived() }
 
 pub fn Group.needs_review(self) -> Bool {
-  claim result == not (@verdict is :approved(_) and @change is none | some(:unchanged | :added))
+  claim result
+    == not ((@verdict is :approved(_) or @is_waived())
+      and @change is none | some(:unchanged | :added))
 
-  not @is_approved() or @change is some(change) and change.needs_review()
+  not @is_usable() or @change is some(change) and change.needs_review()
 }
 
 pub fn Audit.is_approved(self) -> Bool {
@@ -68,7 +78,7 @@ pub fn Audit.is_approved(self) -> Bool {
 
 pub fn Audit.needs_review(self) -> Bool {
   claim result
-    == not (@package.verdict is none | some(:approved(_))
+    == not ((@package.verdict is none | some(:approved(_)) or @package.is_waived())
       and not @package.has_changed_terms
       and not @package.is_renamed
       and @loose_ends.is_empty()
@@ -107,7 +117,12 @@ pub spec fn Release.gave(self, path: Text, terms: Terms) -> Bool {
   @terms_of(path) is some(own) and own.agrees_with(terms)
 }
 
-pub fn audit(release: Release, policy: Policy, baseline: Baseline? = none) -> Audit {
+pub fn audit(
+  release: Release,
+  policy: Policy,
+  baseline: Baseline? = none,
+  waivers: Waivers? = none,
+) -> Audit {
   // No file drops out, and each is judged by the stanza that governs it.
   claim every path in release.paths {
     any group in result.groups { group.paths.has(path) }
@@ -166,7 +181,7 @@ pub fn audit(release: Release, policy: Policy, baseline: Baseline? = none) -> Au
   // Nor does a pattern that governs nothing point at a new file.
   claim if not result.needs_review() { is_nothing_missed(release, baseline) }
 
-  all = batches(release, baseline)
+  all = batches(release, policy, baseline, waivers)
   var groups = List<Group>()
   for done, batch in all {
     invariant groups.size == done
@@ -181,7 +196,7 @@ pub fn audit(release: Release, policy: Policy, baseline: Baseline? = none) -> Au
       }
     }
 
-    groups.push(audit_group(batch, release, policy, baseline))
+    groups.push(audit_group(batch, release, policy, baseline, waivers))
   }
 
   prove if baseline is some(accepted) {
@@ -193,13 +208,14 @@ pub fn audit(release: Release, policy: Policy, baseline: Baseline? = none) -> Au
   Audit {
     groups,
     removed_paths: baseline?.removed_paths(release) else [],
-    package: audit_package(release.document, policy, baseline),
+    package: audit_package(release.document, policy, baseline, waivers),
     loose_ends: loose_ends.new_since(baseline, release),
+    has_waivers: waivers is not none,
   }
 }
 
 // The files of a group, before they're judged. `past` is none if there's no accepted release.
-data Batch { stanza: Size?, past: Past?, paths: List<Text> }
+data Batch { stanza: Size?, past: Past?, waiver: Size?, paths: List<Text> }
 
 spec fn Batch.is_uniform(self, release: Release, baseline: Baseline?) -> Bool {
   (@past is none) == (baseline is none) and every path in @paths {
@@ -208,7 +224,12 @@ spec fn Batch.is_uniform(self, release: Release, baseline: Baseline?) -> Bool {
   }
 }
 
-fn batches(release: Release, baseline: Baseline?) -> List<Batch> {
+fn batches(
+  release: Release,
+  policy: Policy,
+  baseline: Baseline?,
+  waivers: Waivers?,
+) -> List<Batch> {
   claim every batch in result { batch.is_uniform(release, baseline) }
   claim every path in release.paths {
     any batch in result { batch.paths.has(path) }
@@ -226,8 +247,13 @@ fn batches(release: Release, baseline: Baseline?) -> List<Batch> {
     is_listed_once(release.paths, path)
   }
 
-  by_standing =
-    release.paths.group_by(path => (release.document.governor(path), baseline?.past(path)))
+  are_approved = release.document.stanzas.map(terms => judge(terms, policy) is :approved(_))
+  by_standing = release.paths.group_by(path => {
+    stanza = release.document.governor(path)
+    is_approved = stanza is some(index) and are_approved[index]
+    (stanza, baseline?.past(path), if is_approved { none } else { waivers?.latest(path) })
+  })
+
   prove if baseline is some(accepted) {
     every path in release.paths { accepted.past(path) == accepted.release.standing(path) }
   }
@@ -247,13 +273,26 @@ fn batches(release: Release, baseline: Baseline?) -> List<Batch> {
   }
 
   prove every standing, paths in by_standing {
-    Batch { stanza: standing.0, past: standing.1, paths }.is_uniform(release, baseline)
+    Batch { stanza: standing.0, past: standing.1, waiver: standing.2, paths }.is_uniform(
+      release, baseline,
+    )
   }
 
-  by_standing.map((standing, paths) => Batch { stanza: standing.0, past: standing.1, paths })
+  by_standing.map((standing, paths) => Batch {
+    stanza: standing.0,
+    past: standing.1,
+    waiver: standing.2,
+    paths,
+  })
 }
 
-fn audit_group(batch: Batch, release: Release, policy: Policy, baseline: Baseline?) -> Group {
+fn audit_group(
+  batch: Batch,
+  release: Release,
+  policy: Policy,
+  baseline: Baseline?,
+  waivers: Waivers?,
+) -> Group {
   proved require batch.is_uniform(release, baseline)
 
   claim result.paths == batch.paths and result.stanza == batch.stanza
@@ -268,7 +307,7 @@ fn audit_group(batch: Batch, release: Release, policy: Policy, baseline: Baselin
     result.needs_review() == not is_cleared(path, release, policy, baseline)
   }
 
-  Batch { stanza, past, paths } = batch
+  Batch { stanza, past, waiver, paths } = batch
   terms = release.document.terms(stanza)
   verdict = if terms is some(governing) { judge(governing, policy) } else { Verdict.uncovered }
   change = if baseline is some(accepted) and past is some(was) {
@@ -277,17 +316,29 @@ fn audit_group(batch: Batch, release: Release, policy: Policy, baseline: Baselin
     none
   }
 
-  Group { stanza, paths, verdict, change }
+  Group { stanza, paths, verdict, change, waiver: standing_of(waiver, terms, waivers) }
 }
 
-fn audit_package(document: Document, policy: Policy, baseline: Baseline?) -> Package {
+fn audit_package(
+  document: Document,
+  policy: Policy,
+  baseline: Baseline?,
+  waivers: Waivers?,
+) -> Package {
   header = document.header
+  verdict: Verdict? = if header.license is :unstated { none } else { judge(header, policy) }
+  waiver = if verdict is none | some(:approved(_)) { none } else { waivers?.latest_for_header() }
   Package {
-    verdict: if header.license is :unstated { none } else { judge(header, policy) },
+    verdict,
+    waiver: standing_of(waiver, header, waivers),
     has_changed_terms: baseline is some(accepted)
       and not accepted.release.document.header.is_same(header),
     is_renamed: baseline is some(accepted) and accepted.release.document.is_other_package(document),
   }
+}
+
+fn standing_of(waiver: Size?, now: Terms?, waivers: Waivers?) -> Standing? {
+  (try waivers).standing(try waiver, now)
 }
 
 fn judge(terms: Terms, policy: Policy) -> Verdict {

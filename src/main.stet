@@ -16,6 +16,7 @@ import ./review_list
 import ./stanzas { Malformed }
 import ./waivable { Place }
 import ./waiver_file { Filled, Grant, Waiver, WaiverFile }
+import ./waivers { Waivers }
 
 // Only `accept` saves a record, only `waive` saves a waiver, and nothing else is written but the
 // reports.
@@ -36,6 +37,8 @@ data Review {
   copyright: cli.File,  // the vendor's copyright document
   approved: cli.File,   // the approved licenses, with a name on each line
   accepted: cli.File?,  // the record of the last accepted release, if there is one
+  waivers: cli.File?,   // the package's waivers, if it has any
+  today: Date?,         // the day to judge the waivers on, if not today in UTC
   out: cli.File,        // the folder to write the reports in
 }
 
@@ -59,7 +62,7 @@ data Waive {
 }
 
 Options is cli.Cli { command as "COMMAND" }
-Review is cli.Cli { out as "--out FOLDER" }
+Review is cli.Cli { out as "--out FOLDER", today as "--today YYYY-MM-DD" }
 
 Waive is cli.Cli {
   stanza as "--stanza LINE", by as "--by NAME", until as "--until YYYY-MM-DD"
@@ -88,6 +91,10 @@ fn parse_release(file_list: Input, copyright: Input) -> Release {
 fn read_baseline(path: Path) -> Baseline {
   contents = io.read(path) catch e { fail Failure.bad_input("{e}") }
   Baseline.new(decode_record(path, contents))
+}
+
+fn waivers_on(today: Date?, path: Path, release: Release) -> Waivers {
+  Waivers(read_waivers(path, release), today else time.date(Clock.now()))
 }
 
 fn review(options: Review) -> u8 {
@@ -119,7 +126,9 @@ fn review(options: Review) -> u8 {
   approved = read_input(options.approved.path()).parse(policy.parse)
   record_path = options.accepted?.path()
   baseline = record_path.map(path => read_baseline(path))
-  result = audit.audit(release, approved, baseline)
+  waivers_path = options.waivers?.path()
+  waivers = waivers_path.map(path => waivers_on(options.today, path, release))
+  result = audit.audit(release, approved, baseline, waivers)
 
   reports = [
     Report { name: "review.txt", text: review_list.render(release, result, baseline) },
@@ -129,6 +138,7 @@ fn review(options: Review) -> u8 {
 
   var inputs: List<Path> = [options.files.path(), options.copyright.path(), options.approved.path()]
   if record_path is some(path) { inputs.push(path) }
+  if waivers_path is some(path) { inputs.push(path) }
   save_reports(options.out.path(), reports, inputs) catch io.Error(e) {
     fail Failure.write_failed("{e}")
   }

@@ -2,6 +2,7 @@
 import server/scenarios {
   CommandResult, check_all_or_nothing, check_concurrent, read_file, run_command, write_file,
 }
+import tasks
 
 const inputs = "--files files --copyright copyright --approved approved"
 
@@ -585,7 +586,7 @@ test "a waiver names the files that its stanza governs, and earlier ones are kep
 }
 
 // Checks that the command fails, whether or not there's a waivers file, and leaves that alone.
-fn expect_refused(command: Str, copyright_text: Str, exit_code: u8, message: Str) {
+fn expect_refused(command: Str, copyright_text: Str, exit_code: Int, message: Str) {
   if each(false, true) { expect run_command(waive_command()).exit_code == 0 }
   before = read_file("waivers")
   write_file("copyright", copyright_text)
@@ -664,5 +665,91 @@ test "two waivers that are given at once both land" with scenarios {
   with_build_scripts(() => {
     if each(false, true) { expect run_command(waive_command()).exit_code == 0 }
     check_concurrent(waive_command(until: "2028-01-01"), waive_command(until: "2029-01-01"))
+  })
+}
+
+fn review_on(today: Str, more: Str = "") -> CommandResult {
+  run_command("review {inputs} --waivers waivers --today {today} --out out {more}")
+}
+
+// The exit code, and the summary's first line.
+fn outcome_on(today: Str, more: Str = "") -> (Int, Text) {
+  outcome = review_on(today, more)
+  (outcome.exit_code, outcome.stdout.cut('\n').0)
+}
+
+test "a waiver holds through its last day, and only if it's asked for" with scenarios {
+  with_build_scripts(() => {
+    expect run_command(waive_command()).exit_code == 0
+    expect outcome_on("2027-06-30") == (0, "3 files: 0 not approved, 2 waived, 0 to review.")
+    expect read_file("out/files.csv") == """
+      file,stanza_line,license,approved,terms,needs_review
+      a.c,4,MIT,yes,,no
+      tools/x.sh,9,GPL-3,waived,,no
+      tools/y.sh,9,GPL-3,waived,,no
+
+      """
+    expect outcome_on("2027-07-01") == (1, "3 files: 2 not approved, 0 waived, 2 to review.")
+    expect run_command("review {inputs} --today 2027-06-30 --out out") == CommandResult {
+      exit_code: 1,
+      stdout: "3 files: 2 not approved, 2 to review.\nNot compared with an accepted release.\n",
+    }
+  })
+}
+
+test "today is the date in UTC, unless it's given" with scenarios {
+  with_build_scripts(() => {
+    expect run_command(waive_command(until: "{time.date(Clock.now())}")).exit_code == 0
+    command = "review {inputs} --waivers waivers --out out"
+    expect run_command(command).exit_code == 0
+    _ = tasks.sleep(24h)
+    expect run_command(command).exit_code == 1
+  })
+}
+
+test "only the latest waiver counts" with scenarios {
+  with_build_scripts(() => {
+    expect run_command(waive_command()).exit_code == 0
+    expect run_command(waive_command(until: "2020-01-01")).exit_code == 0
+    expect review_on("2027-03-01").exit_code == 1
+    expect run_command(waive_command()).exit_code == 0
+    expect review_on("2027-03-01").exit_code == 0
+
+    write_file("copyright", with_tools.replace("alike", "alike, and pay us"))
+    expect outcome_on("2027-03-01") == (1, "3 files: 2 not approved, 0 waived, 2 to review.")
+    expect run_command(waive_command()).exit_code == 0
+    write_file("copyright", with_tools)
+    expect review_on("2027-03-01").exit_code == 1
+  })
+}
+
+test "a header's waiver covers no file, and a file's doesn't cover the header" with scenarios {
+  with_build_scripts(() => {
+    write_file("copyright", with_header_license("GPL-3"))
+    (first, second) = each(("9", "header"), ("header", "9"))
+    expect run_command(waive_command(first)).exit_code == 0
+    partly = review_on("2027-03-01")
+    expect partly.exit_code == 1
+    expect partly.stdout.contains("as a whole needs review") == (first == "9")
+    expect partly.stdout.contains("2 waived") == (first == "9")
+    expect run_command(waive_command(second)).exit_code == 0
+    expect review_on("2027-03-01").exit_code == 0
+  })
+}
+
+test "a waiver doesn't hide a loose end" with scenarios {
+  with_build_scripts(() => {
+    write_file("copyright", with_tools.replace("\n Share it alike.", ""))
+    expect run_command(waive_command()).exit_code == 0
+    expect outcome_on("2027-03-01") == (1, "3 files: 0 not approved, 2 waived, 0 to review.")
+  })
+}
+
+test "a review never changes the waivers, even if they have a report's name" with scenarios {
+  with_build_scripts(() => {
+    option = "--waivers {each("review.txt", "NOTICE.txt", "files.csv")}"
+    expect run_command(waive_command().replace("--waivers waivers", option)).exit_code == 0
+    expect run_command("review {inputs} {option} --out .").exit_code == 2
+    expect run_command("review {inputs} {option} --today 2027-03-01 --out out").exit_code == 0
   })
 }

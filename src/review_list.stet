@@ -71,7 +71,8 @@ fn closing_sections(release: Release, result: Audit, edits: Str) -> Text {
 
 pub fn summary(result: Audit) -> Text {
   total = result.count_files(_ => true)
-  unapproved = result.count_files(group => not group.is_approved()).with_commas()
+  unapproved = result.count_files(group => not group.is_usable()).with_commas()
+  waived = result.count_files(group => group.is_waived()).with_commas()
   flagged = result.count_files(group => group.needs_review()).with_commas()
   changed = result.count_files(group => group.change is some(:changed(_))).with_commas()
   added =
@@ -83,8 +84,9 @@ pub fn summary(result: Audit) -> Text {
     "Since the accepted release: {changed} changed terms, {added} new, {removed} removed."
   }
 
+  waived_part = if result.has_waivers { " {waived} waived," } else { "" }
   var lines: List<Text> = [
-    "{total.with_noun("file", "files")}: {unapproved} not approved, {flagged} to review.",
+    "{total.with_noun("file", "files")}: {unapproved} not approved,{waived_part} {flagged} to review.",
     comparison,
   ]
 
@@ -101,7 +103,12 @@ pub fn summary(result: Audit) -> Text {
 fn Writer.add_package(edit self, release: Release, package: Package, baseline: Baseline?) {
   header = release.document.header
   @text.add(heading("The package as a whole") + "\nHeader: {header.label()}\n")
-  if package.verdict is some(verdict) and problem(verdict) is some(reason) { @add_reason(reason) }
+  if not package.is_waived()
+      and package.verdict is some(verdict)
+      and problem(verdict) is some(reason) {
+    @add_reason(reason)
+  }
+
   accepted = baseline else return
   earlier = accepted.release.document
   if package.is_renamed {
@@ -120,7 +127,7 @@ fn Writer.add_group(edit self, release: Release, group: Group, baseline: Baselin
   terms = release.document.terms(group.stanza)
   title = terms.map(now => "Stanza at line {now.line}: {now.label()}") else "No stanza"
   @text.add("\n{title}\n")
-  if problem(group.verdict) is some(reason) { @add_reason(reason) }
+  if not group.is_waived() and problem(group.verdict) is some(reason) { @add_reason(reason) }
   if baseline is some(accepted) and group.change is some(change) {
     @add_change(change, terms, accepted)
   }
