@@ -72,8 +72,9 @@ pub fn Group.needs_review(self) -> Bool {
   not @is_usable() or @change is some(change) and change.needs_review()
 }
 
-pub fn Audit.is_approved(self) -> Bool {
-  @package.is_approved() and @groups.all(group => group.is_approved())
+// Whether everything is approved or waived.
+pub fn Audit.is_usable(self) -> Bool {
+  @package.is_usable() and @groups.all(group => group.is_usable())
 }
 
 pub fn Audit.needs_review(self) -> Bool {

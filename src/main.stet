@@ -47,7 +47,9 @@ data Accept {
   copyright: cli.File,     // the vendor's copyright document
   approved: cli.File,      // the approved licenses
   accepted: cli.File,      // the record to create or replace
-  allow_unapproved: Bool,  // accept it even if some files aren't approved
+  waivers: cli.File?,      // the package's waivers, if it has any
+  today: Date?,            // the day to judge the waivers on, if not today in UTC
+  allow_unapproved: Bool,  // accept it even if some files aren't approved or waived
 }
 
 data Waive {
@@ -63,6 +65,8 @@ data Waive {
 
 Options is cli.Cli { command as "COMMAND" }
 Review is cli.Cli { out as "--out FOLDER", today as "--today YYYY-MM-DD" }
+
+Accept is cli.Cli { today as "--today YYYY-MM-DD" }
 
 Waive is cli.Cli {
   stanza as "--stanza LINE", by as "--by NAME", until as "--until YYYY-MM-DD"
@@ -166,12 +170,12 @@ fn save_reports(folder: Path, reports: [Report], inputs: [Path]) {
 }
 
 fn accept(options: Accept) -> u8 {
-  // A release with unapproved files is recorded only if the reviewer allows it.
+  // A release with anything that's neither approved nor waived is recorded only on request.
   claim before save_record(_, _, recorded) {
     last audit.audit(release: recorded) returned checked
       and (options.allow_unapproved
-        or (checked.package.verdict is none | some(:approved(_))
-          and every group in checked.groups { group.verdict is :approved(_) }))
+        or ((checked.package.verdict is none | some(:approved(_)) or checked.package.is_waived())
+          and every group in checked.groups { group.verdict is :approved(_) or group.is_waived() }))
   }
 
   // What's recorded is the release that was audited, and the next review will read it back as that.
@@ -186,7 +190,7 @@ fn accept(options: Accept) -> u8 {
   // It succeeds only once that's done, and never holds back a release that may be accepted.
   claim if succeeds { save_record returned _ }
   claim after audit.audit returned checked {
-    if options.allow_unapproved or checked.is_approved() { save_record called }
+    if options.allow_unapproved or checked.is_usable() { save_record called }
   }
 
   claim never uses files except [files.read, save_record]
@@ -194,8 +198,11 @@ fn accept(options: Accept) -> u8 {
   file_list = read_input(options.files.path())
   copyright = read_input(options.copyright.path())
   release = parse_release(file_list, copyright)
-  result = audit.audit(release, read_input(options.approved.path()).parse(policy.parse))
-  if not result.is_approved() and not options.allow_unapproved {
+  approved = read_input(options.approved.path()).parse(policy.parse)
+  waivers_path = options.waivers?.path()
+  waivers = waivers_path.map(path => waivers_on(options.today, path, release))
+  result = audit.audit(release, approved, none, waivers)
+  if not result.is_usable() and not options.allow_unapproved {
     fail Failure.refused("this release isn't all approved. Review it, or add --allow-unapproved")
   }
 

@@ -753,3 +753,88 @@ test "a review never changes the waivers, even if they have a report's name" wit
     expect run_command("review {inputs} {option} --today 2027-03-01 --out out").exit_code == 0
   })
 }
+
+fn accept_on(today: Str) -> CommandResult {
+  run_command("{accept_command} --waivers waivers --today {today}")
+}
+
+test "a release that's all approved or waived is accepted, and its record keeps no waivers"
+    with scenarios {
+  with_build_scripts(() => {
+    write_file("copyright", with_header_license("GPL-3"))
+    (first, second) = each(("9", "header"), ("header", "9"))
+    expect run_command(waive_command(first)).exit_code == 0
+    expect accept_on("2027-06-30").exit_code == 1
+    expect run_command(waive_command(second)).exit_code == 0
+    expect accept_on("2027-07-01").exit_code == 1
+    expect run_command(accept_command).exit_code == 1
+    expect read_file("record") is none
+
+    waivers_before = read_file("waivers")
+    expect accept_on("2027-06-30") == CommandResult { stdout: "Accepted ledger, with 3 files.\n" }
+    expect read_file("waivers") == waivers_before
+    expect run_command(compare_command).stdout.starts_with("3 files: 2 not approved, 2 to review.")
+    waived_record = read_file("record")
+    expect run_command("{accept_command} --allow-unapproved").exit_code == 0
+    expect read_file("record") == waived_record
+  })
+}
+
+test "a review or an acceptance refuses missing, damaged or foreign waivers" with scenarios {
+  with_build_scripts(() => {
+    command = each("review {inputs} --out out", "{accept_command} --allow-unapproved")
+      + " --waivers waivers"
+    expect run_command(command) == refusal("\"waivers\": no such file or folder")
+    expect run_command(waive_command()).exit_code == 0
+    expect run_command("{command} --today 2027-02-29").exit_code == 2
+    write_file("copyright", with_tools.replace("ledger", "other"))
+    expect run_command(command) == refusal("waivers has the waivers of another package, ledger")
+    write_file("waivers", Record { file_list: "a.c", copyright: with_tools }.encode())
+    expect run_command(command) == refusal("waivers isn't a waivers file, or is damaged")
+    expect read_file("record") is none and read_file("out/review.txt") is none
+  })
+}
+
+test "a record never replaces the waivers" with scenarios {
+  with_build_scripts(() => {
+    expect run_command(waive_command()).exit_code == 0
+    expect run_command("accept {inputs} --accepted waivers --waivers waivers --allow-unapproved")
+      == refusal("waivers isn't a record of an accepted release, or is damaged")
+  })
+}
+
+test "the notice calls only the remaining files unapproved, and tells nothing of a waiver"
+    with scenarios {
+  with_build_scripts(() => {
+    expect run_command(waive_command()).exit_code == 0
+    expect review_on("2027-03-01").exit_code == 0
+    final = read_file("out/NOTICE.txt")
+    write_file("approved", "MIT\nGPL-3\n")
+    expect review_command().exit_code == 0
+    expect final == read_file("out/NOTICE.txt")
+
+    write_file("approved", "MIT\n")
+    write_file("files", "a.c\ntools/x.sh\ntools/y.sh\ntools/xx.sh\n")
+    expect review_on("2027-03-01").exit_code == 1
+    draft = read_file("out/NOTICE.txt") else panic("it was written")
+    expect draft.contains("DRAFT")
+      and not ["Dana", "never", "2027"].any(part => draft.contains(part))
+    expect draft.contains("""
+      Files:
+          tools/x.sh
+          tools/y.sh
+      Copyright:
+          2020 Bo
+      License: GPL-3
+      Text: [2]
+
+      Files:
+          tools/xx.sh
+      Copyright:
+          2020 Bo
+      License: GPL-3
+      Text: [2]
+      These files aren't approved.
+      """)
+  })
+}

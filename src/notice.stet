@@ -15,7 +15,7 @@ fn compose(release: Release, checked: Audit) -> Text {
   }
 
   var opening = "Notices for {release.document.package_title()}\n", appendix = Appendix {}
-  if not checked.is_approved() { opening.add("\nDRAFT: this release isn't all approved.\n") }
+  if not checked.is_usable() { opening.add("\nDRAFT: this release isn't all approved.\n") }
 
   header = release.document.header
   if not header.is_empty() {
@@ -34,10 +34,11 @@ fn describe_files(release: Release, groups: [Group], edit appendix: Appendix) ->
   }
 
   var output = ""
-  by_stanza = groups.group_by(group => group.stanza)
-  for _, alike in by_stanza {
+  entries = groups.group_by(group => (group.stanza, group.is_waived()))
+  for _, alike in entries {
     invariant every group in groups {
-      _rest.has(group.stanza) or every path in group.paths { lists(output, path) }
+      _rest.has((group.stanza, group.is_waived()))
+        or every path in group.paths { lists(output, path) }
     }
 
     entry = describe_entry(release, alike, edit appendix)
@@ -48,7 +49,7 @@ fn describe_files(release: Release, groups: [Group], edit appendix: Appendix) ->
   output
 }
 
-// The groups have one stanza.
+// The groups have one stanza, and either all or none of them are waived.
 fn describe_entry(release: Release, groups: [Group], edit appendix: Appendix) -> Text {
   claim every group in groups {
     every path in group.paths { lists(result, path) }
@@ -65,6 +66,7 @@ fn describe_group(release: Release, group: Group, edit appendix: Appendix) -> Te
   terms = release.document.terms(group.stanza)
     else return "The vendor declares no copyright or license for these files.\n"
   var output = describe(terms, edit appendix)
+  if group.is_waived() { return output }
   :approved(elected) = group.verdict else return output + "These files aren't approved.\n"
   if elected.size < terms.names().size {
     output.add("Used under: {elected.map(name => name.written).join(" and ")}\n")

@@ -186,7 +186,7 @@ test "no sentence under a license that's off the list gets it approved" (
   for opening in ["", "With ", "And ", "Or ", "And/or ", ", or "] {
     for ending in [".", " or {name_tokens[listed].spellings[0]}\n terms."] {
       release = release_of("a.c", "Files: *\nLicense: Closed\n {opening}{sentence} {ending}")
-      expect not audit.audit(release, list).is_approved()
+      expect not audit.audit(release, list).is_usable()
     }
   }
 }
