@@ -113,10 +113,10 @@ fn review(options: Review) -> u8 {
   // The reports that are saved are that audit's.
   claim if succeeds { save_reports returned _ }
   claim before save_reports(_, saved, _) {
-    last audit.audit(audited, _, accepted) returned checked
+    last audit.audit(audited, _, accepted, given) returned checked
       and saved.size == 3
       and saved[0].name == "review.txt"
-      and saved[0].text == review_list.render(audited, checked, accepted)
+      and saved[0].text == review_list.render(audited, checked, accepted, given)
       and saved[1].name == "NOTICE.txt"
       and saved[1].text == notice.render(audited, checked)
       and saved[2].name == "files.csv"
@@ -135,7 +135,7 @@ fn review(options: Review) -> u8 {
   result = audit.audit(release, approved, baseline, waivers)
 
   reports = [
-    Report { name: "review.txt", text: review_list.render(release, result, baseline) },
+    Report { name: "review.txt", text: review_list.render(release, result, baseline, waivers) },
     Report { name: "NOTICE.txt", text: notice.render(release, result) },
     Report { name: "files.csv", text: file_table.render(release, result) },
   ]

@@ -838,3 +838,146 @@ test "the notice calls only the remaining files unapproved, and tells nothing of
       """)
   })
 }
+
+test "the review lists each waiver in use, with the files that it still waives" with scenarios {
+  with_build_scripts(() => {
+    write_file("copyright", with_header_license("GPL-3"))
+    write_file("files", "a.c\ntools/gone.sh\ntools/x.sh\ntools/y.sh\ntools/z.sh\n")
+    expect run_command(waive_command(until: "2027-04-01")).exit_code == 0
+    expect run_command(waive_command()).exit_code == 0
+    expect run_command(waive_command("header").replace(", never", ",\nnever")).exit_code == 0
+    write_file("files", "tools/y.sh\n")
+    expect run_command(waive_command(until: "2028-01-01").replace("Dana", "Eli")).exit_code == 0
+
+    write_file("files", "a.c\ntools/x.sh\ntools/y.sh\ntools/z.sh\n")
+    expect review_on("2027-03-01").exit_code == 0
+    expect read_file("out/review.txt") == """
+      License review of ledger
+      4 files: 0 not approved, 3 waived, 0 to review.
+      Not compared with an accepted release.
+
+      Waivers in use
+      ==============
+
+      Under GPL-3
+        - Waived by Dana, until 2027-06-30.
+        - Reason: Build scripts, never shipped
+        It waives the header.
+
+      Under GPL-3
+        - Waived by Dana, until 2027-06-30.
+        - Reason: Build scripts, never shipped
+        2 files:
+          tools/x.sh
+          tools/z.sh
+
+      Under GPL-3
+        - Waived by Eli, until 2028-01-01.
+        - Reason: Build scripts, never shipped
+        1 file:
+          tools/y.sh
+
+      """
+  })
+}
+
+test "the review says why a waiver no longer holds" with scenarios {
+  with_build_scripts(() => {
+    write_file("copyright", with_header_license("GPL-3"))
+    for stanza in ["9", "header"] { expect run_command(waive_command(stanza)).exit_code == 0 }
+    (today, ending, why) = each(
+      ("2027-07-01", "alike", "it expired after 2027-06-30"),
+      ("2027-06-30", "for a fee", "the terms changed"),
+      ("2027-07-01", "for a fee", "it expired after 2027-06-30, and the terms changed"),
+    )
+
+    write_file("copyright", with_header_license("GPL-3").replace("alike", ending))
+    write_file("files", "a.c\ntools/x.sh\ntools/y.sh\ntools/z.sh\n")
+    expect review_on(today).exit_code == 1
+    expect read_file("out/review.txt") is some(text) and text.ends_with("""
+      Header: GPL-3
+        - Not approved: the list doesn't have GPL-3.
+        - The waiver by Dana no longer holds: {why}.
+
+      Files that need review
+      ======================
+
+      Stanza at line 9: GPL-3
+        - Not approved: the list doesn't have GPL-3.
+        - The waiver by Dana no longer holds: {why}.
+        2 files:
+          tools/x.sh
+          tools/y.sh
+
+      Stanza at line 9: GPL-3
+        - Not approved: the list doesn't have GPL-3.
+        1 file:
+          tools/z.sh
+
+      """)
+
+    // Once the license is approved, the waivers don't matter.
+    write_file("approved", "MIT\nGPL-3\n")
+    expect outcome_on(today) == (0, "4 files: 0 not approved, 0 waived, 0 to review.")
+    expect read_file("out/review.txt")?.lower_ascii().contains("waiver") == false
+  })
+}
+
+const moved_tools = """
+  Format: https://www.debian.org/doc/packaging-manuals/copyright-format/1.0/
+  Upstream-Name: ledger
+
+  License: GPL-3
+   Share it
+   alike.
+
+  Files: *
+  Copyright: 2020 Ann
+  License: MIT
+   Use it.
+
+  Files: tools/*.sh
+  Copyright: 2020-2027 Bo
+  License: gpl-3.0
+  """
+
+fn compared(counts: Str, changes: Str) -> CommandResult {
+  CommandResult { exit_code: 1, stdout: "{counts}\nSince the accepted release: {changes}\n" }
+}
+
+test "a waiver outlasts new years and a move, but covers no new file and hides no change"
+    with scenarios {
+  with_build_scripts(() => {
+    expect run_command(waive_command()).exit_code == 0
+    expect accept_on("2027-06-30") == CommandResult { stdout: "Accepted ledger, with 3 files.\n" }
+    expect review_on("2027-06-30", "--accepted record").exit_code == 0
+    expect review_on("2027-07-01", "--accepted record") == compared(
+      "3 files: 2 not approved, 0 waived, 2 to review.",
+      "0 changed terms, 0 new, 0 removed.",
+    )
+
+    write_file("files", "a.c\n./tools/x.sh\ntools/y.sh\ntools/z.sh\n")
+    write_file("copyright", moved_tools)
+    expect review_on("2027-03-01", "--accepted record") == compared(
+      "4 files: 1 not approved, 2 waived, 1 to review.",
+      "0 changed terms, 1 new, 0 removed.",
+    )
+
+    write_file("files", "a.c\ntools/x.sh\ntools/y.sh\n")
+    write_file("copyright", with_tools.replace("alike", "alike, and pay us"))
+    record_before = read_file("record")
+    expect run_command(waive_command(until: "2027-12-31"))
+      == CommandResult { stdout: "Waived 2 files under GPL-3, until 2027-12-31.\n" }
+    expect read_file("record") == record_before
+    expect review_on("2027-07-01", "--accepted record") == compared(
+      "3 files: 0 not approved, 2 waived, 2 to review.",
+      "2 changed terms, 0 new, 0 removed.",
+    )
+
+    expect read_file("out/review.txt") is some(text) and text.contains("""
+      Stanza at line 9: GPL-3
+        - Waived by Dana, until 2027-12-31.
+        - The wording of GPL-3 changed. See [1].
+      """)
+  })
+}

@@ -6,6 +6,8 @@ import ./license_keys { LicenseKey }
 import ./loose_ends { Kind, Targets, targets_to_show }
 import ./redline { redline }
 import ./terms { Terms }
+import ./waiver_file { Grant, Waiver }
+import ./waivers { Standing, Waivers }
 
 type Writer {
   text: Text,
@@ -15,11 +17,16 @@ type Writer {
   edits: Text = "",
 }
 
-pub fn render(release: Release, result: Audit, baseline: Baseline?) -> Text {
-  printable(compose(release, result, baseline))
+pub fn render(
+  release: Release,
+  result: Audit,
+  baseline: Baseline?,
+  waivers: Waivers? = none,
+) -> Text {
+  printable(compose(release, result, baseline, waivers))
 }
 
-fn compose(release: Release, checked: Audit, baseline: Baseline?) -> Text {
+fn compose(release: Release, checked: Audit, baseline: Baseline?, waivers: Waivers?) -> Text {
   // Every file that needs review is in the list.
   claim every group in checked.groups {
     if group.needs_review() {
@@ -31,7 +38,10 @@ fn compose(release: Release, checked: Audit, baseline: Baseline?) -> Text {
     text: "License review of {release.document.package_title()}\n{summary(checked)}\n",
   }
 
-  if checked.package.needs_review() { writer.add_package(release, checked.package, baseline) }
+  if checked.package.needs_review() {
+    writer.add_package(release, checked.package, baseline, waivers)
+  }
+
   flagged = checked.groups.filter(group => group.needs_review())
   if not flagged.is_empty() { writer.text.add(heading("Files that need review")) }
   for done, group in flagged {
@@ -39,15 +49,15 @@ fn compose(release: Release, checked: Audit, baseline: Baseline?) -> Text {
       every path in earlier.paths { lists(writer.text, path) }
     }
 
-    writer.add_group(release, group, baseline)
+    writer.add_group(release, group, baseline, waivers)
   }
 
-  closing = closing_sections(release, checked, writer.edits)
+  closing = closing_sections(release, checked, writer.edits, waivers)
   proof joining_keeps_paths(writer.text, closing)
   writer.text + closing
 }
 
-fn closing_sections(release: Release, result: Audit, edits: Str) -> Text {
+fn closing_sections(release: Release, result: Audit, edits: Str, waivers: Waivers?) -> Text {
   var writer = Writer { text: "" }
   if not edits.is_empty() { writer.text.add(heading("Changes of wording") + edits) }
 
@@ -60,6 +70,7 @@ fn closing_sections(release: Release, result: Audit, edits: Str) -> Text {
     }
   }
 
+  if waivers is some(given) { writer.add_waivers_in_use(result, given) }
   routine = result.groups.filter(group => group.change == :added and not group.needs_review())
   writer.add_paths(
     "New files under accepted terms",
@@ -100,15 +111,16 @@ pub fn summary(result: Audit) -> Text {
   lines.join("\n")
 }
 
-fn Writer.add_package(edit self, release: Release, package: Package, baseline: Baseline?) {
+fn Writer.add_package(
+  edit self,
+  release: Release,
+  package: Package,
+  baseline: Baseline?,
+  waivers: Waivers?,
+) {
   header = release.document.header
   @text.add(heading("The package as a whole") + "\nHeader: {header.label()}\n")
-  if not package.is_waived()
-      and package.verdict is some(verdict)
-      and problem(verdict) is some(reason) {
-    @add_reason(reason)
-  }
-
+  if package.verdict is some(verdict) { @add_verdict(verdict, package.waiver, waivers) }
   accepted = baseline else return
   earlier = accepted.release.document
   if package.is_renamed {
@@ -118,7 +130,13 @@ fn Writer.add_package(edit self, release: Release, package: Package, baseline: B
   @add_differences(earlier.header, header)
 }
 
-fn Writer.add_group(edit self, release: Release, group: Group, baseline: Baseline?) {
+fn Writer.add_group(
+  edit self,
+  release: Release,
+  group: Group,
+  baseline: Baseline?,
+  waivers: Waivers?,
+) {
   claim every path in group.paths { lists(@text, path) }
   claim every path: Text {
     if lists(old @text, path) { lists(@text, path) }
@@ -127,7 +145,7 @@ fn Writer.add_group(edit self, release: Release, group: Group, baseline: Baselin
   terms = release.document.terms(group.stanza)
   title = terms.map(now => "Stanza at line {now.line}: {now.label()}") else "No stanza"
   @text.add("\n{title}\n")
-  if not group.is_waived() and problem(group.verdict) is some(reason) { @add_reason(reason) }
+  @add_verdict(group.verdict, group.waiver, waivers)
   if baseline is some(accepted) and group.change is some(change) {
     @add_change(change, terms, accepted)
   }
@@ -135,6 +153,51 @@ fn Writer.add_group(edit self, release: Release, group: Group, baseline: Baselin
   @text.add("  {group.paths.size.with_noun("file", "files")}:\n")
   @text.add(path_lines(group.paths))
 }
+
+fn Writer.add_verdict(edit self, verdict: Verdict, latest: Standing?, waivers: Waivers?) {
+  is_waived = latest is some(standing) and standing.holds()
+  if not is_waived and problem(verdict) is some(reason) { @add_reason(reason) }
+  if latest is some(standing) and waivers is some(given) {
+    @add_reason(explain_waiver(standing, given.all[standing.waiver].grant))
+  }
+}
+
+fn explain_waiver(standing: Standing, grant: Grant) -> Text {
+  by = one_line(grant.by)
+  lapsed = "The waiver by {by} no longer holds"
+  match (standing.is_expired, standing.has_changed_terms) {
+    (false, false) => "Waived by {by}, until {grant.until}."
+    (true, false) => "{lapsed}: it expired after {grant.until}."
+    (false, true) => "{lapsed}: the terms changed."
+    (true, true) => "{lapsed}: it expired after {grant.until}, and the terms changed."
+  }
+}
+
+fn Writer.add_waivers_in_use(edit self, result: Audit, waivers: Waivers) {
+  waived = result.groups.filter(group => group.is_waived()).group_by(group => group.waiver)
+  if waived.is_empty() and not result.package.is_waived() { return }
+  @text.add(heading("Waivers in use"))
+  if result.package.waiver is some(standing) and standing.holds() {
+    @add_waiver(standing, waivers.all[standing.waiver])
+    @text.add("  It waives the header.\n")
+  }
+
+  for latest, groups in waived {
+    standing = latest else panic("a waived file has a waiver")
+    @add_waiver(standing, waivers.all[standing.waiver])
+    paths = groups.flat_map(group => group.paths).sorted()
+    @text.add("  {paths.size.with_noun("file", "files")}:\n{path_lines(paths)}")
+  }
+}
+
+fn Writer.add_waiver(edit self, standing: Standing, waiver: Waiver) {
+  @text.add("\nUnder {waiver.terms.label()}\n")
+  @add_reason(explain_waiver(standing, waiver.grant))
+  @add_reason("Reason: {one_line(waiver.grant.reason)}")
+}
+
+// So that a name or a reason can't pass for a heading or a path.
+fn one_line(text: Str) -> Text { text.lines().join(" ") }
 
 fn problem(verdict: Verdict) -> Text? {
   match verdict {
