@@ -1,10 +1,14 @@
 // Compares the whole audit, from the documents' text to the table, with a slow model of the spec.
 // The model calls none of the program's code.
+import time { Date }
 import ./changes { Baseline }
 import ./helpers { glob_matches, release_of }
 import ./notice
 import ./policy
 import ./review_list
+import ./waivable
+import ./waiver_file { Grant, WaiverFile }
+import ./waivers { Waivers }
 
 // In sorted order.
 table File | path: Str {
@@ -65,7 +69,7 @@ fn Model.apply(edit self, step: Edit) {
 }
 
 // Each rule takes 5 lines.
-fn Model.release(self) -> Release {
+fn Model.copyright(self) -> Text {
   var text = ""
   for rule in @rules {
     text.add("Files: {rule.glob.text}\n {(rule.second_glob else rule.glob).text}\n")
@@ -82,7 +86,11 @@ fn Model.release(self) -> Release {
     )
   }
 
-  release_of(@files.map(file => file.path).join(" "), text)
+  text
+}
+
+fn Model.release(self) -> Release {
+  release_of(@files.map(file => file.path).join(" "), @copyright())
 }
 
 fn Model.governing(self, file: File) -> Int? {
@@ -185,6 +193,98 @@ test "the audit agrees with a model" (
     line = "    {file.path}\n"
     expect flagged_section.count(line) == if needs_review { 1 } else { 0 }
     expect notice_text.count(line) == if is_listed { 1 } else { 0 }
+  }
+}
+
+type Day = Int where 1 <= it <= 3
+
+// A waiver is for the stanza that governs the file.
+type Event = change(Edit) | waive(File, until: Day) | accept
+type Events = List<Event> where it.size <= 12
+
+// What the model remembers of a file's latest waiver.
+data Promise { terms: (Int, Bool, List<Named>)?, until: Day }
+
+fn date_of(day: Day) -> Date { Date.of(2027, 6, day) else panic("it's a date") }
+
+test "waivers agree with a model, whatever is edited, waived and accepted in between" (
+  base: Rule,
+  rules: List<Rule>,
+  events: Events,
+  is_a_approved: Bool,
+  today: Day,
+) {
+  approved: List<Named> = if is_a_approved { [:a] } else { [] }
+  list = policy.parse(if is_a_approved { "A" } else { "" })
+  var now = Model {
+    files: File.all.filter(file => file != :deep),
+    rules: [Rule { ..base, glob: :everything }] + rules.first_items(2),
+    reworded: [],
+    is_refolded: false,
+  }
+
+  var before = copy now, saved = WaiverFile(), promises = Map<File, Promise>()
+  for event in events {
+    match event {
+      :change(step) => now.apply(step)
+      :accept => before = now
+      :waive(file, until) => {
+        stanza = now.governing(file) else continue
+        governed = now.files.filter(other => now.governing(other) == stanza)
+        formula = now.rules[stanza].formula
+        if formula == :unreadable
+            or is_allowed(formula, is_a_approved, false, false)
+            or governed.is_empty() {
+          expect waivable.scope_of(now.release(), list, Size(stanza)) fails _
+          continue
+        }
+
+        scope = waivable.scope_of(now.release(), list, Size(stanza))
+        saved.add(
+          Grant { by: "Dana", reason: "Why", until: date_of(until), scope },
+          now.copyright(),
+        )
+        for other in governed { promises[other] = Promise { terms: now.terms(other), until } }
+      }
+    }
+
+    if now.files.is_empty() { return }  // Such a list is refused.
+    release = now.release()
+    baseline = Baseline.new(before.release())
+    given = Waivers(waiver_file.decode(saved.encode(), release.document).1, date_of(today))
+    result = audit.audit(release, list, baseline, given)
+    rows = File.all.filter(file => now.files.has(file)).map(file => {
+      var row = expected_row(file, before, now, approved)
+      if promises.get(file) is some(latest)
+          and latest.terms == now.terms(file)
+          and today <= latest.until {
+        row[3] = "waived"
+        row[5] = if row[4] is "unchanged" | "new file" { "no" } else { "yes" }
+      }
+
+      row
+    })
+
+    expect csv.rows(render(release, result), ',')[1..] == rows
+    expect_reports_agree(
+      rows,
+      review_list.render(release, result, baseline, given),
+      notice.render(release, result),
+    )
+  }
+}
+
+fn expect_reports_agree(rows: [List<Text>], review_text: Str, notice_text: Str) {
+  waived_section = (review_text.cut_text("Waivers in use\n=").1 else "").cut_text("\n=").0
+  entries = notice_text.split_text("\nFiles:\n").list()
+  expect notice_text.contains("DRAFT") == rows.any(row => row[3] == "no")
+  for row in rows {
+    line = "    {row[0]}\n"
+    expect waived_section.count(line) == if row[3] == "waived" { 1 } else { 0 }
+    is_called_unapproved = entries
+      .filter(entry => entry.contains(line))
+      .map(entry => entry.contains("aren't approved") or entry.contains("declares no"))
+    expect is_called_unapproved == [row[3] == "no"]
   }
 }
 
