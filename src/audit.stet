@@ -7,7 +7,7 @@ import ./licenses { Name }
 import ./loose_ends { LooseEnd, is_nothing_missed }
 import ./policy { Policy }
 import ./terms { Terms }
-import ./waivers { Standing, Waivers }
+import ./waivers { Standing, Waivers, latest_in }
 import ./wording_rules { is_all_worded }
 
 pub type Release { pub readonly paths: List<Text>, pub readonly document: Document }
@@ -94,13 +94,28 @@ pub fn Audit.count_files(self, is_counted: fn(Group) -> Bool) -> Int {
   @groups.sum(group => if is_counted(group) { group.paths.size } else { 0 })
 }
 
-// A stanza covers the file, and the list allows its license. If there's an accepted release, the
-// file had the same terms there, or it's new and some other file had them.
-spec fn is_cleared(path: Text, release: Release, policy: Policy, baseline: Baseline?) -> Bool {
+// A stanza covers the file, and the list doesn't allow its license, but its latest waiver holds.
+spec fn is_waived(path: Text, release: Release, policy: Policy, waivers: Waivers?) -> Bool {
+  now = release.terms_of(path) else return false
+  not now.license.is_allowed(policy) and waivers is some(given) and given.waive_file(path, now)
+}
+
+// A stanza covers the file, and it's approved or waived. If there's an accepted release, the file
+// had the same terms there, or it's new and some other file had them.
+spec fn is_cleared(
+  path: Text,
+  release: Release,
+  policy: Policy,
+  baseline: Baseline?,
+  waivers: Waivers?,
+) -> Bool {
   opaque
 
   now = release.terms_of(path) else return false
-  if not now.license.is_allowed(policy) { return false }
+  if not now.license.is_allowed(policy) and not is_waived(path, release, policy, waivers) {
+    return false
+  }
+
   accepted = baseline else return true
   if accepted.release.paths.has(path) { return accepted.release.gave(path, now) }
   any known in accepted.release.paths { accepted.release.gave(known, now) }
@@ -150,6 +165,27 @@ pub fn audit(
         and policy.allows(expression))
   }
 
+  // Any other is waived exactly if its latest waiver has its present terms, and hasn't expired.
+  claim every group in result.groups {
+    every path in group.paths {
+      group.is_waived() == is_waived(path, release, policy, waivers)
+    }
+  }
+
+  // Whatever "latest" means, nothing is waived but a covered file that a reviewer named.
+  claim every group in result.groups {
+    every path in group.paths {
+      if group.is_waived() {
+        waivers is some(given) and release.terms_of(path) is some(now) and any waiver in given.all {
+          waiver.grant.scope is :files(files)
+            and files.paths.has(path)
+            and waiver.terms.agrees_with(now)
+            and given.today <= waiver.grant.until
+        }
+      }
+    }
+  }
+
   // Each file is compared with where it stood in the accepted release.
   claim if baseline is some(accepted) {
     every group in result.groups {
@@ -162,7 +198,7 @@ pub fn audit(
   // A file is spared review exactly if the bank may use it, on terms that it has seen.
   claim every group in result.groups {
     every path in group.paths {
-      group.needs_review() == not is_cleared(path, release, policy, baseline)
+      group.needs_review() == not is_cleared(path, release, policy, baseline, waivers)
     }
   }
 
@@ -170,13 +206,17 @@ pub fn audit(
   claim result.package.is_approved()
     == (release.document.header.license is :unstated
       or release.document.header.license.is_allowed(policy))
+  claim result.package.is_waived()
+    == (not result.package.is_approved()
+      and waivers is some(given)
+      and given.waive_header(release.document.header))
   claim result.package.has_changed_terms
     == (baseline is some(accepted)
       and not accepted.release.document.header.is_same(release.document.header))
 
   // If there's nothing to review, then no file at all was left in doubt.
   claim if not result.needs_review() {
-    every path in release.paths { is_cleared(path, release, policy, baseline) }
+    every path in release.paths { is_cleared(path, release, policy, baseline, waivers) }
   }
 
   // Nor does a pattern that governs nothing point at a new file.
@@ -225,6 +265,16 @@ spec fn Batch.is_uniform(self, release: Release, baseline: Baseline?) -> Bool {
   }
 }
 
+// Each of its files has this for its latest waiver, or else is approved and so has none.
+spec fn Batch.shares_waiver(self, release: Release, policy: Policy, waivers: Waivers?) -> Bool {
+  every path in @paths { @waiver == waiver_for(path, release, policy, waivers) }
+}
+
+spec fn waiver_for(path: Text, release: Release, policy: Policy, waivers: Waivers?) -> Size? {
+  if release.terms_of(path) is some(now) and now.license.is_allowed(policy) { return none }
+  latest_in((try waivers).all, path)
+}
+
 fn batches(
   release: Release,
   policy: Policy,
@@ -232,6 +282,7 @@ fn batches(
   waivers: Waivers?,
 ) -> List<Batch> {
   claim every batch in result { batch.is_uniform(release, baseline) }
+  claim every batch in result { batch.shares_waiver(release, policy, waivers) }
   claim every path in release.paths {
     any batch in result { batch.paths.has(path) }
   }
@@ -251,7 +302,7 @@ fn batches(
   are_approved = release.document.stanzas.map(terms => judge(terms, policy) is :approved(_))
   by_standing = release.paths.group_by(path => {
     stanza = release.document.governor(path)
-    is_approved = stanza is some(index) and are_approved[index]
+    is_approved = stanza is some(index) and are_approved.get(index) == true
     (stanza, baseline?.past(path), if is_approved { none } else { waivers?.latest(path) })
   })
 
@@ -267,6 +318,10 @@ fn batches(
     every standing, paths in by_standing {
       every path in paths { standing.1 == accepted.past(path) }
     }
+  }
+
+  prove every standing, paths in by_standing {
+    every path in paths { standing.2 == waiver_for(path, release, policy, waivers) }
   }
 
   prove every standing, paths in by_standing {
@@ -294,7 +349,7 @@ fn audit_group(
   baseline: Baseline?,
   waivers: Waivers?,
 ) -> Group {
-  proved require batch.is_uniform(release, baseline)
+  proved require batch.is_uniform(release, baseline), batch.shares_waiver(release, policy, waivers)
 
   claim result.paths == batch.paths and result.stanza == batch.stanza
   claim if baseline is some(accepted) and batch.past is some(was) {
@@ -305,7 +360,11 @@ fn audit_group(
   claim result.is_approved()
     == (batch.stanza is some(index) and release.document.stanzas[index].license.is_allowed(policy))
   claim every path in batch.paths {
-    result.needs_review() == not is_cleared(path, release, policy, baseline)
+    result.needs_review() == not is_cleared(path, release, policy, baseline, waivers)
+  }
+
+  claim every path in batch.paths {
+    result.is_waived() == is_waived(path, release, policy, waivers)
   }
 
   Batch { stanza, past, waiver, paths } = batch

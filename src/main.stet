@@ -101,6 +101,12 @@ fn waivers_on(today: Date?, path: Path, release: Release) -> Waivers {
   Waivers(read_waivers(path, release), today else time.date(Clock.now()))
 }
 
+// Waivers count exactly if they're asked for, and on the day that's given.
+spec fn is_as_asked(waivers: Waivers?, file: cli.File?, today: Date?) -> Bool {
+  given = waivers else return file is none
+  file is not none and (today is none or today == given.today)
+}
+
 fn review(options: Review) -> u8 {
   // The answer is 0 exactly if the audit found nothing to review, and a record that was named is
   // never left out of that audit.
@@ -109,6 +115,8 @@ fn review(options: Review) -> u8 {
       and result == (if checked.needs_review() { 1 } else { 0 })
       and (accepted is none) == (options.accepted is none)
   }
+
+  claim before audit.audit(_, _, _, given) { is_as_asked(given, options.waivers, options.today) }
 
   // The reports that are saved are that audit's.
   claim if succeeds { save_reports returned _ }
@@ -178,6 +186,8 @@ fn accept(options: Accept) -> u8 {
           and every group in checked.groups { group.verdict is :approved(_) or group.is_waived() }))
   }
 
+  claim before audit.audit(_, _, _, given) { is_as_asked(given, options.waivers, options.today) }
+
   // What's recorded is the release that was audited, and the next review will read it back as that.
   claim before save_record(_, saved, recorded) {
     if saved.encode() returns written {
@@ -238,6 +248,16 @@ fn decode_record(path: Path, contents: [u8]) -> Release {
 }
 
 fn waive(options: Waive) -> u8 {
+  // It succeeds only once a waiver is saved, and what's saved is what the reviewer gave.
+  claim if succeeds { save_waiver returned _ }
+  claim before save_waiver(_, given, _, waived) {
+    last waivable.scope_of(release: waived) returned allowed
+      and given.scope == allowed
+      and given.by == options.by
+      and given.reason == options.reason
+      and given.until == options.until
+  }
+
   claim never uses files except [files.read, save_waiver]
 
   file_list = read_input(options.files.path())

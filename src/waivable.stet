@@ -35,6 +35,26 @@ pub fn terms_at(release: Release, stanza: Size?) -> read Terms {
 
 // What a waiver of the stanza would cover. `stanza` is none for the header.
 pub fn scope_of(release: Release, policy: Policy, stanza: Size?) -> Scope {
+  // Only a readable license that isn't approved is waived, for the header or a stanza in use.
+  claim succeeds
+    == (terms_at(release, stanza).license is :stated(expression)
+      and not policy.allows(expression)
+      and (stanza is none
+        or any path in release.paths { release.document.governor(path) == stanza }))
+
+  // The waiver names the files that the stanza governs now, and no others.
+  claim if succeeds {
+    match result {
+      :header => stanza is none
+      :files(files) => stanza is not none
+        and files.stanza_line == terms_at(release, stanza).line
+        and every path: Text {
+          files.paths.has(path)
+            == (release.paths.has(path) and release.document.governor(path) == stanza)
+        }
+    }
+  }
+
   terms = terms_at(release, stanza)
   match terms.license {
     :unstated => fail Refusal.no_license

@@ -29,12 +29,23 @@ pub type Problem = damaged | other_package(title: Text)
 pub fn WaiverFile.new() -> WaiverFile { WaiverFile { waivers: [], documents: [] } }
 
 pub fn WaiverFile.add(edit self, grant: Grant, copyright: Text) {
+  // The new waiver is the latest, and the earlier ones and their documents are kept.
+  claim @waivers.last() is some(added)
+    and @waivers == old @waivers + [added]
+    and added.grant == grant
+    and @documents.get(added.document) == copyright
+  claim (old @documents).is_prefix_of(@documents)
+
   @documents.push_unique(copyright)
   document = @documents.find(copyright) else panic("it was just added")
   @waivers.push(Entry { grant, document })
 }
 
-pub fn WaiverFile.encode(self) -> Text { json.pretty(json.encode(self)) + "\n" }
+pub fn WaiverFile.encode(self) -> Text {
+  claim json.decode_saved<WaiverFile>(result) == self
+
+  json.pretty(json.encode(self)) + "\n"
+}
 
 // Returns the file, and its waivers in order. `current` is the document that they're wanted for.
 pub fn decode(contents: [u8], current: Document) -> (WaiverFile, List<Waiver>) {
