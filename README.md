@@ -18,6 +18,7 @@ The review prints:
 
     7 files: 2 not approved, 3 to review.
     Since the accepted release: 1 changed terms, 3 new, 1 removed.
+    The copyright document has 1 loose end to review.
 
 It also writes three files in the `--out` folder:
 
@@ -29,10 +30,45 @@ It also writes three files in the `--out` folder:
 
 For a first release, leave `--accepted` out of `review`. When the review is done, run `accept`,
 which signs off the changes and replaces the record. Keep one record for each package. `accept`
-refuses a release that isn't all approved, unless you add `--allow-unapproved`.
+refuses a release that isn't all approved or waived, unless you add `--allow-unapproved`.
 
-The exit code is 0 if nothing needs review or the release was accepted, 1 if something needs review
-or the release was refused, 2 for bad input, and 3 if a file couldn't be written.
+The exit code is 0 if nothing needs review, the release was accepted or the waiver was saved. It's 1
+if something needs review or the command refused, 2 for bad input, and 3 if a file couldn't be
+written.
+
+## Waiving
+
+A waiver allows named files on their present terms, without approving their license for everybody.
+This waives the files of the stanza that review.txt puts at line 12, and reviews 2.0 again:
+
+    tmp/main waive --files demo/2.0/files --copyright demo/2.0/copyright \
+      --approved demo/approved --waivers tmp/ledgerkit-waivers.json \
+      --stanza 12 --by Dana --reason "For in-house use only" --until 2027-06-30
+    tmp/main review --files demo/2.0/files --copyright demo/2.0/copyright \
+      --approved demo/approved --accepted tmp/ledgerkit.json --out tmp/reports \
+      --waivers tmp/ledgerkit-waivers.json --today 2027-03-01
+
+They print:
+
+    Waived 1 file under MIT and GPL-3+, until 2027-06-30.
+    7 files: 1 not approved, 1 waived, 3 to review.
+    Since the accepted release: 1 changed terms, 3 new, 1 removed.
+    The copyright document has 1 loose end to review.
+
+The waived file is still one of the three, since it's new and so are its terms. What's waived needs
+review just where it would if it were approved.
+
+- `--stanza header` waives the header's license. `waive` refuses a license that's missing,
+  unreadable or already approved, and a stanza that governs no file.
+- `review` and `accept` use waivers only with `--waivers`. `--today` defaults to the date in UTC.
+- A file that isn't approved is waived if the latest waiver for its path has the terms that the file
+  has now, and today isn't after its date. Terms are compared as between releases. A new file under
+  the same stanza isn't waived.
+- To withdraw a waiver, give another with a past date. Both stay in the file.
+- files.csv says `waived` in its `approved` column. review.txt lists the waivers in use, and says why
+  one no longer holds. The notice and the record have nothing of a waiver in them.
+- Keep one waivers file for each package. It's JSON, with a copy of each copyright document that a
+  waiver was given on. It isn't signed, so an edit by hand that leaves it well formed isn't noticed.
 
 ## The inputs
 
@@ -48,17 +84,17 @@ All three are UTF-8 text.
 
 A License field's title may be folded. But in a Files stanza or the header, if an "or" that offers a
 choice is below the field's first line, a ` .` line has to come between the title and any wording.
-Without it the license is unreadable, and isn't approved. Other folded titles are taken at their
-word: `GPL-3 or` / `MIT` / `if you pay us` is approved as MIT, and so is `GPL-3` / `or MIT` with
-nothing under it, or with a condition after a ` .` line.
+Without it the license is unreadable, and isn't approved, though other stanzas can still borrow its
+text. Other folded titles are taken at their word: `GPL-3 or` / `MIT` / `if you pay us` is approved
+as MIT, and so is `GPL-3` / `or MIT` with nothing under it, or with a condition after a ` .` line.
 
 ## What needs review
 
-- A file that isn't approved: no stanza covers it, or the list doesn't allow its license.
+- A file that isn't approved or waived: no stanza covers it, or the list doesn't allow its license.
 - A file whose license, wording, copyright holders or stanza notes changed. Refolded lines,
   reordered options and new copyright years aren't changes.
 - A new file, unless some file in the accepted release had the same terms.
-- A header whose license isn't approved, or whose terms or package name changed.
+- A header whose license isn't approved or waived, or whose terms or package name changed.
 - A loose end that the accepted release didn't have: a pattern that governs no file, a stanza that
   applies to nothing, or a license with no text, in the header or a stanza that governs a file.
 - An accepted pattern that governs no file, if it points at a file that the accepted release didn't
@@ -82,16 +118,19 @@ a crash.
 | The last stanza with a matching pattern governs a file. | Reading a stanza's patterns, and matching one pattern against one path. |
 | A file is approved exactly if a stanza covers it and the list allows that stanza's license: one option of a choice, and every part of a combination. So an uncovered file is never approved. A header's license is held to the same list. | Reading an expression, a name and the approved list. |
 | The line after a License field's title is never left as wording if its first word is "and", "or", "and/or", "with" or a comma. | Finding that word in any case, following a break after such a word or inside an exception's name, joining the lines into the title, and refusing an "or" that's in prose or runs into the wording. |
-| Each stanza gets all the texts that apply to it by NOTES.md, and no others. Two stanzas count as the same only if those texts have the same words, and every possible list would allow both licenses or neither. | Unfolding a text's lines, telling which license each text is for when two trade places, and ignoring a change of spelling or order. |
-| A file is spared review exactly if it's approved and, given an accepted release, had the same license, wordings, holders and notes there. A new file needs some accepted file to have had them. The header is compared in the same way. | Picking out the holders and the notes. Renamed packages and removed files. |
+| Each stanza gets all the texts that apply to it by NOTES.md, and no others. Two stanzas count as the same only if those texts have the same words, and every possible list would allow both licenses or neither. | Unfolding a text's lines, finding the choice that an unreadable stanza lends under, telling which license each text is for when two trade places, and ignoring a change of spelling or order. |
+| A file is waived exactly if it's covered and unapproved, and the latest waiver that names its path has its present terms and hasn't expired. The same goes for the header. A waiver approves nothing. They count exactly if `--waivers` is given, and on the day of any `--today`. | Reading the waivers file, and finding each waiver's terms in it. The date when there's no `--today`. Saying whether a waiver expired or its terms changed, and keeping its name, reason and date out of the notice. |
+| `waive` allows only a readable license that isn't approved, for the header or a stanza that governs a file. Its waiver names exactly the files that the stanza governs, and has the name, reason and date that were given. No other command saves a waiver. | Finding the stanza from its line. That the file ends up with the earlier waivers and the new one, even if two runs overlap, and is the old file or the new one whatever fails. That it replaces nothing but the same package's waivers, which is checked on every run. |
+| A file is spared review exactly if it's approved or waived and, given an accepted release, had the same license, wordings, holders and notes there. A new file needs some accepted file to have had them. The header is compared in the same way. | Picking out the holders and the notes. Renamed packages and removed files. |
 | An audit always finds something to review if a pattern that governs nothing points at a new file. | Adding `/*` to a pattern. Which loose ends are listed, and the number and the first of the files that each points at. |
 | Each listed file gets exactly one verdict, and is in the notice. Each one that needs review is in the review list. | Putting a path in its one spelling. What the reports say about a file, and in which section. Replacing control characters in the finished text. All of files.csv. |
 | A `review` that saves its reports exits with 0 exactly if its audit found nothing to review, and the three reports are that audit's. If `--accepted` is given, it compares with a record or fails. A command that fails never exits with 0. | Reading each input from the file that its option names, and saving each report under its own name. Which of 1, 2 and 3 a failure gets. |
-| Only `accept` saves a record, and only if every file and the header are approved, or with `--allow-unapproved`. Then it always tries to. The record reads back as the very release that was audited. | That the disk holds the old record or the new one, whatever fails. That a report doesn't overwrite an input, and a record doesn't replace another package's, both of which are checked on every run. |
+| Only `accept` saves a record, and only if every file and the header are approved or waived, or with `--allow-unapproved`. Then it always tries to. The record reads back as the very release that was audited. | That the disk holds the old record or the new one, whatever fails. That a report doesn't overwrite an input, and a record doesn't replace another package's, both of which are checked on every run. |
 
-The tests compare the program with separate models of the whole audit, the grammar of expressions,
-the wordings, the patterns and the files that they point at, on generated inputs. They also try
-damaged documents, crashes while saving the record, simultaneous runs, a package of a million files,
-and 20,000 stanzas in several shapes, each of which takes a few seconds. Thousands of patterns such
-as `*name*`, which spell out neither a path's start nor a whole name in it, are still slow: each is
-tried on every file, and tried again if it governs nothing.
+The tests compare the program with separate models of the whole audit, a history of waivers, the
+grammar of expressions, the wordings, the patterns and the files that they point at, on generated
+inputs. They also try damaged documents, crashes while saving the record or the waivers,
+simultaneous runs, a package of a million files, and 20,000 stanzas in several shapes, each of which
+takes a few seconds. Thousands of patterns such as `*name*`, which spell out neither a path's start
+nor a whole name in it, are still slow: each is tried on every file, and tried again if it governs
+nothing.
