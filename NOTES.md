@@ -1,10 +1,10 @@
 # Notes
 
 ## Open questions about the spec
-- **Should a withdrawal reach files that the release no longer has?** Taken as no: like any waiver,
-  it names the files that its stanza governs now. So a waived file that's missing from the list on
-  that day is still waived if it comes back on the same terms. To withdraw that one, run `waive`
-  with the list and the document that had it.
+- **What should `--strip-top` do where tar would lose a file?** tar skips a file that's in no folder,
+  and lets `b/x.c` overwrite `a/x.c`. Rule 5 says that no file drops out, so both lists are refused
+  as bad input. That includes a top folder's own line if it has no final slash, as `find` prints it.
+  A list with several top folders is taken so long as no two files meet.
 
 ## Rules that must always hold
 1. The last stanza that matches a file governs it.
@@ -76,6 +76,11 @@
 - Lines of the file list that end in `/` are folders, and are skipped. A list is refused if it names
   no file, or has a path with `..`, in quotes, or with a NUL, a carriage return or a byte-order
   mark inside it.
+- With `--strip-top`, a list has to pass those checks both as it's given and without its top folder.
+  What's left of a line is read like a line of a plain list. So `top/ a.c` is `a.c`, `top/.` is
+  skipped, and `top/vendor\x.c` makes a Windows list if no slash is left on any line.
+- A release that's accepted or waived with `--strip-top` is saved with its short paths. Paths that
+  were saved with their top folder keep it, and so don't match the short ones.
 - Around a path and in a license's title, any character that looks blank counts as a space.
 - A loose end that points at files changes no file's stanza or verdict, and doesn't stop `accept`.
   An accepted one is known again by its pattern and its stanza's license.
@@ -85,6 +90,8 @@
 - A waivers file is of another package if any of its waivers, even a withdrawn one, was given under
   another Upstream-Name. `waive` calls that, or damage, bad input even if it would also refuse.
 - The latest waiver is the one that was added last, whatever its date.
+- A withdrawal names only the files that its stanza governs in the list that's given. So a waived
+  file that's missing from that list is still waived if it comes back on the same terms.
 - A waiver for something that's now approved isn't in use, and isn't mentioned. A file that has lost
   its stanza, or whose license can no longer be read, has changed terms since its waiver.
 - `--today` does nothing without `--waivers`.
