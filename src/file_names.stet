@@ -87,6 +87,47 @@ pub fn parse_paths(list: Str) -> List<Text> {
   paths
 }
 
+// Returns a line's first part, and what follows its slash. A line such as "./" has an empty one.
+fn cut_top(line: Str) -> (Str, Str?) {
+  var rest = blanks.trim(line)
+  loop {
+    (part, after) = rest.cut('/')
+    if part is not "" | "." { return (part, after) }
+    rest = after else return ("", "")
+  }
+}
+
+// Writes a tarball's listing as a plain list. Each line keeps its number, for the messages.
+pub fn strip_top(list: Str) -> Text {
+  _ = parse_list(list)  // The part that goes may be what's wrong, as in "../a.c".
+  short_lines(list.lines()).join("\n")
+}
+
+// Where tar would skip a file or overwrite one, this fails, since no file may drop out of an audit.
+fn short_lines(lines: [Str]) -> List<Str> {
+  var output = List<Str>(), top_of = Map<Text, Text>()
+  for index, line in lines {
+    (top, rest) = cut_top(line)
+    short = rest else fail Malformed {
+      line: index + 1,
+      message: "{top} isn't in a folder, so --strip-top would leave it out",
+    }
+
+    path = normalized(blanks.trim(short))
+    if not path.is_empty() and not short.ends_with("/") {
+      first_top = top_of.get_or_insert(path, top)
+      if first_top != top {
+        message = "--strip-top would make one file of {first_top}/{path} and {top}/{path}"
+        fail Malformed { line: index + 1, message }
+      }
+    }
+
+    output.push(short)
+  }
+
+  output
+}
+
 // * matches any run of characters and ? matches one. Both match slashes and leading dots.
 pub data Pattern {
   text: Text,

@@ -22,6 +22,61 @@ test "a path may have a quote at one end" {
   expect parse_list("\"a\" b\nc 5\"") == ["\"a\" b", "c 5\""]
 }
 
+fn short_paths(list: Str) -> List<Text> { parse_list(strip_top(list)) }
+
+test "just the first part of a path is stripped, whatever its name" {
+  expect short_paths("./\nv2/\nv2/.\n./v2//a.c\r\n\n /v2/./a.c\nv2/v2/\nv2/v2/b.c\n.git/c.c")
+    == ["a.c", "c.c", "v2/b.c"]
+}
+
+test "a list that's refused isn't saved by stripping" {
+  expect strip_top(
+    each("../a.c", `"v2/a.c"`, "v\u{0}2/a.c", "v\r2/a.c", "v\u{feff}2/a.c", `v2\a.c`, "v2/", "")
+  ) fails Malformed { line: 1, .. }
+}
+
+test "what's left of a list is refused as a plain one would be" {
+  expect short_paths("v2/\nv2/a.c\nv2/" + each(`"b.c"`, `vendor\x.c`, " ../b.c")) fails Malformed {
+    line: 3,
+    ..,
+  }
+}
+
+test "a file that's in no folder isn't stripped away" {
+  expect strip_top("v2/a.c\n" + each("README", "./README", "/README ", "v2")) fails Malformed {
+    line: 2,
+    ..,
+  }
+}
+
+test "files in two top folders aren't taken for one" {
+  expect strip_top(
+    "v1/lib/a.c\nv1/b.c\n" + each("v2/lib/a.c", "./V1//lib/./a.c", "v2/ b.c")
+  ) fails Malformed { line: 3, .. }
+  expect short_paths("v1/lib/\nv1/lib/a.c\nv2/lib/\nv2/lib/b.c") == ["lib/a.c", "lib/b.c"]
+}
+
+type Steps = List<Step> where it.size <= 4
+type Paths = List<Steps> where it.size <= 4
+
+table Step | text: Str {
+  a        | "a"
+  b        | "b"
+  dot      | "."
+  empty    | ""
+}
+
+test "stripping keeps every file apart, and refuses only a list where it can't" (paths: Paths) {
+  list = paths.map(steps => steps.map(step => step.text).join("/") + "/a").join("\n") + "\nb/b"
+  long = parse_list(list)
+  short = long.filter_map(path => path.cut('/').1.map(rest => Text(rest)))
+  if Set.of(short).size == long.size {
+    expect short_paths(list) == short.sorted()
+  } else {
+    expect strip_top(list) fails Malformed { .. }
+  }
+}
+
 test "a pattern for a folder matches no file" {
   expect not matches(each("*/", "*/.", "src/*/", "src/a.c/"), "src/a.c")
 }
