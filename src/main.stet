@@ -34,6 +34,7 @@ type Command =
 
 data Review {
   files: cli.File,      // the vendor's file list, with a path on each line
+  strip_top: Bool,      // drop the first part of each path in that list, such as ledger-2.0/
   copyright: cli.File,  // the vendor's copyright document
   approved: cli.File,   // the approved licenses, with a name on each line
   accepted: cli.File?,  // the record of the last accepted release, if there is one
@@ -44,6 +45,7 @@ data Review {
 
 data Accept {
   files: cli.File,         // the vendor's file list
+  strip_top: Bool,         // drop the first part of each path in that list
   copyright: cli.File,     // the vendor's copyright document
   approved: cli.File,      // the approved licenses
   accepted: cli.File,      // the record to create or replace
@@ -54,6 +56,7 @@ data Accept {
 
 data Waive {
   files: cli.File,      // the vendor's file list
+  strip_top: Bool,      // drop the first part of each path in that list
   copyright: cli.File,  // the vendor's copyright document
   approved: cli.File,   // the approved licenses
   waivers: cli.File,    // the package's waivers, to create or add to
@@ -85,6 +88,13 @@ fn read_input(path: Path) -> Input {
 
 fn Input.parse<T: Owned>(self, parser: fn(Str) -> T fails Malformed) -> T {
   parser(@text) catch e { fail Failure.bad_input("{@name}:{e.line}: {e.message}") }
+}
+
+// The rest of a command sees only this list, so a record holds the short paths too.
+fn read_file_list(path: Path, strip_top: Bool) -> Input {
+  given = read_input(path)
+  if not strip_top { return given }
+  Input { name: given.name, text: given.parse(file_names.strip_top) }
 }
 
 fn parse_release(file_list: Input, copyright: Input) -> Release {
@@ -134,7 +144,8 @@ fn review(options: Review) -> u8 {
   claim audit.audit.calls.size <= 1
   claim never uses files except [files.read, save_reports]
 
-  release = parse_release(read_input(options.files.path()), read_input(options.copyright.path()))
+  file_list = read_file_list(options.files.path(), options.strip_top)
+  release = parse_release(file_list, read_input(options.copyright.path()))
   approved = read_input(options.approved.path()).parse(policy.parse)
   record_path = options.accepted?.path()
   baseline = record_path.map(path => read_baseline(path))
@@ -205,7 +216,7 @@ fn accept(options: Accept) -> u8 {
 
   claim never uses files except [files.read, save_record]
 
-  file_list = read_input(options.files.path())
+  file_list = read_file_list(options.files.path(), options.strip_top)
   copyright = read_input(options.copyright.path())
   release = parse_release(file_list, copyright)
   approved = read_input(options.approved.path()).parse(policy.parse)
@@ -260,7 +271,7 @@ fn waive(options: Waive) -> u8 {
 
   claim never uses files except [files.read, save_waiver]
 
-  file_list = read_input(options.files.path())
+  file_list = read_file_list(options.files.path(), options.strip_top)
   copyright = read_input(options.copyright.path())
   release = parse_release(file_list, copyright)
   approved = read_input(options.approved.path()).parse(policy.parse)

@@ -981,3 +981,144 @@ test "a waiver outlasts new years and a move, but covers no new file and hides n
       """)
   })
 }
+
+const tarball_listing = "ledger-1.0/\nledger-1.0/a.c\nledger-1.0/tools/\nledger-1.0/tools/x.sh\n./ledger-1.0//tools/y.sh\n"
+
+test "a listing's top folder is dropped only on request" with scenarios {
+  with_build_scripts(() => {
+    write_file("files", tarball_listing)
+    expect run_command("review {inputs} --strip-top --out out") == CommandResult {
+      exit_code: 1,
+      stdout: "3 files: 2 not approved, 2 to review.\nNot compared with an accepted release.\n",
+    }
+
+    expect review_command() == CommandResult {
+      exit_code: 1,
+      stdout: "3 files: 0 not approved, 0 to review.\nNot compared with an accepted release.\n"
+        + "The copyright document has 1 loose end to review.\n",
+    }
+  })
+}
+
+test "a stripped release can be followed by another top folder, or by a plain list" with scenarios {
+  with_build_scripts(() => {
+    write_file("files", tarball_listing)
+    expect run_command("{waive_command()} --strip-top")
+      == CommandResult { stdout: "Waived 2 files under GPL-3, until 2027-06-30.\n" }
+    expect run_command("{accept_command} --strip-top --waivers waivers --today 2027-03-01")
+      == CommandResult { stdout: "Accepted ledger, with 3 files.\n" }
+
+    write_file(
+      "files",
+      "./\n./ledger-2.0/\n./ledger-2.0/a.c\n./ledger-2.0/b.c\n"
+        + "./ledger-2.0/tools/x.sh\n./ledger-2.0/tools/y.sh\n",
+    )
+    expect review_on("2027-03-01", "--accepted record --strip-top") == CommandResult {
+      stdout: "4 files: 0 not approved, 2 waived, 0 to review.\n"
+        + "Since the accepted release: 0 changed terms, 1 new, 0 removed.\n",
+    }
+
+    write_file("files", "a.c\ntools/x.sh\ntools/y.sh\n")
+    expect review_on("2027-03-01", "--accepted record") == CommandResult {
+      stdout: "3 files: 0 not approved, 2 waived, 0 to review.\n"
+        + "Since the accepted release: 0 changed terms, 0 new, 0 removed.\n",
+    }
+
+    write_file("files", "tools/a.c\ntools/tools/x.sh\ntools/tools/z.sh\ntools/old/tools/y.sh\n")
+    expect review_on("2027-03-01", "--accepted record --strip-top") == compared(
+      "4 files: 1 not approved, 1 waived, 1 to review.",
+      "0 changed terms, 2 new, 1 removed.",
+    )
+  })
+}
+
+test "paths that were saved with their top folder keep it" with scenarios {
+  with_build_scripts(() => {
+    write_file("files", tarball_listing)
+    write_file("copyright", with_tools.replace("tools/*", "*.sh"))
+    expect run_command(waive_command()).exit_code == 0
+    expect accept_on("2027-03-01").exit_code == 0
+    expect review_on("2027-03-01", "--accepted record --strip-top") == compared(
+      "3 files: 2 not approved, 0 waived, 2 to review.",
+      "0 changed terms, 3 new, 3 removed.",
+    )
+  })
+}
+
+test "a list that's refused, or would lose a file if stripped, is bad input" with scenarios {
+  with_build_scripts(() => {
+    (list, message) = each(
+      ("../a.c\n../tools/x.sh\n", "files:1: a path can't go through \"..\""),
+      (
+        "v2/tools/x.sh\n./setup.sh\n",
+        "files:2: setup.sh isn't in a folder, so --strip-top would leave it out",
+      ),
+      (
+        "v2/tools/x.sh\n\nextra/tools/x.sh\n",
+        "files:3: --strip-top would make one file of v2/tools/x.sh and extra/tools/x.sh",
+      ),
+    )
+
+    write_file("files", list)
+    for command in ["review {inputs} --out out", accept_command, waive_command()] {
+      expect run_command("{command} --strip-top") == refusal(message)
+    }
+
+    expect ["out/review.txt", "record", "waivers"].all(name => read_file(name) is none)
+  })
+}
+
+table PlainLine | text: Str {
+  source        | "a.c"
+  script        | "tools/x.sh"
+  dotted        | "./tools//y.sh"
+  rooted        | "/tools/tools/x.sh"
+  spaced        | " \u{a0}tools/x.sh "
+  spaced_name   | "./ a.c"
+  blank         | ""
+  dot           | "."
+  folder        | "tools/"
+  quoted        | `"a.c"`
+  windows       | `tools\x.sh`
+}
+
+table Top | prefix: Str {
+  plain   | "ledger-2.0/"
+  dotted  | "./tools/"
+  rooted  | " //.hidden folder/"
+}
+
+type PlainLines = List<PlainLine> where it.size <= 5
+
+// Runs every command on the list. Returns their answers, and the files that they leave in `folder`.
+fn outcomes_of(list: Str, folder: Str, more: Str) -> (List<CommandResult>, List<Text?>) {
+  write_file("files", list)
+  waivers = "--waivers {folder}/waivers"
+  saved = "{waivers} --today 2027-03-01 --accepted {folder}/record"
+  commands = [
+    "review {inputs} --out {folder}",
+    waive_command().replace("--waivers waivers", waivers),
+    "accept {inputs} --accepted {folder}/record --allow-unapproved",
+    "review {inputs} {saved} --out {folder}",
+  ]
+
+  answers = commands.map(command => run_command("{command} {more}"))
+  names = ["review.txt", "NOTICE.txt", "files.csv", "waivers"]
+  (
+    answers.map(answer => CommandResult { ..answer, stderr: answer.stderr.replace(folder, "") }),
+    names.map(name => read_file("{folder}/{name}")),
+  )
+}
+
+test "a list in one top folder gets the answers and reports of the list without it" (
+  lines: PlainLines,
+  top: Top,
+  has_crlf: Bool,
+) with scenarios {
+  with_build_scripts(() => {
+    ending = if has_crlf { "\r\n" } else { "\n" }
+    plain = lines.map(line => line.text + ending).join("") + "b.c"
+    listing = lines.map(line => top.prefix + line.text + ending).join("") + top.prefix + "b.c"
+    expect outcomes_of(listing, "stripped", "--strip-top") == outcomes_of(plain, "unstripped", "")
+  })
+}

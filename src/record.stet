@@ -5,7 +5,7 @@ import ./document
 import ./file_names
 
 // Keeps the vendor's two inputs whole, so that both sides of a comparison are read by the same
-// code.
+// code. With --strip-top, the list is kept without its top folder.
 pub data Record { file_list: Text, copyright: Text }
 
 pub Record is Json { is_saved = true }
