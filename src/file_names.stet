@@ -103,10 +103,38 @@ pub fn strip_top(list: Str) -> Text {
   short_lines(list.lines()).join("\n")
 }
 
+// What's left of a line is a file's, and it has this path.
+spec fn is_short_for(short: Str, path: Text) -> Bool {
+  not short.ends_with("/") and not path.is_empty() and normalized(blanks.trim(short)) == path
+}
+
 // Where tar would skip a file or overwrite one, this fails, since no file may drop out of an audit.
 fn short_lines(lines: [Str]) -> List<Str> {
+  // Every line loses its first part, and none is left out.
+  claim if succeeds {
+    result.size == lines.size and every i in 0..lines.size { cut_top(lines[i]).1 == result[i] }
+  }
+
+  // A file never hides behind one from another top folder.
+  claim if succeeds {
+    every i in 0..result.size {
+      every j in 0..result.size {
+        path = normalized(blanks.trim(result[i]))
+        if is_short_for(result[i], path) and is_short_for(result[j], path) {
+          cut_top(lines[i]).0 == cut_top(lines[j]).0
+        }
+      }
+    }
+  }
+
   var output = List<Str>(), top_of = Map<Text, Text>()
   for index, line in lines {
+    invariant output.size == index and every i in 0..index { cut_top(lines[i]).1 == output[i] }
+    invariant every i in 0..index {
+      seen = normalized(blanks.trim(output[i]))
+      if is_short_for(output[i], seen) { top_of.get(seen) == cut_top(lines[i]).0 }
+    }
+
     (top, rest) = cut_top(line)
     short = rest else fail Malformed {
       line: index + 1,
