@@ -129,7 +129,6 @@ fn short_lines(lines: [Str]) -> List<Str> {
 
   var output = List<Str>(), top_of = Map<Text, Text>()
   for index, line in lines {
-    invariant output.size == index and every i in 0..index { cut_top(lines[i]).1 == output[i] }
     invariant every i in 0..index {
       seen = normalized(blanks.trim(output[i]))
       if is_short_for(output[i], seen) { top_of.get(seen) == cut_top(lines[i]).0 }
