@@ -36,6 +36,22 @@ The exit code is 0 if nothing needs review, the release was accepted or the waiv
 if something needs review or the command refused, 2 for bad input, and 3 if a file couldn't be
 written.
 
+## A tarball's listing
+
+If the file list comes from `tar -tf`, add `--strip-top` to `review`, `accept` or `waive`. It drops
+the first part of every path, whatever its name, so `ledgerkit-2.0/src/a.c` is `src/a.c`. This gives
+the same review as above:
+
+    sed 's|^|ledgerkit-2.0/|' demo/2.0/files > tmp/listing
+    tmp/main review --files tmp/listing --strip-top --copyright demo/2.0/copyright \
+      --approved demo/approved --accepted tmp/ledgerkit.json --out tmp/reports
+
+- The short paths are the ones that are matched, shown and saved. So the next release may have
+  another top folder, or be a plain list that's given without the option.
+- It doesn't apply to the document's patterns, or to paths already in a record or a waivers file.
+- A list is bad input where tar would lose a file: if it has one that's in no folder, or if files
+  in two top folders would get the same path.
+
 ## Waiving
 
 A waiver allows named files on their present terms, without approving their license for everybody.
@@ -64,7 +80,10 @@ review just where it would if it were approved.
 - A file that isn't approved is waived if the latest waiver for its path has the terms that the file
   has now, and today isn't after its date. Terms are compared as between releases. A new file under
   the same stanza isn't waived.
-- To withdraw a waiver, give another with a past date. Both stay in the file.
+- To withdraw a waiver, give another with a past date. Both stay in the file. A withdrawal names
+  only the files that its stanza governs in the list that's given. So a waived file that's missing
+  from that list is still waived if it comes back on the same terms. To withdraw that one, run
+  `waive` with the list and the document that had it.
 - files.csv says `waived` in its `approved` column. review.txt lists the waivers in use, and says why
   one no longer holds. The notice and the record have nothing of a waiver in them.
 - Keep one waivers file for each package. It's JSON, with a copy of each copyright document that a
@@ -124,6 +143,7 @@ a crash.
 | A file is spared review exactly if it's approved or waived and, given an accepted release, had the same license, wordings, holders and notes there. A new file needs some accepted file to have had them. The header is compared in the same way. | Picking out the holders and the notes. Renamed packages and removed files. |
 | An audit always finds something to review if a pattern that governs nothing points at a new file. | Adding `/*` to a pattern. Which loose ends are listed, and the number and the first of the files that each points at. |
 | Each listed file gets exactly one verdict, and is in the notice. Each one that needs review is in the review list. | Putting a path in its one spelling. What the reports say about a file, and in which section. Replacing control characters in the finished text. All of files.csv. |
+| If `--strip-top` takes a list, every line is kept without its first part, and no two files from different top folders get the same path. | Finding a line's first part, and reading the short lines back as a list. Which lists are refused. That a list is stripped exactly if the option is given, and then gets the plain list's answers and reports. |
 | A `review` that saves its reports exits with 0 exactly if its audit found nothing to review, and the three reports are that audit's. If `--accepted` is given, it compares with a record or fails. A command that fails never exits with 0. | Reading each input from the file that its option names, and saving each report under its own name. Which of 1, 2 and 3 a failure gets. |
 | Only `accept` saves a record, and only if every file and the header are approved or waived, or with `--allow-unapproved`. Then it always tries to. The record reads back as the very release that was audited. | That the disk holds the old record or the new one, whatever fails. That a report doesn't overwrite an input, and a record doesn't replace another package's, both of which are checked on every run. |
 
