@@ -128,29 +128,83 @@ NOTES.md has the finer rules, and the questions that the spec leaves open.
 
 ## What's proved, and what's tested
 
-The proofs begin once the inputs have been split into paths, stanzas and license expressions, and
-the header has been told from a license's text. They cover the runs that finish, and don't rule out
-a crash.
+The proofs cover the runs that finish, and don't rule out a crash. They rely on these jobs, which
+are only tested:
 
-| Proved | Where the proof stops, and tests take over |
-|-|-|
-| The last stanza with a matching pattern governs a file. | Reading a stanza's patterns, and matching one pattern against one path. |
-| A file is approved exactly if a stanza covers it and the list allows that stanza's license: one option of a choice, and every part of a combination. So an uncovered file is never approved. A header's license is held to the same list. | Reading an expression, a name and the approved list. |
-| The line after a License field's title is never left as wording if its first word is "and", "or", "and/or", "with" or a comma. | Finding that word in any case, following a break after such a word or inside an exception's name, joining the lines into the title, and refusing an "or" that's in prose or runs into the wording. |
-| Each stanza gets all the texts that apply to it by NOTES.md, and no others. Two stanzas count as the same only if those texts have the same words, and every possible list would allow both licenses or neither. | Unfolding a text's lines, finding the choice that an unreadable stanza lends under, telling which license each text is for when two trade places, and ignoring a change of spelling or order. |
-| A file is waived exactly if it's covered and unapproved, and the latest waiver that names its path has its present terms and hasn't expired. The same goes for the header. A waiver approves nothing. They count exactly if `--waivers` is given, and on the day of any `--today`. | Reading the waivers file, and finding each waiver's terms in it. The date when there's no `--today`. Saying whether a waiver expired or its terms changed, and keeping its name, reason and date out of the notice. |
-| `waive` allows only a readable license that isn't approved, for the header or a stanza that governs a file. Its waiver names exactly the files that the stanza governs, and has the name, reason and date that were given. No other command saves a waiver. | Finding the stanza from its line. That the file ends up with the earlier waivers and the new one, even if two runs overlap, and is the old file or the new one whatever fails. That it replaces nothing but the same package's waivers, which is checked on every run. |
-| A file is spared review exactly if it's approved or waived and, given an accepted release, had the same license, wordings, holders and notes there. A new file needs some accepted file to have had them. The header is compared in the same way. | Picking out the holders and the notes. Renamed packages and removed files. |
-| An audit always finds something to review if a pattern that governs nothing points at a new file. | Adding `/*` to a pattern. Which loose ends are listed, and the number and the first of the files that each points at. |
-| Each listed file gets exactly one verdict, and is in the notice. Each one that needs review is in the review list. | Putting a path in its one spelling. What the reports say about a file, and in which section. Replacing control characters in the finished text. All of files.csv. |
-| If `--strip-top` takes a list, every line is kept without its first part, and no two files from different top folders get the same path. | Finding a line's first part, and reading the short lines back as a list. Which lists are refused. That a list is stripped exactly if the option is given, and then gets the plain list's answers and reports. |
-| A `review` that saves its reports exits with 0 exactly if its audit found nothing to review, and the three reports are that audit's. If `--accepted` is given, it compares with a record or fails. A command that fails never exits with 0. | Reading each input from the file that its option names, and saving each report under its own name. Which of 1, 2 and 3 a failure gets. |
-| Only `accept` saves a record, and only if every file and the header are approved or waived, or with `--allow-unapproved`. Then it always tries to. The record reads back as the very release that was audited. | That the disk holds the old record or the new one, whatever fails. That a report doesn't overwrite an input, and a record doesn't replace another package's, both of which are checked on every run. |
+- **Reading the inputs.** That's opening the file that each option names, splitting it into paths,
+  stanzas, patterns, license names, texts, holders and notes, and telling the header from a license's
+  text. It includes giving each path and name its one spelling.
+- **Matching one pattern against one path.**
+- **What the reports say** about a file, and in which section. That includes the reasons, the changed
+  words, the notice's holders and texts, replacing control characters, and all of files.csv.
+- **Saving.** Each report gets its own name. Whatever fails, the record and the waivers are left
+  whole, either old or new.
+
+Each rule below is proved, apart from what it calls tested.
+
+### Approval
+
+- The last stanza with a matching pattern governs a file.
+- A file is approved exactly if a stanza covers it and the list allows that stanza's license. A
+  choice needs one approved option, and a combination needs them all. The header's license is held
+  to the same list.
+- The line under a license's title isn't mistaken for wording if its first word is "and", "or",
+  "and/or", "with" or a comma. How the title is then joined up and read is only tested.
+- Each listed file gets exactly one verdict, and its path is in the notice.
+
+### Review
+
+- A file is spared review exactly if it's approved or waived, and its terms are as they were in the
+  accepted release, if one is given. Its terms are its license, wording, holders and notes. A new
+  file needs the terms of some accepted file. Every file that isn't spared is in review.txt.
+- The header is compared in the same way. Finding a renamed package or removed files is only tested.
+- A stanza's wording is all the texts that NOTES.md gives it, and no others.
+- Terms never count as the same if the words of those texts differ, or if any approved list could
+  allow one license and not the other. Noticing that two licenses have swapped texts is only tested.
+  So is ignoring a change of spelling, order or years.
+- If a pattern governs nothing and points at a new file, there's always something to review. Adding
+  `/*` to the pattern is only tested, and so are the other loose ends and how they're listed.
+
+### Waivers
+
+- A file is waived exactly if it's covered and unapproved, and the latest waiver for its path has
+  its present terms and hasn't expired. The same goes for the header. A waiver approves nothing.
+- Waivers count exactly if `--waivers` is given, and are judged on the day in `--today`. The default
+  day is only tested.
+- `waive` allows only a readable license that isn't approved, for the header or a stanza that governs
+  a file. Finding the stanza from its line is only tested.
+- The waiver names exactly the files that the stanza governs, and has the name, reason and date that
+  were given. No other command saves a waiver.
+- It's only tested that a waiver is saved and read back with its stanza's terms, that the earlier
+  waivers are kept even if two runs overlap, and that the notice has no waiver's name, reason or date.
+
+### Commands
+
+- `--strip-top` drops no line of a list that it takes, and never gives files from two top folders the
+  same path. The rest is only tested: finding a line's first part, which lists are refused, that
+  only the option strips a list, and that the answers are then the plain list's.
+- A `review` that saves its reports exits with 0 exactly if it found nothing to review, and all three
+  reports come from that one audit. With `--accepted`, it compares with a record or fails.
+- Only `accept` saves a record. It tries to exactly if every file and the header are approved or
+  waived, or `--allow-unapproved` is given. The record reads back as the release that was audited.
+- A command that fails never exits with 0. Whether it's 1, 2 or 3 is only tested.
+
+### Checked on every run
+
+These aren't proved. A report never overwrites an input. `accept` replaces only a record, and `waive`
+adds only to a waivers file. Both refuse another package's file, but they can tell only if both
+documents have an Upstream-Name.
+
+### Tests and speed
 
 The tests compare the program with separate models of the whole audit, a history of waivers, the
 grammar of expressions, the wordings, the patterns and the files that they point at, on generated
 inputs. They also try damaged documents, crashes while saving the record or the waivers,
 simultaneous runs, a package of a million files, and 20,000 stanzas in several shapes, each of which
-takes a few seconds. Thousands of patterns such as `*name*`, which spell out neither a path's start
-nor a whole name in it, are still slow: each is tried on every file, and tried again if it governs
-nothing.
+takes a few seconds.
+
+Two shapes are slow. Thousands of patterns such as `*name*` or `src/*/name.*`, which differ neither
+in their start nor in a whole name, can take minutes. And thousands of different stand-alone texts
+for one license make a very large notice.
+
+REVIEWS.md lists the known bugs and gaps.
