@@ -1122,3 +1122,16 @@ test "a list in one top folder gets the answers and reports of the list without 
     expect outcomes_of(listing, "stripped", "--strip-top") == outcomes_of(plain, "unstripped", "")
   })
 }
+
+const with_cafe = "Files: *\nLicense: MIT\n Use it.\n\nFiles: café/*\nLicense: GPL-3\n Share it."
+
+test "a name that tar has escaped is governed by its own stanza" with scenarios {
+  with_tool(() => {
+    write_file("copyright", with_cafe)
+    write_file("files", "a.c\n")
+    expect run_command(accept_command).exit_code == 0
+    write_file("files", "l-1/a.c\nl-1/caf\\303\\251/x.c\n")
+    expect run_command("{compare_command} --strip-top").exit_code == 1
+    expect read_file("out/files.csv") is some(text) and text.contains("\ncafé/x.c,5,GPL-3,no,")
+  })
+}
