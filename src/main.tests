@@ -1135,3 +1135,84 @@ test "a name that tar has escaped is governed by its own stanza" with scenarios 
     expect read_file("out/files.csv") is some(text) and text.contains("\ncafé/x.c,5,GPL-3,no,")
   })
 }
+
+// What a line of a list is made of. A backslash and digits are there to come beside an escape.
+table Piece | text: Str {
+  folder    | "tools/"
+  cafe      | "café/"
+  three     | "日"
+  four      | "\u{1f600}"
+  lowest    | "\u{80}"
+  blank     | "\u{a0}"
+  mark      | "\u{feff}"
+  backslash | `\`
+  digits    | "17"
+  quote     | `"`
+  line_end  | "\n"
+  crlf      | "\r\n"
+}
+
+type Pieces = List<(Piece, Bool)> where it.size <= 8
+
+// As tar writes it in the C locale.
+fn escaped(text: [u8]) -> Text {
+  text
+    .map(byte => if byte < 128 { "{Char(byte)}" } else { "\\{Int(byte).to_radix(8, 3)}" })
+    .join("")
+}
+
+test "a list with escapes gets the answers and reports of the list with its letters" (
+  pieces: Pieces,
+  has_top: Bool,
+) with scenarios {
+  with_build_scripts(() => {
+    write_file("copyright", with_tools.replace("tools/*", "tools/* café/* *日* ?.c"))
+    var letters = "\n", escapes = "\n"
+    for (piece, is_escaped) in pieces {
+      letters.add(piece.text)
+      escapes.add(if is_escaped { escaped(piece.text) } else { piece.text })
+    }
+
+    (line_start, option) = if has_top { ("\né-1/", "--strip-top") } else { ("\n", "") }
+    letters = "{letters}\né.c".replace("\n", line_start)
+    escapes = "{escapes}\n{escaped("é.c")}".replace("\n", escaped(line_start))
+    expect outcomes_of(escapes, "escaped", option) == outcomes_of(letters, "unescaped", option)
+    expect read_file("escaped/record") == read_file("unescaped/record")
+  })
+}
+
+test "escapes that aren't UTF-8 are bad input, in any line of a list" with scenarios {
+  with_build_scripts(() => {
+    line = each(`v2/caf\351/x.c`, `v2/caf\303/`, `v\251/a.c`, `v2/\300\257`, `v2/\355\240\200`)
+    write_file("files", "v2/tools/x.sh\r\n\n{line}\nv2/\\251\n")
+    for command in ["review {inputs} --out out", accept_command, waive_command()] {
+      for option in ["", "--strip-top"] {
+        expect run_command("{command} {option}")
+          == refusal("files:3: the octal escapes aren't UTF-8")
+      }
+    }
+
+    expect ["out/review.txt", "record", "waivers"].all(name => read_file(name) is none)
+  })
+}
+
+test "paths that were saved with escapes keep them, and their files still open" with scenarios {
+  with_build_scripts(() => {
+    path = each(`tools/caf\303\251.sh`, `tools/caf\351.sh`)
+    expect run_command(waive_command()).exit_code == 0
+    saved = read_file("waivers") else panic("it was written")
+    write_file("waivers", saved.replace("tools/y.sh", path.replace(`\`, `\\`)))
+    write_file("record", Record { file_list: "tools/x.sh\n{path}", copyright: with_tools }.encode())
+
+    write_file("files", "tools/x.sh\ntools/caf\\303\\251.sh\n")
+    expect review_on("2027-03-01", "--accepted record").stdout.starts_with(
+      "2 files: 1 not approved, 1 waived, 1 to review.\n"
+        + "Since the accepted release: 0 changed terms, 1 new, 1 removed.\n"
+    )
+
+    expect read_file("out/review.txt") is some(text) and text.ends_with("=\n\n    {path}\n")
+    expect run_command(waive_command()).exit_code == 0
+    expect saved_grants()[0].scope is :files(files) and files.paths.has(path)
+    expect accept_on("2027-03-01").exit_code == 0
+  })
+}
