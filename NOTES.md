@@ -17,13 +17,15 @@
 6. The accepted release changes only when a reviewer accepts another, and one with files that are
    neither approved nor waived is never accepted by accident.
 7. A review never exits with 0 while a pattern that governs nothing points at a new file.
-8. A record that opens today opens in later versions too, even one made from a Windows list.
+8. A record or a waivers file that opens today opens in later versions too, even one made from a
+   Windows list, and whatever escapes it holds.
 9. A file is waived only if a reviewer waived that very path, on the terms that it has now, and the
    waiver hasn't expired. Only the latest waiver for a path counts. The same goes for the header.
 10. A waiver approves nothing, and an uncovered file is never waived. Nor does a waiver hide changed
     terms, new terms or a loose end.
 11. Only `waive` changes the waivers, and it never touches the accepted release.
 12. The notice never has a waiver's name, reason or date.
+13. A list gets the same answers and reports with tar's octal escapes as with its letters written out.
 
 ## Other rules
 - A name is approved only as it's listed. `GPL-3` approves neither `GPL-2+` nor `GPL-3 with Bison
@@ -76,6 +78,8 @@
 - Lines of the file list that end in `/` are folders, and are skipped. A list is refused if it names
   no file, or has a path with `..`, in quotes, or with a NUL, a carriage return or a byte-order
   mark inside it.
+- A release is saved with its list's escapes read. Paths that were saved with escapes keep them, and
+  so don't match the same names in a new list, which count as new files and aren't waived.
 - With `--strip-top`, a list has to pass those checks both as it's given and without its top folder.
   What's left of a line is read like a line of a plain list. So `top/ a.c` is `a.c`, `top/.` is
   skipped, and `top/vendor\x.c` makes a Windows list if no slash is left on any line.

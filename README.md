@@ -96,6 +96,10 @@ All three are UTF-8 text.
 - `--files` has a path on each line, relative to the package's top. A list that has a backslash and
   no slash anywhere is taken for a Windows list, and refused. In any other list a backslash is a
   part of a name, so `./b\c.txt` works, but one slash is enough to let `vendor\x.c` miss `vendor/*`.
+- Before any of that, `\200` to `\377` in the list are read as octal bytes of UTF-8, so tar's
+  `caf\303\251` is `café`. It's bad input if they aren't UTF-8. No other escape is read: tar's `\\`,
+  `\t` and `\177` stay as they're written, so a name that has one can miss its stanza. And a name
+  that really has a backslash before such digits can't be listed.
 - `--approved` has a license name on each line. `#` begins a comment.
 - `--copyright` is in Debian's machine-readable format (DEP-5), as in demo/2.0/copyright. In a
   `Files` field, `*` and `?` match slashes too. `A or B and C` means `A or (B and C)`, and

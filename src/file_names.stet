@@ -87,6 +87,36 @@ pub fn parse_paths(list: Str) -> List<Text> {
   paths
 }
 
+// In the C locale, tar writes each byte of "é" as an escape, as in caf\303\251. Other backslashes
+// stay, even one that's right before an escape.
+pub fn unescape(list: Str) -> Text {
+  if not list.has('\\') { return list }
+  var output = ""
+  for index, line in list.split('\n').list() {
+    var bytes = List<u8>(), at = 0
+    while at < line.size {
+      escaped = escaped_byte(line.bytes[at..])
+      bytes.push(escaped else line[at])
+      at += if escaped is none { 1 } else { escape_size }
+    }
+
+    if index > 0 { output.add("\n") }
+    output.add(bytes.utf8()
+      else fail Malformed { line: index + 1, message: "the octal escapes aren't UTF-8" })
+  }
+
+  output
+}
+
+const escape_size = 4
+
+// Reads \200 to \377 at the start of the text.
+fn escaped_byte(text: [u8]) -> u8? {
+  digits = try (try text.slice(0, escape_size)).strip_prefix(`\`)
+  value = try digits.parse_digits(8)
+  if value >= 128 { u8.of(value) } else { none }
+}
+
 // Returns a line's first part, and what follows its slash. A line such as "./" has an empty one.
 fn cut_top(line: Str) -> (Str, Str?) {
   var rest = blanks.trim(line)

@@ -22,6 +22,16 @@ test "a path may have a quote at one end" {
   expect parse_list("\"a\" b\nc 5\"") == ["\"a\" b", "c 5\""]
 }
 
+test "only the escapes of bytes beyond ASCII are read" {
+  expect unescape(`a\302\2001\\303\277` + "\r\n\n") == "a\u{80}1\\ÿ\r\n\n"
+  other = each(`a\177`, `a\057b`, `a\400`, `a\308`, `a\30`, `a\+30`, `a\tb`, `a\\b`, `a\`, `\éé`)
+  expect unescape(other) == other
+  expect unescape(each(`\200`, `\377`, `\\303\\251`, "\\303\n\\251")) fails Malformed {
+    line: 1,
+    ..,
+  }
+}
+
 fn short_paths(list: Str) -> List<Text> { parse_list(strip_top(list)) }
 
 test "just the first part of a path is stripped, whatever its name" {

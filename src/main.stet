@@ -90,11 +90,12 @@ fn Input.parse<T: Owned>(self, parser: fn(Str) -> T fails Malformed) -> T {
   parser(@text) catch e { fail Failure.bad_input("{@name}:{e.line}: {e.message}") }
 }
 
-// The rest of a command sees only this list, so a record holds the short paths too.
+// The rest of a command sees only this list, so a record holds the rewritten paths too.
 fn read_file_list(path: Path, strip_top: Bool) -> Input {
   given = read_input(path)
-  if not strip_top { return given }
-  Input { name: given.name, text: given.parse(file_names.strip_top) }
+  list = Input { name: given.name, text: given.parse(file_names.unescape) }
+  if not strip_top { return list }
+  Input { name: list.name, text: list.parse(file_names.strip_top) }
 }
 
 fn parse_release(file_list: Input, copyright: Input) -> Release {

@@ -5,7 +5,7 @@ import ./document
 import ./file_names
 
 // Keeps the vendor's two inputs whole, so that both sides of a comparison are read by the same
-// code. With --strip-top, the list is kept without its top folder.
+// code. The list is kept with tar's escapes read, and with --strip-top, without its top folder.
 pub data Record { file_list: Text, copyright: Text }
 
 pub Record is Json { is_saved = true }
@@ -20,7 +20,7 @@ pub fn Record.encode(self) -> Text {
 pub fn decode_release(saved: [u8]) -> Release? {
   record = json.decode_saved<Record>(saved) catch _ { return none }
 
-  // Not `parse_list`, since an old record may hold a Windows list, and still has to open.
+  // An old record may hold a Windows list or escapes. It has to open, with its paths as they were.
   paths = file_names.parse_paths(record.file_list) catch _ { return none }
   Release(paths, document.parse(record.copyright) catch _ { return none })
 }
