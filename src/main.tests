@@ -1216,3 +1216,21 @@ test "paths that were saved with escapes keep them, and their files still open" 
     expect accept_on("2027-03-01").exit_code == 0
   })
 }
+
+test "a waiver under \"A and/or B\" ends when the text of either license changes" with scenarios {
+  with_build_scripts(() => {
+    text = with_tools.replace("Bo\nLicense: GPL-3", "Bo\nLicense: MIT and/or GPL-3")
+      + "\nFiles: debian/*\nLicense: GPL-3\n\nLicense: MIT\n Keep this notice.\n"
+    write_file("copyright", text)
+    expect run_command(waive_command())
+      == CommandResult { stdout: "Waived 2 files under MIT and/or GPL-3, until 2027-06-30.\n" }
+    expect accept_on("2027-03-01").exit_code == 0
+
+    write_file("files", "tools/x.sh\ntools/y.sh\n")
+    write_file("copyright", text.replace(each("Share", "Keep"), "Never sell"))
+    expect outcome_on("2027-03-01", "--accepted record")
+      == (1, "2 files: 2 not approved, 0 waived, 2 to review.")
+    expect read_file("out/NOTICE.txt") is some(notice_text)
+      and notice_text.contains("License: MIT and/or GPL-3\nText: [1] [2]\n")
+  })
+}
