@@ -108,6 +108,9 @@ table Title      | text: Str                  | meaning: Str         | names: [S
   a_with_x       | "A with X exception"       | "A with X exception" | ["A with X exception"]
   a_or_b         | "A or B"                   | "A or B"             | ["A", "B"]
   b_or_a         | "b OR a"                   | "A or B"             | ["B", "A"]
+  a_and_b        | "A and B"                  | "A and B"            | ["A", "B"]
+  b_and_or_a     | "B And/or A"               | "A and B"            | ["B", "A"]
+  folded_and_or  | "A\n and/or B"             | "A and B"            | ["A", "B"]
   folded_choice  | "A\n or B"                 | "A or B"             | ["A", "B"]
   b_and_a_with_x | "B and A with X exception" | "B and AX"           | ["B", "A with X exception"]
   unreadable     | "A, B"                     | "A, B"               | []

@@ -1234,3 +1234,25 @@ test "a waiver under \"A and/or B\" ends when the text of either license changes
       and notice_text.contains("License: MIT and/or GPL-3\nText: [1] [2]\n")
   })
 }
+
+test "a waiver that was given while \"and/or\" was a part of a name still opens" with scenarios {
+  with_build_scripts(() => {
+    (title, is_readable) = each(
+      ("MIT and/or GPL-3", true),
+      (each("GPL-3 AND/OR later", "GPL-3 and/or or ISC", "(and/or GPL-3)"), false),
+    )
+
+    expect run_command(waive_command()).exit_code == 0
+    saved = read_file("waivers") else panic("it was written")
+    write_file("waivers", saved.replace(`Bo\nLicense: GPL-3`, `Bo\nLicense: ` + title))
+    write_file("copyright", with_tools.replace("Bo\nLicense: GPL-3", "Bo\nLicense: {title}"))
+
+    // An unreadable license takes in no stand-alone text, so a waiver would outlast any edit of
+    // one.
+    counts = if is_readable { "0 not approved, 2 waived" } else { "2 not approved, 0 waived" }
+    expect outcome_on("2027-03-01").1.starts_with("3 files: {counts}")
+    write_file("copyright", with_tools)
+    expect run_command(waive_command()).exit_code == 0
+    expect saved_grants().size == 2
+  })
+}

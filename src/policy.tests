@@ -86,6 +86,20 @@ test "every run of up to five tokens is read as the model reads it, or refused a
   }
 }
 
+test "every run of up to five tokens means the same with \"and/or\" as with \"and\"" {
+  spelling = each("and/or", "AND/OR", "And/oR")
+  words = ["A-1", "with", "later", "and", "or", ",", "(", ")"]
+  for size in 1..=5 {
+    for number in 0..words.size.pow(size) {
+      plain = List.filled_by(size, at => words[number / words.size.pow(at) % words.size]).join(" ")
+      if not plain.contains("and") { continue }
+      text = plain.replace("and", spelling)
+      expect (text, licenses.parse(text)) == (text, licenses.parse(plain))
+      expect parse("MIT\n{text}") fails Malformed { line: 2, .. }
+    }
+  }
+}
+
 type OneOfThree = Int where 0 <= it < 3
 type OneOfFour = Int where 0 <= it < 4
 type Fold = unfolded | before_operator | after_operator | both_sides
