@@ -97,7 +97,8 @@
 - A withdrawal names only the files that its stanza governs in the list that's given. So a waived
   file that's missing from that list is still waived if it comes back on the same terms.
 - A waiver for something that's now approved isn't in use, and isn't mentioned. A file that has lost
-  its stanza, or whose license can no longer be read, has changed terms since its waiver.
+  its stanza, or whose license can no longer be read, has changed terms since its waiver. That
+  includes a title such as `GPL-2 and/or later`, which earlier versions could read and waive.
 - `--today` does nothing without `--waivers`.
 - A report never overwrites an input. Each is replaced whole, but a run that's killed may leave some
   from the run before. Bad input leaves them all as they were.

@@ -103,7 +103,8 @@ All three are UTF-8 text.
 - `--approved` has a license name on each line. `#` begins a comment.
 - `--copyright` is in Debian's machine-readable format (DEP-5), as in demo/2.0/copyright. In a
   `Files` field, `*` and `?` match slashes too. `A or B and C` means `A or (B and C)`, and
-  `A or B, and C` means `(A or B) and C`. Parentheses work too.
+  `A or B, and C` means `(A or B) and C`. Parentheses work too. `and/or`, in any case, is read as
+  `and`, so it needs both licenses, and a line of the approved list can't have it.
 
 A License field's title may be folded. But in a Files stanza or the header, if an "or" that offers a
 choice is below the field's first line, a ` .` line has to come between the title and any wording.
@@ -171,8 +172,9 @@ Each rule below is proved, apart from what it calls tested.
 
 ### Waivers
 
-- A file is waived exactly if it's covered and unapproved, and the latest waiver for its path has
-  its present terms and hasn't expired. The same goes for the header. A waiver approves nothing.
+- A file is waived exactly if it's covered by a license that's readable and unapproved, and the
+  latest waiver for its path has its present terms and hasn't expired. The same goes for the header.
+  A waiver approves nothing.
 - Waivers count exactly if `--waivers` is given, and are judged on the day in `--today`. The default
   day is only tested.
 - `waive` allows only a readable license that isn't approved, for the header or a stanza that governs

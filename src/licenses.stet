@@ -33,7 +33,7 @@ pub fn spaced_out(text: Str) -> Text {
 // Returns none if the text is empty, or isn't an expression.
 pub fn parse(text: Str) -> Expression? {
   spaced = spaced_out(text)
-  var input = Tokens { words: spaced.words().list() }
+  var input = Tokens(spaced)
   expression = input.expression() catch _ { return none }
   if input.at == input.words.size { expression } else { none }
 }
@@ -41,7 +41,7 @@ pub fn parse(text: Str) -> Expression? {
 // Whether a part of an expression has an "or" that isn't in a name such as "GPL-2 or later".
 pub fn offers_choice(text: Str) -> Bool {
   spaced = spaced_out(text)
-  input = Tokens { words: spaced.words().list() }
+  input = Tokens(spaced)
   for at, word in input.words {
     if word.equals_no_case_ascii("or") and not input.says_later(at + 1) { return true }
   }
@@ -60,6 +60,14 @@ table Operator | words: [Str] | is_choice: Bool {
 
 type Tokens { words: List<Str>, at: Size = 0 }
 type Unexpected {}
+
+// "and/or" is read as "and", which asks for the most licenses.
+fn Tokens.new(spaced: Str) -> Tokens {
+  words = spaced.words().list()
+  Tokens {
+    words: words.map(word => if word.equals_no_case_ascii("and/or") { "and" } else { word }),
+  }
+}
 
 fn Tokens.expression(edit self, level: Size = 0) -> Expression {
   max_depth 1000  // The vendor chooses how deep the parentheses go.

@@ -59,7 +59,7 @@ pub fn decode(contents: [u8], current: Document) -> (WaiverFile, List<Waiver>) {
   (saved, waivers)
 }
 
-// Returns none for an entry that `waive` can't have written.
+// Returns none for an entry that no version of `waive` can have written.
 fn Entry.waiver(self, documents: [Document]) -> Waiver? {
   source = try documents.get(@document)
   terms = match @grant.scope {
@@ -67,5 +67,7 @@ fn Entry.waiver(self, documents: [Document]) -> Waiver? {
     :files(files) => source.stanzas[try source.stanza_at(files.stanza_line)]
   }
 
-  if terms.license is :stated(_) { Waiver { grant: @grant, terms } } else { none }
+  // Earlier versions took "and/or" for a part of a name, and so could read "A and/or later".
+  was_readable = terms.license is :stated(_) or terms.license_title.lower_ascii().contains("and/or")
+  if was_readable { Waiver { grant: @grant, terms } } else { none }
 }

@@ -25,7 +25,10 @@ pub spec fn Waivers.waive_header(self, now: Terms) -> Bool {
 }
 
 pub spec fn Waivers.hold(self, at: Size, now: Terms) -> Bool {
-  @all.get(at) is some(waiver) and waiver.terms.agrees_with(now) and @today <= waiver.grant.until
+  @all.get(at) is some(waiver)
+    and now.license is :stated(_)
+    and waiver.terms.agrees_with(now)
+    and @today <= waiver.grant.until
 }
 
 // `waiver` is a position in `all`. An audit holds no more of a waiver than this, so its name,
@@ -75,6 +78,8 @@ pub fn Waivers.standing(self, waiver: Size, now: Terms?) -> Standing {
   Standing {
     waiver,
     is_expired: @today > given.grant.until,
-    has_changed_terms: not (now is some(terms) and given.terms.is_same(terms)),
+    has_changed_terms: not (now is some(terms)
+      and terms.license is :stated(_)
+      and given.terms.is_same(terms)),
   }
 }
