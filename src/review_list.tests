@@ -193,3 +193,13 @@ test "every count in the summary has commas" {
   expect summary(audit.audit(release, policy.parse("")))
     .starts_with("1,000 files: 1,000 not approved, 1,000 to review.")
 }
+
+test "new wording is shown though the license changed too" {
+  text = review_of(
+    release_of("a", "Files: *\nLicense: MIT or GPL-3\n You may use it."),
+    release_of("a", "Files: *\nLicense: MIT\n You may use it, but not in a bank."),
+  )
+
+  expect text.contains("The license was MIT or GPL-3.\n  - The wording of MIT changed. See [1].\n")
+  expect text.ends_with("[1] MIT\n    You may use it\{+, but not in a bank+}.\n")
+}
