@@ -203,3 +203,147 @@ test "new wording is shown though the license changed too" {
   expect text.contains("The license was MIT or GPL-3.\n  - The wording of MIT changed. See [1].\n")
   expect text.ends_with("[1] MIT\n    You may use it\{+, but not in a bank+}.\n")
 }
+
+// The rest reads review.txt as a reviewer would, for any two small documents.
+table Title  | text: Str {
+  mit        | "MIT"
+  isc        | "ISC"
+  choice     | "MIT or GPL-3"
+  both       | "ISC and/or MIT"
+  excepted   | "GPL-3 with Font exception"
+  gpl        | "GPL-3"
+  unreadable | "MIT, ISC"
+}
+
+table Prose | text: Str {
+  free      | "You may use it."
+  bank      | "You may use it, but not in a bank."
+  fee       | "You may use it for a fee."
+  share     | "Share alike."
+}
+
+data Field { title: Title, prose: Prose? }
+type Fields = List<Field> where it.size <= 4
+
+// Each of `stanzas` governs the file that's named for its position.
+data Draft { header: Field?, stanzas: Fields, definitions: Fields }
+
+fn Field.written(self) -> Text {
+  "License: {@title.text}\n" + (@prose.map(prose => " {prose.text}\n") else "")
+}
+
+fn Draft.release(self, files: Str) -> Release {
+  var text = "Format: 1.0\n" + (@header?.written() else "")
+  for at, field in @stanzas { text.add("\nFiles: {at}\n{field.written()}") }
+  for field in @definitions { text.add("\n{field.written()}") }
+  release_of(files, text)
+}
+
+fn texts_of(terms: Terms?) -> List<Text> { terms?.wordings.map(found => copy found.text) else [] }
+
+fn texts_of_file(release: Release, path: Str) -> List<Text> {
+  texts_of(release.document.terms(release.document.governor(path)))
+}
+
+// Returns the changes of wording, in the order of their numbers, each with its title.
+fn changes_in(report: Str) -> List<Text> {
+  blocks = report.split_text("\n\n").filter(block => block.starts_with("["))
+  blocks.map(block => block.words().list()[1..].join(" "))
+}
+
+// Leaves out the words between `open` and `close`, and all of the marks.
+fn side_of(change: Str, open: Str, close: Str) -> Text {
+  parts = change.split_text(open).map(part => part.cut_text(close).1 else part)
+  var side = parts.join("")
+  for mark in ["[-", "-]", "\{+", "+}"] { side = side.replace(mark, "") }
+  side
+}
+
+// The entry that has the line cites each text that's new, and never against a text that it hadn't.
+fn expect_new_texts_shown(report: Str, line: Str, before: [Text], now: [Text]) {
+  entry = report.split_text("\n\n").first_where(block => block.lines().any(own => own == line))
+  var cited = List<Text>()
+  for at, change in changes_in(report) {
+    if entry?.contains("See [{at + 1}].") == true { cited.push(change) }
+  }
+
+  for text in now.filter(text => not before.has(text)) {
+    expect cited.any(change => side_of(change, "[-", "-]").contains(text))
+  }
+
+  for prose in Prose.all.filter(prose => not before.has(Text(prose.text))) {
+    expect not cited.any(change => side_of(change, "\{+", "+}").contains(prose.text))
+  }
+}
+
+test "every text that a file or the header didn't have is shown, and no change twice" (
+  accepted: Draft,
+  next: Draft,
+) {
+  (before, now) = (accepted.release("0 1 2 3"), next.release("0 1 2 3"))
+  report = review_of(before, now)
+  for path in now.paths {
+    expect_new_texts_shown(
+      report,
+      "    {path}",
+      texts_of_file(before, path),
+      texts_of_file(now, path),
+    )
+  }
+
+  expect_new_texts_shown(
+    report,
+    "Header: {now.document.header.label()}",
+    texts_of(before.document.header),
+    texts_of(now.document.header),
+  )
+
+  expect Set.of(changes_in(report)).size == changes_in(report).size
+}
+
+test "an edited text is shown once as changed words, wherever it is and whatever it's under" {
+  // Each of these gives both files the text.
+  layouts = [
+    "Files: a\nLicense: TITLE\n TEXT\n\nFiles: b\nLicense: TITLE\n\tTEXT",
+    "Files: a\nLicense: TITLE\n\nFiles: b\nLicense: TITLE\n TEXT",
+    "Format: 1.0\nLicense: TITLE\n TEXT\n\nFiles: *\nLicense: TITLE",
+    "Files: a\nLicense: TITLE\n\nFiles: b\nLicense: TITLE\n\nLicense: TITLE\n TEXT",
+  ]
+
+  (from, to) = (each(layouts), each(layouts))
+  titles = ["MIT", "Expat", "MIT or GPL-3"]
+  before = from.replace("TITLE", each(titles)).replace("TEXT", Prose.free.text)
+  now = to.replace("TITLE", each(titles)).replace("TEXT", Prose.bank.text)
+  report = review_of(release_of("a b", before), release_of("a b", now))
+  expect report.count("bank") == 1 and report.contains("You may use it\{+, but not in a bank+}.")
+}
+
+test "a text that many stanzas take in is shown once, whatever their own texts are" {
+  (title, own) = (each("MIT", "ISC", "MIT or ISC"), each("", "\n Ours is HOLDER's."))
+  var before = "", now = "License: MIT\n Not for banks.\n\n"
+  for holder in ["a", "b", "c"] {
+    before.add("Files: {holder}\nLicense: {title}\n This is {holder}'s.\n\n")
+    now.add("Files: {holder}\nLicense: MIT{own.replace("HOLDER", holder)}\n\n")
+  }
+
+  expect review_of(release_of("a b c", before), release_of("a b c", now)).count("banks") == 1
+}
+
+test "a new file under a new license has its text shown whole" {
+  text = review_of(
+    release_of("a", "Files: *\nLicense: MIT or GPL-3\n You may use it."),
+    release_of("b", "Files: *\nLicense: MIT\n Not for banks."),
+  )
+
+  expect text.contains("under this license.\n  - The wording of MIT is new. See [1].\n")
+  expect text.contains("[1] MIT\n    \{+Not for banks.+}\n")
+}
+
+test "a text that only moves to another license isn't shown" {
+  text = review_of(
+    release_of("a", "Files: *\nLicense: MIT or GPL-3\n You may use it."),
+    release_of("a", "Files: *\nLicense: MIT\n You may\n use it."),
+  )
+
+  expect text.ends_with("MIT\n  - The license was MIT or GPL-3.\n  1 file:\n    a\n")
+}
