@@ -12,7 +12,7 @@
 3. A choice of licenses needs one approved option, and a combination needs them all. No file is
    ever approved under a license that isn't on the bank's list.
 4. A file whose license or license wording changed since the accepted release is flagged, even if
-   the license's name is the same.
+   the license's name is the same. Whatever else changed, review.txt shows the new words.
 5. No file drops out: each listed file gets one verdict, and is in the notice.
 6. The accepted release changes only when a reviewer accepts another, and one with files that are
    neither approved nor waived is never accepted by accident.
@@ -57,6 +57,11 @@
   under that choice. No other unreadable stanza lends one.
 - `A with X exception` also takes in the texts of `A`, `X exception` and `X`, in both of those ways.
 - Any change of wording counts, apart from spacing. So does one in an option that the bank doesn't use.
+- A new text is shown against the one that it replaces under the same license, where a stanza's own
+  text replaces only its own. Failing that, it's shown against the most alike of the other texts
+  that the file has lost, if half of the shorter one's opening words are in both. Or else it's whole.
+- If the license changed, a text that went with it isn't shown, nor one that only has a new title.
+- New files under a license that no accepted file had get all of their texts shown whole.
 - The fields Format, Source, Upstream-Name and Upstream-Contact aren't terms in the document's first
   stanza, even if that's a Files stanza. In any other they're notes.
 - Package names ignore case, and differ only if both releases give one.

@@ -129,6 +129,10 @@ that file or would with `/*` added. So `vendor` and `vendor/` point at vendor/x.
 `vendor/*` that a later stanza overrides. review.txt says how many files such a pattern points at,
 and names the first in path order. For an accepted pattern, those are just the new files.
 
+Whatever else changed, review.txt says when a file or the header has a text that it didn't have. It
+shows the changed words against the text that this one replaces, or else the whole text. Each change
+is shown once, however many stanzas it affects.
+
 NOTES.md has the finer rules, and the questions that the spec leaves open.
 
 ## What's proved, and what's tested
@@ -167,6 +171,8 @@ Each rule below is proved, apart from what it calls tested.
 - Terms never count as the same if the words of those texts differ, or if any approved list could
   allow one license and not the other. Noticing that two licenses have swapped texts is only tested.
   So is ignoring a change of spelling, order or years.
+- When two stanzas' wordings are compared for review.txt, no new text is left out of the changes.
+  Choosing the stanza and the text to compare with, and printing each change once, are only tested.
 - If a pattern governs nothing and points at a new file, there's always something to review. Adding
   `/*` to the pattern is only tested, and so are the other loose ends and how they're listed.
 

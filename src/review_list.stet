@@ -2,9 +2,9 @@
 import ./audit { Audit, Group, Package, Release, Verdict }
 import ./changes { Baseline, Change }
 import ./layout { heading, indented, joining_keeps_paths, lists, path_lines, printable }
-import ./license_keys { LicenseKey }
 import ./loose_ends { Kind, Targets, targets_to_show }
 import ./redline { redline }
+import ./rewording { Edit, words_in }
 import ./terms { Terms }
 import ./waiver_file { Grant, Waiver }
 import ./waivers { Standing, Waivers }
@@ -13,7 +13,7 @@ type Writer {
   text: Text,
 
   // Each edit of a license's wording is shown once, however many stanzas it affects.
-  edit_numbers: Map<(Text, Text), Int> = Map(),
+  edit_numbers: Map<(Text, Text, Text), Int> = Map(),
   edits: Text = "",
 }
 
@@ -231,7 +231,10 @@ fn Writer.add_change(edit self, change: Change, terms: Terms?, accepted: Baselin
 
   match (change, terms) {
     (:unchanged, _) => @add_reason("The terms are as they were in the accepted release.")
-    (:changed(none), _) => @add_reason("No stanza covered these files in the accepted release.")
+    (:changed(none), _) => {
+      @add_reason("No stanza covered these files in the accepted release.")
+      if terms is some(now) { @add_wording_edits(none, now) }
+    }
     (:changed(some(before)), none) =>
       @add_reason("The license was {accepted.terms(before).label()}.")
     (:changed(some(before)), some(now)) => @add_differences(accepted.terms(before), now)
@@ -241,6 +244,7 @@ fn Writer.add_change(edit self, change: Change, terms: Terms?, accepted: Baselin
       @add_differences(accepted.terms(nearest), now)
     } else {
       @add_reason("These files are new, and no accepted file was under this license.")
+      @add_wording_edits(none, now)
     }
   }
 }
@@ -260,41 +264,22 @@ fn Writer.add_differences(edit self, before: Terms, now: Terms) {
   }
 }
 
-fn Writer.add_wording_edits(edit self, before: Terms, now: Terms) {
+fn Writer.add_wording_edits(edit self, before: Terms?, now: Terms) {
   claim (old @text).bytes.is_prefix_of(@text)
 
-  titles =
-    Map.of(before.wordings + now.wordings, found => (copy found.license_key, copy found.title))
-  for key, title in titles {
-    removed = text_only_in(before, now, key)
-    added = text_only_in(now, before, key)
-    if removed.is_empty() and added.is_empty() { continue }
-
-    // A text that came or went with its license isn't an edit.
-    is_kept = has_text_for(before, key) and has_text_for(now, key)
-    if not is_kept and before.license_key != now.license_key { continue }
-    @add_reason("The wording of {title} changed. See [{@cite_edit(title, removed, added)}].")
+  for change in rewording.edits(before, now) {
+    verb = if change.is_new { "is new" } else { "changed" }
+    @add_reason("The wording of {change.wording().title} {verb}. See [{@cite_edit(change)}].")
   }
 }
 
-fn has_text_for(terms: Terms, license_key: LicenseKey) -> Bool {
-  terms.wordings.any(found => found.license_key == license_key)
-}
-
-fn text_only_in(side: Terms, other: Terms, license_key: LicenseKey) -> Text {
-  theirs = Set.of(other.wordings.map(found => found.fingerprint.sort_key()))
-  own = side.wordings.filter(
-    found => found.license_key == license_key and not theirs.has(found.fingerprint.sort_key())
-  )
-  own.map(found => copy found.text).join("\n")
-}
-
-fn Writer.cite_edit(edit self, title: Str, removed: Text, added: Text) -> Int {
-  key = ("{title}\n{removed}", added)
+fn Writer.cite_edit(edit self, change: Edit) -> Int {
+  wording = change.wording()
+  key = ("{wording.license_key}", words_in(change.removed), words_in(change.added))
   if @edit_numbers.get(key) is some(known) { return known }
   number = @edit_numbers.size + 1
+  @edits.add("\n[{number}] {wording.title}\n{indented(redline(key.1, key.2), 4)}")
   @edit_numbers[key] = number
-  @edits.add("\n[{number}] {title}\n{indented(redline(removed, added), 4)}")
   number
 }
 

@@ -61,6 +61,8 @@ test "the list says what changed, and shows each edit of a wording once" {
 
       Stanza at line 5: MIT or GPL-2
         - The license was MIT.
+        - The wording of MIT or GPL-2 is new. See [2].
+        - The wording of GPL-2 is new. See [3].
         - The wording of MIT changed. See [1].
         - The stanza's notes changed:
             \{+comment: Relicensed+}
@@ -80,6 +82,12 @@ test "the list says what changed, and shows each edit of a wording once" {
 
       [1] MIT
           You may \{+not +}use it.
+
+      [2] MIT or GPL-2
+          \{+Take your pick.+}
+
+      [3] GPL-2
+          \{+Share it.+}
 
       New files under accepted terms
       ==============================
@@ -315,7 +323,11 @@ test "an edited text is shown once as changed words, wherever it is and whatever
   before = from.replace("TITLE", each(titles)).replace("TEXT", Prose.free.text)
   now = to.replace("TITLE", each(titles)).replace("TEXT", Prose.bank.text)
   report = review_of(release_of("a b", before), release_of("a b", now))
-  expect report.count("bank") == 1 and report.contains("You may use it\{+, but not in a bank+}.")
+  expect report.count("You may use it\{+, but not in a bank+}.") == 1
+
+  // A header that had no text gains a whole one, which is another change.
+  is_new_to_header = to.starts_with("Format") and not from.starts_with("Format")
+  expect report.count("bank") == if is_new_to_header { 2 } else { 1 }
 }
 
 test "a text that many stanzas take in is shown once, whatever their own texts are" {
@@ -346,4 +358,15 @@ test "a text that only moves to another license isn't shown" {
   )
 
   expect text.ends_with("MIT\n  - The license was MIT or GPL-3.\n  1 file:\n    a\n")
+}
+
+test "of several texts that are gone, a new one is shown against the most alike" {
+  (first, second) = each(("A", "B"), ("B", "A"))
+  texts = "License: {first}\n You may not sell it.\n\nLicense: {second}\n You may use it."
+  text = review_of(
+    release_of("a", "Files: *\nLicense: A or B\n\n{texts}"),
+    release_of("a", "Files: *\nLicense: MIT\n You may never use it."),
+  )
+
+  expect text.ends_with("[1] MIT\n    You may \{+never +}use it.\n")
 }
