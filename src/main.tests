@@ -1256,3 +1256,41 @@ test "a waiver that was given while \"and/or\" was a part of a name still opens"
     expect saved_grants().size == 2
   })
 }
+
+test "an option that takes a value can't be given twice, but a flag can" with scenarios {
+  with_build_scripts(() => {
+    write_file("files", tarball_listing)
+    expect run_command("{waive_command()} --strip-top").exit_code == 0
+    expect run_command("{accept_command} --strip-top --allow-unapproved").exit_code == 0
+    names = ["waivers", "record", "out/review.txt", "other", "other/review.txt"]
+    before = names.map(name => read_file(name))
+
+    write_file("files", tarball_listing + "ledger-1.0/b.c\n")
+    saved = "--accepted record --waivers waivers --today 2027-03-01"
+    (command, flags) = each(
+      ("review {inputs} {saved} --out out", "--strip-top"),
+      ("accept {inputs} {saved}", "--strip-top --allow-unapproved"),
+      (waive_command().replace("'Build scripts, never shipped'", "Why"), "--strip-top"),
+    )
+
+    for pair in command.words().list()[1..].chunks(2) {
+      (option, value) = (pair[0], pair[1])
+      other = if value.starts_with("2027") {
+        "2020-01-01"
+      } else if value == "9" {
+        "4"
+      } else {
+        "other"
+      }
+
+      for again in ["{option} {value}", "{option}={value}", "{option} {other}"] {
+        outcome = run_command("{command} {flags} {again}")
+        expect (again, outcome.exit_code, outcome.stdout) == (again, 2, "")
+        expect outcome.stderr.contains("{option} was given twice")
+        expect names.map(name => read_file(name)) == before
+      }
+    }
+
+    expect run_command("{command} {flags} {flags}").exit_code == 0
+  })
+}
