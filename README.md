@@ -34,7 +34,7 @@ refuses a release that isn't all approved or waived, unless you add `--allow-una
 
 The exit code is 0 if nothing needs review, the release was accepted or the waiver was saved. It's 1
 if something needs review or the command refused, 2 for bad input, and 3 if a file couldn't be
-written.
+written. Giving an option twice is bad input if it takes a value, even the same one.
 
 ## A tarball's listing
 

@@ -351,7 +351,10 @@ fn main() -> u8 {
   claim every waive returned code { result == code }
   claim if review failed _ or accept failed _ or waive failed _ { result != 0 }
 
-  options = cli.read<Options>("license-audit") catch e { return cli.report(e) }
+  options = cli.read<Options>("license-audit", reject_repeats: true) catch e {
+    return cli.report(e)
+  }
+
   run(options.command) catch failure {
     match failure {
       :refused(message) => report_error(1, message)
