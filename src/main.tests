@@ -1294,3 +1294,28 @@ test "an option that takes a value can't be given twice, but a flag can" with sc
     expect run_command("{command} {flags} {flags}").exit_code == 0
   })
 }
+
+test "an accepted pattern that governs nothing comes up again if its terms change" with scenarios {
+  with_tool(() => {
+    text = "Files: *\nLicense: MIT\n Use it.\n\nFiles: vendor\nLicense: MIT\n You may use it."
+    write_file("files", "a.c\nvendor/x.c\n")
+    write_file("copyright", text)
+    expect run_command(accept_command).exit_code == 0
+    write_file("copyright", text.replace("may", "may not"))
+    expect run_command(compare_command).exit_code == 1
+    expect read_file("out/review.txt") is some(report) and report.ends_with("""
+      [1] MIT
+          You may \{+not +}use it.
+
+      Loose ends in the copyright document
+      ====================================
+
+        - Stanza at line 5: the pattern vendor governs no file. It points at 1 file, vendor/x.c
+          - The wording of MIT changed. See [1].
+
+      """)
+
+    expect run_command(accept_command).exit_code == 0
+    expect run_command(compare_command).exit_code == 0
+  })
+}
