@@ -4,7 +4,7 @@ import ./changes { Baseline, Change, Past }
 import ./document { Document }
 import ./file_names { is_listed_once, is_sorted_set }
 import ./licenses { Name }
-import ./loose_ends { LooseEnd, is_nothing_missed }
+import ./loose_ends { LooseEnd, is_every_idle_pattern_known, is_nothing_missed }
 import ./policy { Policy }
 import ./terms { Terms }
 import ./waivers { Standing, Waivers, latest_in }
@@ -219,8 +219,9 @@ pub fn audit(
     every path in release.paths { is_cleared(path, release, policy, baseline, waivers) }
   }
 
-  // Nor does a pattern that governs nothing point at a new file.
+  // Nor does a pattern that governs nothing point at a new file, or have terms that are new to it.
   claim if not result.needs_review() { is_nothing_missed(release, baseline) }
+  claim if not result.needs_review() { is_every_idle_pattern_known(release, baseline) }
 
   all = batches(release, policy, baseline, waivers)
   var groups = List<Group>()

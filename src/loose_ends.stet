@@ -54,10 +54,32 @@ pub spec fn is_nothing_missed(release: Release, baseline: Baseline?) -> Bool {
   }
 }
 
+// Each pattern that governs nothing was in the accepted release, idle, and on the same terms.
+pub spec fn is_every_idle_pattern_known(release: Release, baseline: Baseline?) -> Bool {
+  every entry in release.document.coverage.entries {
+    if is_idle(entry, release) {
+      baseline is some(accepted) and was_idle(entry, release.document, accepted.release)
+    }
+  }
+}
+
+spec fn was_idle(entry: Entry, document: Document, accepted: Release) -> Bool {
+  opaque
+
+  any earlier in accepted.document.coverage.entries {
+    earlier.pattern.text == entry.pattern.text
+      and is_idle(earlier, accepted)
+      and accepted.document.stanzas.get(earlier.stanza) is some(before)
+      and document.stanzas.get(entry.stanza) is some(now)
+      and before.agrees_with(now)
+  }
+}
+
 // Leaves out those that the accepted release had, since a reviewer has seen them, unless they point
 // at a file that it didn't have.
 pub fn new_since(baseline: Baseline?, release: Release) -> List<LooseEnd> {
   claim if result.is_empty() { is_nothing_missed(release, baseline) }
+  claim if result.is_empty() { is_every_idle_pattern_known(release, baseline) }
 
   ends = find(release)
   accepted = baseline else return ends

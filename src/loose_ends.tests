@@ -53,6 +53,65 @@ test "an accepted stray stanza comes up again if its holders or notes change" {
   expect new_since(Baseline.new(release_of("a", copyright)), release_of("a", edited)).size == 1
 }
 
+// What review.txt says after its summary, if the only file is a.
+fn report_after(before: Str, now: Str) -> Text {
+  (baseline, release) = (Baseline.new(release_of("a", before)), release_of("a", now))
+  result = audit.audit(release, policy.parse("MIT"), baseline)
+  expect result.groups.all(group => not group.needs_review())
+  review_list.render(release, result, baseline).cut_text("\n\n").1 else ""
+}
+
+test "any change to an idle pattern's terms is shown, wherever they're written" {
+  wording = each("\n You may", "\n\nLicense: ISC\n You may", "\n\nFiles: *\nLicense: ISC\n You may")
+  copyright = "Files: x\nCopyright: 2020 Bo\nComment: Free\nLicense: ISC{wording}\n\n{everything}"
+  expect report_after(copyright, copyright.replace("2020", "2020-2027")) == ""
+  (from, to, shown) = each(
+    ("may", "may not", "The wording of ISC changed. See [1].\n"),
+    ("ISC", "Zlib", "The license was ISC.\n"),
+    ("Bo", "Cy", "The copyright changed:\n        2020 [-Bo-]\{+Cy+}\n"),
+    ("Free", "Paid", "The stanza's notes changed:\n        comment: [-Free-]\{+Paid+}\n"),
+  )
+
+  report = report_after(copyright, copyright.replace(from, to))
+  expect report.contains("the pattern x governs no file.\n    - {shown}")
+  expect report.count("You may\{+ not+}") == if from == "may" { 1 } else { 0 }
+}
+
+test "of several accepted stanzas with an idle pattern, each is compared with its own" {
+  copyright = everything
+    + ["Ann", "Bo", "Cy"]
+      .map(holder => "Files: x\nCopyright: {holder}\nLicense: ISC\n {holder} may\n\n")
+      .join("")
+  edited = copyright.replace("Bo may", "Bo may not").replace("Cy may", "Cy must")
+  expect report_after(copyright, edited).ends_with("""
+    =
+
+      - Stanza at line 10: the pattern x governs no file.
+        - The wording of ISC changed. See [1].
+      - Stanza at line 15: the pattern x governs no file.
+        - The wording of ISC changed. See [2].
+
+    """)
+
+  // One more is compared with the first.
+  expect report_after(copyright, copyright + "Files: x\nCopyright: Di\nLicense: ISC\n Ann may")
+    .ends_with("[-Ann-]\{+Di+}\n")
+}
+
+test "a stanza's change is shown once, however many of its patterns are idle" {
+  copyright = everything + "Files: x y\nCopyright: Bo\nLicense: ISC"
+  expect report_after(copyright, copyright.replace("Bo", "Cy").replace("x y", "x new y"))
+    .ends_with("""
+        - Stanza at line 5: the pattern x governs no file.
+          - The copyright changed:
+              [-Bo-]\{+Cy+}
+        - Stanza at line 5: the pattern new governs no file.
+        - Stanza at line 5: the pattern y governs no file.
+          - Its terms changed, as shown above for x
+
+      """)
+}
+
 test "the text of the header's license isn't a stray" {
   expect kinds("a", "Format: 1.0\nLicense: ISC\n\n{everything}License: ISC\n Text").is_empty()
 }
@@ -112,7 +171,18 @@ table Glob     | text: Str {
 }
 
 type Globs = List<Glob> where 1 <= it.size <= 3
-data Rule { globs: Globs, is_closed: Bool }
+
+// What a stanza says, in three lines. Two with the same `meaning` have the same terms.
+table Says  | lines: Str                                       | meaning: Int {
+  plain     | "Copyright: 2020 Ann\nLicense: MIT\n Text"       | 1
+  respelled | "Copyright: 2020-27 Ann\nLicense: mit\n   Text"  | 1
+  closed    | "Copyright: 2020 Ann\nLicense: Closed\n Text"    | 2
+  reworded  | "Copyright: 2020 Ann\nLicense: MIT\n Other text" | 3
+  sold      | "Copyright: 2020 Bo\nLicense: MIT\n Text"        | 4
+  noted     | "Comment: Ann\nLicense: MIT\n Text"              | 5
+}
+
+data Rule { globs: Globs, says: Says }
 type Rules = List<Rule> where it.size <= 4
 type FileSet = Int where 1 <= it < 128  // a bit for each of the model's files
 
@@ -127,11 +197,11 @@ fn Model.new(rules: [Rule], chosen: FileSet) -> Model {
   Model { rules, files }
 }
 
-// Each rule takes 4 lines.
+// Each rule takes 5 lines.
 fn Model.release(self) -> Release {
   stanzas = @rules.map(rule => {
     patterns = rule.globs.map(glob => glob.text).join(" ")
-    "Files: {patterns}\nLicense: {if rule.is_closed { "Closed" } else { "MIT" }}\n Text\n"
+    "Files: {patterns}\n{rule.says.lines}\n"
   })
 
   release_of(@files.reversed().join(" "), stanzas.join("\n"))
@@ -149,9 +219,9 @@ fn Model.idle_globs(self, at: Int) -> List<Glob> {
   })
 }
 
-fn Model.has_idle(self, glob: Glob, is_closed: Bool) -> Bool {
+fn Model.has_idle(self, glob: Glob, says: Says) -> Bool {
   for at, rule in @rules {
-    if rule.is_closed == is_closed and @idle_globs(at).has(glob) { return true }
+    if rule.says.meaning == says.meaning and @idle_globs(at).has(glob) { return true }
   }
 
   false
@@ -167,7 +237,7 @@ fn expected_lines(before: Model?, now: Model) -> List<Text> {
   for at, rule in now.rules {
     for glob in now.idle_globs(at) {
       var files = now.pointed_at(at, glob.text), noun = "file"
-      if before is some(accepted) and accepted.has_idle(glob, rule.is_closed) {
+      if before is some(accepted) and accepted.has_idle(glob, rule.says) {
         files.retain(file => not accepted.files.has(file))
         noun = "new file"
         if files.is_empty() { continue }
@@ -180,7 +250,7 @@ fn expected_lines(before: Model?, now: Model) -> List<Text> {
       }
 
       lines.push(
-        "  - Stanza at line {4 * at + 1}: the pattern {glob.text} governs no file.{ending}"
+        "  - Stanza at line {5 * at + 1}: the pattern {glob.text} governs no file.{ending}"
       )
     }
   }
@@ -191,10 +261,15 @@ fn expected_lines(before: Model?, now: Model) -> List<Text> {
 test "the patterns that are listed, and the files that they point at, agree with a model" (
   kept: Rules,
   added: Rule?,
+  restated: List<Says?>,
   old_files: FileSet,
   files: FileSet,
 ) {
-  now = Model(if added is some(rule) { kept + [rule] } else { kept }, files)
+  var now = Model(if added is some(rule) { kept + [rule] } else { kept }, files)
+  for at, change in restated.first_items(kept.size) {
+    if change is some(says) { now.rules[at].says = says }
+  }
+
   release = now.release()
   for before in [none, some(Model(kept, old_files))] {
     baseline = before.map(accepted => Baseline.new(accepted.release()))
