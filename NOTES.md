@@ -16,7 +16,8 @@
 5. No file drops out: each listed file gets one verdict, and is in the notice.
 6. The accepted release changes only when a reviewer accepts another, and one with files that are
    neither approved nor waived is never accepted by accident.
-7. A review never exits with 0 while a pattern that governs nothing points at a new file.
+7. A review never exits with 0 while a pattern that governs nothing points at a new file, or has
+   terms that it wasn't accepted on.
 8. A record or a waivers file that opens today opens in later versions too, even one made from a
    Windows list, and whatever escapes it holds.
 9. A file is waived only if a reviewer waived that very path, on the terms that it has now, and the
@@ -92,7 +93,8 @@
   were saved with their top folder keep it, and so don't match the short ones.
 - Around a path and in a license's title, any character that looks blank counts as a space.
 - A loose end that points at files changes no file's stanza or verdict, and doesn't stop `accept`.
-  An accepted one is known again by its pattern and its stanza's license.
+- If several accepted stanzas had an idle pattern, those whose terms are gone are paired off in order
+  with those whose terms are new, to show what changed. Any more are compared with the first.
 - A removed file is listed, and needs no review.
 - `accept` replaces only a record, and not one with another Upstream-Name. After a package is
   renamed, accept it into a new file.

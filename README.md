@@ -121,13 +121,15 @@ as MIT, and so is `GPL-3` / `or MIT` with nothing under it, or with a condition 
 - A header whose license isn't approved or waived, or whose terms or package name changed.
 - A loose end that the accepted release didn't have: a pattern that governs no file, a stanza that
   applies to nothing, or a license with no text, in the header or a stanza that governs a file.
-- An accepted pattern that governs no file, if it points at a file that the accepted release didn't
-  have. It counts as one loose end, however many files there are.
+- An accepted pattern that governs no file, if its stanza's terms changed, as they would for a file,
+  or if it points at a file that the accepted release didn't have. It counts as one loose end,
+  however many files there are, and review.txt shows what changed.
 
 A pattern that governs no file *points at* each file that its stanza doesn't govern, if it matches
 that file or would with `/*` added. So `vendor` and `vendor/` point at vendor/x.c, and so does a
 `vendor/*` that a later stanza overrides. review.txt says how many files such a pattern points at,
-and names the first in path order. For an accepted pattern, those are just the new files.
+and names the first in path order. For a pattern that was accepted on the same terms, those are just
+the new files.
 
 Whatever else changed, review.txt says when a file or the header has a text that it didn't have. It
 shows the changed words against the text that this one replaces, or else the whole text. Each change
@@ -173,8 +175,9 @@ Each rule below is proved, apart from what it calls tested.
   So is ignoring a change of spelling, order or years.
 - When two stanzas' wordings are compared for review.txt, no new text is left out of the changes.
   Choosing the stanza and the text to compare with, and printing each change once, are only tested.
-- If a pattern governs nothing and points at a new file, there's always something to review. Adding
-  `/*` to the pattern is only tested, and so are the other loose ends and how they're listed.
+- If a pattern governs nothing, there's always something to review, unless the accepted release had
+  it, idle, on the same terms, and it points at no new file. That it's then left off the list is only
+  tested. So are adding `/*` to the pattern, the other loose ends, and how they're all listed.
 
 ### Waivers
 

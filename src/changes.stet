@@ -135,6 +135,23 @@ pub fn Baseline.nearest_stanza(self, terms: Terms) -> Size? {
   @first_by_wording.get((license_key, checksums)) else @first_by_license.get(terms.license_key)
 }
 
+// For each of the stanzas, the first accepted one that has the same terms, in use or not.
+pub fn Baseline.twins(self, stanzas: [Terms]) -> List<Size?> {
+  claim result.size == stanzas.size
+  claim every at, terms in stanzas {
+    if result[at] is some(twin) {
+      @release.document.stanzas.get(twin) is some(known) and known.agrees_with(terms)
+    }
+  }
+
+  var by_digest = Map<Digest, List<Size>>()
+  for at, known in @release.document.stanzas {
+    by_digest.get_or_insert(known.digest(), []).push(at)
+  }
+
+  stanzas.map(terms => by_digest.get(terms.digest())?.first_where(at => @terms(at).is_same(terms)))
+}
+
 pub fn Baseline.new_paths(self, release: Release) -> List<Text> {
   claim every path in release.paths { result.has(path) == not @release.paths.has(path) }
 

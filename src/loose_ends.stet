@@ -13,14 +13,18 @@ pub type Kind =
   | no_wording(Text)    // the name of a license
   | stray_stanza        // It has no Files field, and isn't just the text of a license in use.
 
-// A loose end is the same one in a later release if its kind and its subject are.
 pub data LooseEnd {
   line: Int,
   kind: Kind,
-  subject: Text,
+  subject: Text = "",            // what it's about, if it isn't a pattern
   entry: Entry? = none,          // the pattern, if it's an idle one
   new_targets: Targets? = none,  // the new files that have brought up an accepted one again
+  before: Size? = none,          // an accepted stanza that had the pattern, idle, on other terms
 }
+
+// What a loose end is known by in a later release. `twin` is the first accepted stanza that has the
+// pattern's terms.
+type Identity = pattern(text: Text, twin: Size) | other(Kind, subject: Text)
 
 // Files that a pattern points at. `first` is in path order.
 pub data Targets { count: Int, first: Text }
@@ -83,23 +87,75 @@ pub fn new_since(baseline: Baseline?, release: Release) -> List<LooseEnd> {
 
   ends = find(release)
   accepted = baseline else return ends
-  seen = Set.of(find(accepted.release).map(end => (end.kind, end.subject)))
-  known = ends.map(end => if seen.has((end.kind, end.subject)) { end.entry } else { none })
+  recalled = recall(ends, release.document, accepted)
+  known = List.filled_by(ends.size, at => if recalled[at] is :seen { ends[at].entry } else { none })
   new_paths = accepted.new_paths(release)
   new_targets = find_targets(known, new_paths, release.document)
 
   var listed = List<LooseEnd>()
   for at, end in ends {
     invariant if listed.is_empty() {
-      every i in 0..at { known[i] == ends[i].entry and new_targets[i] is none }
+      every i in 0..at { recalled[i] is :seen and new_targets[i] is none }
     }
 
-    if not seen.has((end.kind, end.subject)) or new_targets[at] is not none {
+    if recalled[at] is :unseen(before) {
+      listed.push(LooseEnd { ..end, before })
+    } else if new_targets[at] is not none {
       listed.push(LooseEnd { ..end, new_targets: new_targets[at] })
     }
   }
 
   listed
+}
+
+type Recalled = seen | unseen(before: Size?)
+
+// For each loose end, whether the accepted release had it.
+fn recall(ends: [LooseEnd], document: Document, accepted: Baseline) -> List<Recalled> {
+  claim result.size == ends.size
+  claim every at, end in ends {
+    if result[at] is :seen and end.entry is some(entry) {
+      was_idle(entry, document, accepted.release)
+    }
+  }
+
+  old_ends = find(accepted.release)
+  old_identities = identify(old_ends, accepted.release.document, accepted)
+  identities = identify(ends, document, accepted)
+  (seen, kept) = (Set.of(old_identities), Set.of(identities))
+
+  // Several stanzas may have had a pattern. Those whose terms are gone are paired off in order with
+  // those whose terms are new, and any more are compared with the first.
+  var first = Map<Text, Size>(), gone = Map<Text, Deque<Size>>()
+  for at, end in old_ends {
+    Entry { stanza, pattern } = end.entry else continue
+    _ = first.get_or_insert(pattern.text, stanza)
+    if not kept.has(old_identities[at]) {
+      gone.get_or_insert(pattern.text, Deque()).push_back(stanza)
+    }
+  }
+
+  var recalled = List<Recalled>()
+  for at, end in ends {
+    if identities[at] is not none and seen.has(identities[at]) {
+      recalled.push(:seen)
+    } else if end.kind is :idle_pattern(text) {
+      recalled.push(:unseen(gone.get(text)?.pop_front() else first.get(text)))
+    } else {
+      recalled.push(:unseen(none))
+    }
+  }
+
+  recalled
+}
+
+// A pattern has none if no accepted stanza had its terms.
+fn identify(ends: [LooseEnd], document: Document, accepted: Baseline) -> List<Identity?> {
+  twins = accepted.twins(document.stanzas)
+  ends.map(end => {
+    entry = end.entry else return some(Identity.other(end.kind, end.subject))
+    Identity.pattern(entry.pattern.text, try twins[entry.stanza])
+  })
 }
 
 // For each loose end, the files to tell the reviewer of. Only the report needs these.
@@ -190,9 +246,8 @@ fn find(release: Release) -> List<LooseEnd> {
       continue
     }
 
-    terms = release.document.stanzas[entry.stanza]
-    kind = Kind.idle_pattern(entry.pattern.text)
-    ends.push(LooseEnd { line: terms.line, kind, subject: "{terms.license_key}", entry })
+    line = release.document.stanzas[entry.stanza].line
+    ends.push(LooseEnd { line, kind: :idle_pattern(entry.pattern.text), entry })
   }
 
   var missing = missing_texts(release.document.header)

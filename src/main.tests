@@ -513,7 +513,7 @@ test "a stanza whose folded choice is unreadable still lends its text" with scen
 
     expect read_file("out/NOTICE.txt")?.count("Use it.") == 1
 
-    // Now the lender governs nothing, so only the borrower can bring a change to light.
+    // Now the lender governs nothing, so a change flags the borrower's file and a loose end.
     write_file("files", "a.c\n")
     expect run_command(accept_command).exit_code == 0
     expect run_command(compare_command).exit_code == 0
@@ -521,7 +521,8 @@ test "a stanza whose folded choice is unreadable still lends its text" with scen
     expect run_command(compare_command) == CommandResult {
       exit_code: 1,
       stdout: "1 file: 0 not approved, 1 to review.\n"
-        + "Since the accepted release: 1 changed terms, 0 new, 0 removed.\n",
+        + "Since the accepted release: 1 changed terms, 0 new, 0 removed.\n"
+        + "The copyright document has 1 loose end to review.\n",
     }
   })
 }

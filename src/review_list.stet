@@ -2,7 +2,7 @@
 import ./audit { Audit, Group, Package, Release, Verdict }
 import ./changes { Baseline, Change }
 import ./layout { heading, indented, joining_keeps_paths, lists, path_lines, printable }
-import ./loose_ends { Kind, Targets, targets_to_show }
+import ./loose_ends { Kind, LooseEnd, Targets, targets_to_show }
 import ./redline { redline }
 import ./rewording { Edit, words_in }
 import ./terms { Terms }
@@ -52,24 +52,20 @@ fn compose(release: Release, checked: Audit, baseline: Baseline?, waivers: Waive
     writer.add_group(release, group, baseline, waivers)
   }
 
-  closing = closing_sections(release, checked, writer.edits, waivers)
-  proof joining_keeps_paths(writer.text, closing)
-  writer.text + closing
+  opening = replace(edit writer.text, "")
+  closing = closing_sections(writer, release, checked, baseline, waivers)
+  proof joining_keeps_paths(opening, closing)
+  opening + closing
 }
 
-fn closing_sections(release: Release, result: Audit, edits: Str, waivers: Waivers?) -> Text {
-  var writer = Writer { text: "" }
-  if not edits.is_empty() { writer.text.add(heading("Changes of wording") + edits) }
-
-  if not result.loose_ends.is_empty() {
-    writer.text.add(heading("Loose ends in the copyright document") + "\n")
-    targets = targets_to_show(result.loose_ends, release)
-    for at, end in result.loose_ends {
-      files = targets[at].map(found => mention(found, end.new_targets is not none)) else ""
-      writer.add_reason("Stanza at line {end.line}: {explain(end.kind)}{files}")
-    }
-  }
-
+fn closing_sections(
+  take writer: Writer,
+  release: Release,
+  result: Audit,
+  baseline: Baseline?,
+  waivers: Waivers?,
+) -> Text {
+  writer.add_loose_ends(release, result.loose_ends, baseline)
   if waivers is some(given) { writer.add_waivers_in_use(result, given) }
   routine = result.groups.filter(group => group.change == :added and not group.needs_review())
   writer.add_paths(
@@ -77,7 +73,41 @@ fn closing_sections(release: Release, result: Audit, edits: Str, waivers: Waiver
     routine.flat_map(group => group.paths).sorted(),
   )
   writer.add_paths("Removed files", result.removed_paths)
-  writer.text
+
+  // This comes first, but the loose ends may have added to it.
+  edits = if writer.edits.is_empty() {
+    Text()
+  } else {
+    heading("Changes of wording") + writer.edits
+  }
+
+  edits + writer.text
+}
+
+fn Writer.add_loose_ends(edit self, release: Release, ends: [LooseEnd], baseline: Baseline?) {
+  if ends.is_empty() { return }
+  @text.add(heading("Loose ends in the copyright document") + "\n")
+  targets = targets_to_show(ends, release)
+
+  // The pattern that each pair of stanzas was first compared for.
+  var compared = Map<(Size, Size), Text>()
+  for at, end in ends {
+    files = targets[at].map(found => mention(found, end.new_targets is not none)) else ""
+    @add_reason("Stanza at line {end.line}: {explain(end.kind)}{files}")
+    (some(accepted), some(before), some(entry)) = (baseline, end.before, end.entry) else continue
+
+    start = @text.size
+    if compared.get((before, entry.stanza)) is some(pattern) {
+      @add_reason("Its terms changed, as shown above for {pattern}")
+    } else {
+      @add_differences(accepted.terms(before), release.document.stanzas[entry.stanza])
+      compared[(before, entry.stanza)] = entry.pattern.text
+    }
+
+    reasons = indented(@text[start..].trim_suffix("\n"), 2)
+    @text.truncate(start)
+    @text.add(reasons)
+  }
 }
 
 pub fn summary(result: Audit) -> Text {
