@@ -137,6 +137,12 @@ fn recall(ends: [LooseEnd], document: Document, accepted: Baseline) -> List<Reca
 
   var recalled = List<Recalled>()
   for at, end in ends {
+    invariant recalled.size == at and every i in 0..at {
+      if recalled[i] is :seen {
+        identities[i] is not none and old_identities.has(identities[i])
+      }
+    }
+
     if identities[at] is not none and seen.has(identities[at]) {
       recalled.push(:seen)
     } else if end.kind is :idle_pattern(text) {
@@ -151,6 +157,19 @@ fn recall(ends: [LooseEnd], document: Document, accepted: Baseline) -> List<Reca
 
 // A pattern has none if no accepted stanza had its terms.
 fn identify(ends: [LooseEnd], document: Document, accepted: Baseline) -> List<Identity?> {
+  claim result.size == ends.size
+  claim every at, end in ends {
+    match result[at] {
+      some(:pattern(text, twin)) => end.entry is some(entry)
+        and entry.pattern.text == text
+        and accepted.release.document.stanzas.get(twin) is some(known)
+        and document.stanzas.get(entry.stanza) is some(terms)
+        and known.agrees_with(terms)
+      some(:other(_, _)) => end.entry is none
+      none => true
+    }
+  }
+
   twins = accepted.twins(document.stanzas)
   ends.map(end => {
     entry = end.entry else return some(Identity.other(end.kind, end.subject))
@@ -224,11 +243,21 @@ spec fn is_indexed(index: Coverage, at: Size, pattern: Pattern) -> Bool {
     and any entry in index.entries { entry.stanza == at and entry.pattern == pattern.as_folder() }
 }
 
+spec fn is_idle_in(own: Entry, release: Release) -> Bool {
+  any entry in release.document.coverage.entries {
+    identical(own, entry) and is_idle(entry, release)
+  }
+}
+
 fn find(release: Release) -> List<LooseEnd> {
   claim every entry in release.document.coverage.entries {
     if is_idle(entry, release) {
       any end in result { end.entry is some(own) and identical(own, entry) }
     }
+  }
+
+  claim every end in result {
+    if end.entry is some(own) { is_idle_in(own, release) }
   }
 
   var ends = stray_stanzas(release.document)
@@ -239,6 +268,10 @@ fn find(release: Release) -> List<LooseEnd> {
       is_at_work[i] or any end in ends {
         end.entry is some(own) and identical(own, release.document.coverage.entries[i])
       }
+    }
+
+    invariant every end in ends {
+      if end.entry is some(own) { is_idle_in(own, release) }
     }
 
     if is_at_work[at] {
@@ -252,10 +285,14 @@ fn find(release: Release) -> List<LooseEnd> {
 
   var missing = missing_texts(release.document.header)
   for index, terms in release.document.stanzas {
+    invariant every end in missing { end.entry is none }
+
     if governing.has(index) { missing.append(missing_texts(terms)) }
   }
 
-  ends.append(missing.group_by(end => copy end.subject).map((_, alike) => alike[0]))
+  once_each = missing.group_by(end => copy end.subject).map((_, alike) => alike[0])
+  prove every end in once_each { end.entry is none }
+  ends.append(once_each)
   ends.sorted_by(end => end.line)
 }
 
@@ -266,11 +303,35 @@ fn patterns_at_work(release: Release) -> List<Bool> {
     if result[at] { not is_idle(entry, release) }
   }
 
+  claim every at, entry in release.document.coverage.entries {
+    result[at] or is_idle(entry, release)
+  }
+
   coverage = release.document.coverage
   var is_at_work = List.filled(coverage.entries.size, false)
-  for path in release.paths {
+  for done, path in release.paths {
+    invariant every i, given in coverage.entries {
+      if is_at_work[i] { not is_idle(given, release) }
+    }
+
+    invariant every i, given in coverage.entries {
+      every seen in release.paths[..done] {
+        if given.pattern.matches(seen) and coverage.governor(seen) == given.stanza { is_at_work[i] }
+      }
+    }
+
     stanza = coverage.governor(path) else continue
-    for at in coverage.candidates(path) {
+    candidates = coverage.candidates(path)
+    spec before = is_at_work
+    for count, at in candidates {
+      invariant every i, given in coverage.entries {
+        is_at_work[i]
+          == (before[i]
+            or (candidates[..count].has(i)
+              and given.stanza == stanza
+              and given.pattern.matches(path)))
+      }
+
       entry = coverage.entries[at]
       if not is_at_work[at] and entry.stanza == stanza {
         is_at_work[at] = entry.pattern.matches(path)
