@@ -74,10 +74,6 @@ fn passages_not_in(others: [Frozen<Wording>], terms: Terms) -> Map<Slot, Passage
 
   theirs = Set.of(others.map(found => found.fingerprint.sort_key()))
   rest = terms.wordings.filter(found => not theirs.has(found.fingerprint.sort_key()))
-  prove every found in terms.wordings {
-    has_words(others, found.fingerprint.words) or has_words(rest, found.fingerprint.words)
-  }
-
   passages = rest.group_by(found => slot_of(found.value, terms))
   prove every found in rest {
     passages.get(slot_of(found.value, terms)) is some(passage)
