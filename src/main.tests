@@ -1320,3 +1320,96 @@ test "an accepted pattern that governs nothing comes up again if its terms chang
     expect run_command(compare_command).exit_code == 0
   })
 }
+
+const mixed = """
+  Format: https://www.debian.org/doc/packaging-manuals/copyright-format/1.0/
+  Upstream-Name: ledger
+
+  Files: *
+  Copyright: 2020 Ann
+  License: MIT or GPL-3
+   You may use it.
+
+  Files: lib/*
+  Copyright: 2020 Ann
+  License: ISC and/or Zlib
+
+  Files: vendor
+  Copyright: 2020 Bo
+  License: MIT
+   Anyone may use it.
+
+  Files: café/*
+  Copyright: 2020 Cy
+  License: GPL-3
+   Share it alike.
+
+  License: ISC
+   Keep this notice.
+
+  License: Zlib
+   You may freely use it.
+
+  """
+
+fn with_mixed_release(scene: fn()) {
+  with_tool(() => {
+    write_file("approved", "MIT\nISC\nZlib\n")
+    write_file("files", "a.c\nlib/b.c\nvendor/x.c\n")
+    write_file("copyright", mixed)
+    expect run_command(accept_command)
+      == CommandResult { stdout: "Accepted ledger, with 3 files.\n" }
+    scene()
+  })
+}
+
+test "a release is held up by an escaped name, or by one side of an \"and/or\"" with scenarios {
+  with_mixed_release(() => {
+    write_file("approved", "MIT\nISC\n")
+    expect run_command(compare_command)
+      == compared("3 files: 1 not approved, 1 to review.", "0 changed terms, 0 new, 0 removed.")
+
+    write_file("approved", "MIT\nISC\nZlib\n")
+    write_file(
+      "files",
+      "l-1/\nl-1/a.c\nl-1/caf\\303\\251/\nl-1/caf\\303\\251/x.c\nl-1/lib/b.c\nl-1/vendor/x.c\n",
+    )
+    expect run_command("{compare_command} --strip-top")
+      == compared("4 files: 1 not approved, 1 to review.", "0 changed terms, 1 new, 0 removed.")
+  })
+}
+
+test "new wording is shown for a file or an idle pattern, and a new year isn't" with scenarios {
+  with_mixed_release(() => {
+    (text, files, more, words) = each(
+      (
+        mixed.replace("freely", "not").replace("2020 Bo", "2020-2027 Bo"),
+        1,
+        "",
+        "You may [-freely-]\{+not+} use it.",
+      ),
+      (
+        mixed.replace(" or GPL-3\n You may use it", "\n You may use it, but not in a bank"),
+        2,
+        "",
+        "You may use it\{+, but not in a bank+}.",
+      ),
+      (
+        mixed.replace("Anyone may", "Anyone may not"),
+        0,
+        "The copyright document has 1 loose end to review.\n",
+        "Anyone may \{+not +}use it.",
+      ),
+    )
+
+    write_file("copyright", text)
+    expect run_command(compare_command) == CommandResult {
+      exit_code: 1,
+      stdout: "3 files: 0 not approved, {files} to review.\n"
+        + "Since the accepted release: {files} changed terms, 0 new, 0 removed.\n{more}",
+    }
+
+    expect read_file("out/review.txt")?.count(words) == 1
+    expect run_command(accept_command).exit_code == 0
+  })
+}

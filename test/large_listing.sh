@@ -6,7 +6,7 @@ awk 'BEGIN {
   for (i = 0; i < 1000000; i++) printf "%s/m%d/f%d.c\n", i % 2 ? "tools" : "lib", i % 40000, i
 }' > plain
 sed 's|^|ledger-1.0/|' plain > tar-1
-sed 's|^|./ledger-2.0/|' plain > tar-2
+sed 's|^|./l\\303\\251dger-2.0/|' plain > tar-2  # Every line has escapes.
 printf 'Files: tools/*\nLicense: GPL-3\n Share it.\n\nFiles: lib/*\nLicense: MIT\n Use it.\n' > copyright
 printf 'MIT\n' > approved
 inputs='--copyright copyright --approved approved --waivers waivers'
