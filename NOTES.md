@@ -1,10 +1,9 @@
 # Notes
 
 ## Open questions about the spec
-- **What should `--strip-top` do where tar would lose a file?** tar skips a file that's in no folder,
-  and lets `b/x.c` overwrite `a/x.c`. Rule 5 says that no file drops out, so both lists are refused
-  as bad input. That includes a top folder's own line if it has no final slash, as `find` prints it.
-  A list with several top folders is taken so long as no two files meet.
+- **Should other spellings of "and/or" be read as "and" too?** Only that one word is. With spaces,
+  `GPL-3 and / or MIT` offers MIT as a choice, and is approved. `GPL-3 or/and MIT` is one name, which
+  gets neither license's text.
 
 ## Rules that must always hold
 1. The last stanza that matches a file governs it.
@@ -61,7 +60,8 @@
 - A new text is shown against the one that it replaces under the same license, where a stanza's own
   text replaces only its own. Failing that, it's shown against the most alike of the other texts
   that the file has lost, if half of the shorter one's opening words are in both. Or else it's whole.
-- If the license changed, a text that went with it isn't shown, nor one that only has a new title.
+- If the license changed, a text that went with it isn't shown. Nor is one that has only moved to
+  another title, unless the file had a text under that title already.
 - New files under a license that no accepted file had get all of their texts shown whole.
 - The fields Format, Source, Upstream-Name and Upstream-Contact aren't terms in the document's first
   stanza, even if that's a Files stanza. In any other they're notes.
@@ -86,6 +86,8 @@
   mark inside it.
 - A release is saved with its list's escapes read. Paths that were saved with escapes keep them, and
   so don't match the same names in a new list, which count as new files and aren't waived.
+- `--strip-top` refuses a top folder's own line if it has no final slash, as `find` prints it, since
+  that's a file in no folder. It takes a list with several top folders so long as no two files meet.
 - With `--strip-top`, a list has to pass those checks both as it's given and without its top folder.
   What's left of a line is read like a line of a plain list. So `top/ a.c` is `a.c`, `top/.` is
   skipped, and `top/vendor\x.c` makes a Windows list if no slash is left on any line.

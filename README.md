@@ -132,8 +132,8 @@ and names the first in path order. For a pattern that was accepted on the same t
 the new files.
 
 Whatever else changed, review.txt says when a file or the header has a text that it didn't have. It
-shows the changed words against the text that this one replaces, or else the whole text. Each change
-is shown once, however many stanzas it affects.
+shows the changed words against the text that this one replaces, or the whole text if no earlier one
+is like it. Each change is shown once, however many stanzas it affects.
 
 NOTES.md has the finer rules, and the questions that the spec leaves open.
 
@@ -144,7 +144,7 @@ are only tested:
 
 - **Reading the inputs.** That's opening the file that each option names, splitting it into paths,
   stanzas, patterns, license names, texts, holders and notes, and telling the header from a license's
-  text. It includes giving each path and name its one spelling.
+  text. It includes tar's escapes, "and/or", and giving each path and name its one spelling.
 - **Matching one pattern against one path.**
 - **What the reports say** about a file, and in which section. That includes the reasons, the changed
   words, the notice's holders and texts, replacing control characters, and all of files.csv.
@@ -202,7 +202,8 @@ Each rule below is proved, apart from what it calls tested.
   reports come from that one audit. With `--accepted`, it compares with a record or fails.
 - Only `accept` saves a record. It tries to exactly if every file and the header are approved or
   waived, or `--allow-unapproved` is given. The record reads back as the release that was audited.
-- A command that fails never exits with 0. Whether it's 1, 2 or 3 is only tested.
+- A command that fails never exits with 0. Whether it's 1, 2 or 3 is only tested, and so is refusing
+  an option that's given twice.
 
 ### Checked on every run
 
@@ -214,7 +215,8 @@ documents have an Upstream-Name.
 
 The tests compare the program with separate models of the whole audit, a history of waivers, the
 grammar of expressions, the wordings, the patterns and the files that they point at, on generated
-inputs. They also try damaged documents, crashes while saving the record or the waivers,
+inputs. They read review.txt back for each new text, and compare lists that have escapes with lists
+that don't. They also try damaged documents, crashes while saving the record or the waivers,
 simultaneous runs, a package of a million files, and 20,000 stanzas in several shapes, each of which
 takes a few seconds.
 

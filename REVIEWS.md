@@ -15,6 +15,8 @@ Below, the approved list is `MIT`, and ` / ` is a line break in a document.
 
 ### Bugs, worst first
 
+The first two have since been fixed.
+
 1. **A name that tar escapes misses its stanza, and a GPL file passes with exit 0.** In the C locale,
    which is usual in CI, `tar -tf` prints `l-1/café/x.c` as `l-1/caf\303\251/x.c`.
    - Input: `Files: *` under MIT, then `Files: café/*` under GPL-3, each with a text. Accept a
@@ -99,6 +101,8 @@ As above, the approved list is `MIT`, and ` / ` is a line break.
 
 ### Bugs, worst first
 
+The first has since been fixed.
+
 1. **A stanza under `A and/or B` gets neither license's text, so changed wording passes with exit 0.**
    - Input: the list `a.c`, and four stanzas: `Files: * / License: MIT and/or GPL-3`,
      `Files: debian/* / License: GPL-3`, `License: MIT` with a text, and `License: GPL-3` with "You may
@@ -142,7 +146,7 @@ As above, the approved list is `MIT`, and ` / ` is a line break.
 
 ### Gaps for the owner to decide
 
-Each of these was seen, and breaks no written rule.
+Each of these was seen, and broke no written rule. The second and the third have since been closed.
 
 - **A text under `License: GPL-2` isn't the wording of `GPL-2+`.** With `GPL-2+` approved and the loose
   ends accepted, "may use" became "may not use" with exit 0, where a stanza that governs no file named
