@@ -1,10 +1,5 @@
 # Notes
 
-## Open questions about the spec
-- **Should other spellings of "and/or" be read as "and" too?** Only that one word is. With spaces,
-  `GPL-3 and / or MIT` offers MIT as a choice, and is approved. `GPL-3 or/and MIT` is one name, which
-  gets neither license's text.
-
 ## Rules that must always hold
 1. The last stanza that matches a file governs it.
 2. A file that no stanza covers is never approved.
@@ -40,6 +35,8 @@
 - License names ignore case and a version's final ".0", so `apache-2` is `Apache-2.0`.
 - `GPL-2 or later` is one name, which the list has to have. So is a name that goes on with "or" and
   "newer", "higher", "greater", "above" or "any".
+- Only the one word "and/or" is read as "and". So `GPL-3 and / or MIT` is a choice, and `or/and` is
+  a part of a name.
 - If an expression mixes ", and" with ", or", the ", or" binds tighter, which asks for more licenses.
 - An expression goes on to the next line if the break is beside "and", "or", "and/or", "with" or a
   comma, in any case, or inside `with … exception`. So a text that begins with "With" needs a " ."
