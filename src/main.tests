@@ -1058,6 +1058,10 @@ test "a list that's refused, or would lose a file if stripped, is bad input" wit
         "v2/tools/x.sh\n\nextra/tools/x.sh\n",
         "files:3: --strip-top would make one file of v2/tools/x.sh and extra/tools/x.sh",
       ),
+      (
+        "v1/a.c\nv1/lib/b.c\nv2/a.c\n",
+        "files:3: --strip-top would make one file of v1/a.c and v2/a.c",
+      ),
     )
 
     write_file("files", list)
@@ -1411,5 +1415,85 @@ test "new wording is shown for a file or an idle pattern, and a new year isn't" 
 
     expect read_file("out/review.txt")?.count(words) == 1
     expect run_command(accept_command).exit_code == 0
+  })
+}
+
+// A header that isn't approved, two mixed expressions and three loose ends.
+const tangled = """
+  Format: https://www.debian.org/doc/packaging-manuals/copyright-format/1.0/
+  Upstream-Name: ledger
+  License: GPL-3
+
+  Files: *.c *.h
+  Copyright: 2020 Ann
+  License: MIT or Closed and ISC
+
+  Files: lib/?.h
+  Copyright: 2020 Bo
+  License: MIT or ISC, and Closed
+
+  License: MIT
+   Use it.
+
+  License: GPL-3
+   Share it alike.
+
+  License: Closed
+   Pay us.
+
+  License: Zlib
+   Use it freely.
+
+  """
+
+test "a header that was accepted unapproved needs review except while it's waived" with scenarios {
+  with_tool(() => {
+    write_file("approved", "MIT\nISC\n")
+    write_file("files", "a.c\nlib/b.c\nlib/c.h\ndoc/x.md\n")
+    write_file("copyright", tangled)
+    expect review_command() == CommandResult {
+      exit_code: 1,
+      stdout: "4 files: 2 not approved, 2 to review.\nNot compared with an accepted release.\n"
+        + "The package as a whole needs review.\n"
+        + "The copyright document has 3 loose ends to review.\n",
+    }
+
+    expect run_command(accept_command) == CommandResult {
+      exit_code: 1,
+      stderr: "license-audit: this release isn't all approved. Review it, or add --allow-unapproved\n",
+    }
+
+    expect run_command("{accept_command} --allow-unapproved")
+      == CommandResult { stdout: "Accepted ledger, with 4 files.\n" }
+
+    for (until, more) in [
+      ("2027-06-30", ""),
+      ("2020-01-01", "The package as a whole needs review.\n"),
+    ] {
+      expect run_command(waive_command("header", until))
+        == CommandResult { stdout: "Waived the header under GPL-3, until {until}.\n" }
+      expect review_on("2027-03-01", "--accepted record") == CommandResult {
+        exit_code: 1,
+        stdout: "4 files: 2 not approved, 0 waived, 2 to review.\n"
+          + "Since the accepted release: 0 changed terms, 0 new, 0 removed.\n{more}",
+      }
+    }
+  })
+}
+
+test "a list's escapes and top folder are checked before the document is opened, and its paths after"
+    with scenarios {
+  with_tool(() => {
+    (list, option, message) = each(
+      (`caf\351`, "", "files:1: the octal escapes aren't UTF-8"),
+      ("../a.c", "--strip-top", "files:1: a path can't go through \"..\""),
+      ("../a.c", "", "\"gone\": no such file or folder"),
+      (`v1/a\b.c`, "--strip-top", "\"gone\": no such file or folder"),
+    )
+
+    write_file("files", list)
+    expect run_command(
+      "review --files files --copyright gone --approved approved --out out {option}"
+    ) == refusal(message)
   })
 }
