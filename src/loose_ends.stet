@@ -2,10 +2,10 @@
 // because a file that its own stanza misses falls to "Files: *", and may be approved by mistake.
 import ./audit { Release }
 import ./changes { Baseline }
-import ./coverage { Coverage, Entry }
+import ./coverage { Entry }
 import ./document { Document }
-import ./file_names { Pattern }
 import ./glossary
+import ./targets { Targets, points_at }
 import ./terms { Terms, collapse_spaces }
 
 pub type Kind =
@@ -26,9 +26,6 @@ pub data LooseEnd {
 // pattern's terms.
 type Identity = pattern(text: Text, twin: Size) | other(Kind, subject: Text)
 
-// Files that a pattern points at. `first` is in path order.
-pub data Targets { count: Int, first: Text }
-
 // The pattern governs no file.
 spec fn is_idle(entry: Entry, release: Release) -> Bool {
   opaque
@@ -36,15 +33,6 @@ spec fn is_idle(entry: Entry, release: Release) -> Bool {
   not any path in release.paths {
     entry.pattern.matches(path) and release.document.governor(path) == entry.stanza
   }
-}
-
-// The pattern's stanza doesn't govern the file, though the pattern matches it, or would with "/*"
-// added.
-spec fn points_at(entry: Entry, path: Text, document: Document) -> Bool {
-  opaque
-
-  document.governor(path) != entry.stanza
-    and (entry.pattern.matches(path) or entry.pattern.as_folder().matches(path))
 }
 
 // No pattern that governs nothing points at a new file. With no accepted release, all are new.
@@ -88,20 +76,23 @@ pub fn new_since(baseline: Baseline?, release: Release) -> List<LooseEnd> {
   ends = find(release)
   accepted = baseline else return ends
   recalled = recall(ends, release.document, accepted)
-  known = List.filled_by(ends.size, at => if recalled[at] is :seen { ends[at].entry } else { none })
-  new_paths = accepted.new_paths(release)
-  new_targets = find_targets(known, new_paths, release.document)
+  known = List
+    .filled_by(ends.size, at => if recalled[at] is :seen { ends[at].entry } else { none })
+    .filter_map(entry => entry)
+  new_targets = targets.find(known, accepted.new_paths(release), release.document)
 
   var listed = List<LooseEnd>()
   for at, end in ends {
     invariant if listed.is_empty() {
-      every i in 0..at { recalled[i] is :seen and new_targets[i] is none }
+      every i in 0..at {
+        recalled[i] is :seen and not (ends[i].entry is some(entry) and new_targets.has(entry))
+      }
     }
 
     if recalled[at] is :unseen(before) {
       listed.push(LooseEnd { ..end, before })
-    } else if new_targets[at] is not none {
-      listed.push(LooseEnd { ..end, new_targets: new_targets[at] })
+    } else if end.entry is some(entry) and new_targets.get(entry) is some(found) {
+      listed.push(LooseEnd { ..end, new_targets: found })
     }
   }
 
@@ -179,68 +170,9 @@ fn identify(ends: [LooseEnd], document: Document, accepted: Baseline) -> List<Id
 
 // For each loose end, the files to tell the reviewer of. Only the report needs these.
 pub fn targets_to_show(ends: [LooseEnd], release: Release) -> List<Targets?> {
-  unseen = ends.map(end => if end.new_targets is none { end.entry } else { none })
-  found = find_targets(unseen, release.paths, release.document)
-  List.filled_by(ends.size, at => ends[at].new_targets else found[at])
-}
-
-// For each pattern that's given, which of the paths it points at.
-fn find_targets(entries: [Entry?], paths: [Text], document: Document) -> List<Targets?> {
-  claim result.size == entries.size
-  claim every at, given in entries {
-    every path in paths {
-      if given is some(entry) and points_at(entry, path, document) { result[at] is not none }
-    }
-  }
-
-  var found = List<Targets?>.filled(entries.size, none)
-
-  // In this index, `stanza` is a position in `entries`.
-  var index = Coverage.new()
-  for at, entry in entries {
-    invariant every i, given in entries[..at] {
-      if given is some(earlier) { is_indexed(index, i, earlier.pattern) }
-    }
-
-    pattern = entry?.pattern else continue
-    index.add(Entry { stanza: at, pattern })
-    index.add(Entry { stanza: at, pattern: pattern.as_folder() })
-  }
-
-  if index.entries.is_empty() { return found }
-  for done, path in paths {
-    invariant every at, given in entries {
-      every seen in paths[..done] {
-        if given is some(entry) and points_at(entry, seen, document) { found[at] is not none }
-      }
-    }
-
-    matched = index.matching_stanzas(path)
-    if matched.is_empty() { continue }
-    governor = document.governor(path)
-    spec before = found
-    for count, at in matched {
-      invariant every i, given in entries {
-        if before[i] is not none or (matched[..count].has(i) and given?.stanza != governor) {
-          found[i] is not none
-        }
-      }
-
-      if entries[at]?.stanza == governor { continue }
-      if edit found[at] is some(targets) {
-        targets.count += 1
-      } else {
-        found[at] = Targets { count: 1, first: path }
-      }
-    }
-  }
-
-  found
-}
-
-spec fn is_indexed(index: Coverage, at: Size, pattern: Pattern) -> Bool {
-  (any entry in index.entries { entry.stanza == at and entry.pattern == pattern })
-    and any entry in index.entries { entry.stanza == at and entry.pattern == pattern.as_folder() }
+  unseen = ends.filter_map(end => if end.new_targets is none { end.entry } else { none })
+  found = targets.find(unseen, release.paths, release.document)
+  ends.map(end => end.new_targets else found.get(try end.entry))
 }
 
 spec fn is_idle_in(own: Entry, release: Release) -> Bool {

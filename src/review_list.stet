@@ -2,9 +2,10 @@
 import ./audit { Audit, Group, Package, Release, Verdict }
 import ./changes { Baseline, Change }
 import ./layout { heading, indented, joining_keeps_paths, lists, path_lines, printable }
-import ./loose_ends { Kind, LooseEnd, Targets, targets_to_show }
+import ./loose_ends { Kind, LooseEnd, targets_to_show }
 import ./redline { redline }
 import ./rewording { Edit, words_in }
+import ./targets { Targets }
 import ./terms { Terms }
 import ./waiver_file { Grant, Waiver }
 import ./waivers { Standing, Waivers }
@@ -87,12 +88,12 @@ fn closing_sections(
 fn Writer.add_loose_ends(edit self, release: Release, ends: [LooseEnd], baseline: Baseline?) {
   if ends.is_empty() { return }
   @text.add(heading("Loose ends in the copyright document") + "\n")
-  targets = targets_to_show(ends, release)
+  shown = targets_to_show(ends, release)
 
   // The pattern that each pair of stanzas was first compared for.
   var compared = Map<(Size, Size), Text>()
   for at, end in ends {
-    files = targets[at].map(found => mention(found, end.new_targets is not none)) else ""
+    files = shown[at].map(found => mention(found, end.new_targets is not none)) else ""
     @add_reason("Stanza at line {end.line}: {explain(end.kind)}{files}")
     (some(accepted), some(before), some(entry)) = (baseline, end.before, end.entry) else continue
 
@@ -249,8 +250,8 @@ fn explain(kind: Kind) -> Text {
 }
 
 // The path comes last, with no period that could pass for a part of it.
-fn mention(targets: Targets, are_new: Bool) -> Text {
-  Targets { count, first } = targets
+fn mention(found: Targets, are_new: Bool) -> Text {
+  Targets { count, first } = found
   noun = if are_new { "new file" } else { "file" }
   lead = if count == 1 { "" } else { "starting with " }
   " It points at {count.with_noun(noun, "{noun}s")}, {lead}{first}"
