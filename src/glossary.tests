@@ -203,7 +203,12 @@ test "a license that's in use and has no text is always a loose end" (
   }
 
   reported = audit.audit(release_of(files, text), policy.parse("")).loose_ends
-    .filter_map(end => if end.kind is :no_wording(name) { name.lower_ascii() } else { none })
+    .filter_map(end => if end.kind is :no_wording(name) {
+      name.written.lower_ascii()
+    } else {
+      none
+    })
+
   for position, paragraph in all {
     if not paragraph.has_files and position < body.size { continue }
     for name in paragraph.title.names {

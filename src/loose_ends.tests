@@ -6,8 +6,15 @@ import ./review_list
 
 const everything = "Files: *\nLicense: MIT\n Text\n\n"
 
-fn kinds(files: Str, copyright: Str) -> List<Kind> {
-  new_since(none, release_of(files, copyright)).map(end => end.kind)
+// A loose end's kind, with what it's about as the vendor wrote it.
+type Found = idle_pattern(Text) | no_wording(Text) | stray_stanza
+
+fn kinds(files: Str, copyright: Str) -> List<Found> {
+  new_since(none, release_of(files, copyright)).map(end => match end.kind {
+    :idle_pattern(entry, _) => Found.idle_pattern(entry.pattern.text)
+    :no_wording(name) => Found.no_wording(name.written)
+    :stray_stanza(_) => Found.stray_stanza
+  })
 }
 
 test "a pattern that misses its files is found" {
@@ -43,8 +50,9 @@ test "a loose end that was accepted comes up again only if it changes" {
 test "a pattern for the package's top points at every file, and one with an escape at its own" {
   (pattern, count) = each((".", 3), ("./", 3), ("/", 3), ("./lib/.", 1), (`\*`, 1), (`lib\\`, 0))
   release = release_of("a lib/b */c", everything + "Files: {pattern}\nLicense: Closed")
-  expect targets_to_show(new_since(none, release), release).map(found => found?.count else 0)
-    == [count]
+  ends = new_since(none, release)
+  expect ends.size == 1
+  expect targets_to_show(ends, release).values().sum(found => found.count) == count
 }
 
 test "an accepted stray stanza comes up again if its holders or notes change" {

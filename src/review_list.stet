@@ -92,10 +92,16 @@ fn Writer.add_loose_ends(edit self, release: Release, ends: [LooseEnd], baseline
 
   // The pattern that each pair of stanzas was first compared for.
   var compared = Map<(Size, Size), Text>()
-  for at, end in ends {
-    files = shown[at].map(found => mention(found, end.new_targets is not none)) else ""
+  for end in ends {
+    files = if end.kind is :idle_pattern(idle, cause) and shown.get(idle) is some(found) {
+      mention(found, cause is :new_files(_))
+    } else {
+      Text()
+    }
+
     @add_reason("Stanza at line {end.line}: {explain(end.kind)}{files}")
-    (some(accepted), some(before), some(entry)) = (baseline, end.before, end.entry) else continue
+    accepted = baseline else continue
+    :idle_pattern(entry, :changed_terms(before)) = end.kind else continue
 
     start = @text.size
     if compared.get((before, entry.stanza)) is some(pattern) {
@@ -243,9 +249,9 @@ fn problem(verdict: Verdict) -> Text? {
 
 fn explain(kind: Kind) -> Text {
   match kind {
-    :idle_pattern(pattern) => "the pattern {pattern} governs no file."
-    :no_wording(name) => "the document has no text for {name}."
-    :stray_stanza => "it has no Files field, and doesn't read as the text of a license in use."
+    :idle_pattern(entry, _) => "the pattern {entry.pattern.text} governs no file."
+    :no_wording(name) => "the document has no text for {name.written}."
+    :stray_stanza(_) => "it has no Files field, and doesn't read as the text of a license in use."
   }
 }
 
