@@ -6,7 +6,7 @@ import tasks
 
 const inputs = "--files files --copyright copyright --approved approved"
 
-const copyright = """
+const demo_copyright = """
   Format: https://www.debian.org/doc/packaging-manuals/copyright-format/1.0/
   Upstream-Name: demo
 
@@ -16,20 +16,20 @@ const copyright = """
    You may use it.
   """
 
-fn with_tool(scene: fn()) {
-  files = [("files", "src/a.c\nsrc/b.c\n"), ("copyright", copyright), ("approved", "MIT\n")]
+fn with_demo(scene: fn()) {
+  files = [("files", "src/a.c\nsrc/b.c\n"), ("copyright", demo_copyright), ("approved", "MIT\n")]
   scenarios.run(main, autostart: false, files: files.map(x => (x.0, x.1.bytes)), scene)
 }
 
-fn review_command() -> CommandResult { run_command("review {inputs} --out out") }
+const review_command = "review {inputs} --out out"
 
 fn refusal(message: Str) -> CommandResult {
   CommandResult { exit_code: 2, stderr: "license-audit: {message}\n" }
 }
 
 test "a release with nothing to review exits with 0" with scenarios {
-  with_tool(() => {
-    expect review_command() == CommandResult {
+  with_demo(() => {
+    expect run_command(review_command) == CommandResult {
       stdout: "2 files: 0 not approved, 0 to review.\nNot compared with an accepted release.\n",
     }
 
@@ -39,10 +39,13 @@ test "a release with nothing to review exits with 0" with scenarios {
 }
 
 test "unapproved files are listed with the reason" with scenarios {
-  with_tool(() => {
+  with_demo(() => {
     write_file("files", "src/a.c\nsrc/b.c\nREADME\n")
-    write_file("copyright", copyright + "\n\nFiles: src/b.c\nLicense: MIT and Closed\n Pay us.")
-    expect review_command().exit_code == 1
+    write_file(
+      "copyright",
+      demo_copyright + "\n\nFiles: src/b.c\nLicense: MIT and Closed\n Pay us.",
+    )
+    expect run_command(review_command).exit_code == 1
     expect read_file("out/review.txt") == """
       License review of demo
       3 files: 2 not approved, 2 to review.
@@ -66,11 +69,11 @@ test "unapproved files are listed with the reason" with scenarios {
 }
 
 test "bad input is refused, and nothing is written" with scenarios {
-  with_tool(() => {
+  with_demo(() => {
     write_file("approved", "MIT\nA or B\n")
-    expect review_command() == refusal("approved:2: expected the name of one license")
+    expect run_command(review_command) == refusal("approved:2: expected the name of one license")
     write_file("copyright", [u8(0xff)])
-    expect review_command().exit_code == 2
+    expect run_command(review_command).exit_code == 2
     expect run_command("review --files x --copyright copyright --approved approved --out out")
       == refusal("\"x\": no such file or folder")
     expect read_file("out/review.txt") is none
@@ -78,31 +81,31 @@ test "bad input is refused, and nothing is written" with scenarios {
 }
 
 test "a report never overwrites an input" with scenarios {
-  with_tool(() => {
-    write_file("review.txt", copyright)
+  with_demo(() => {
+    write_file("review.txt", demo_copyright)
     expect run_command("review --files files --copyright review.txt --approved approved --out .")
       == refusal("./review.txt is an input, so choose another --out")
-    expect read_file("review.txt") == copyright
+    expect read_file("review.txt") == demo_copyright
   })
 }
 
 test "a report that can't be written exits with 3" with scenarios {
-  with_tool(() => {
+  with_demo(() => {
     expect run_command("review {inputs} --out files").exit_code == 3
   })
 }
 
 test "a record that can't be written exits with 3" with scenarios {
-  with_tool(() => {
+  with_demo(() => {
     expect run_command("accept {inputs} --accepted files/record").exit_code == 3
   })
 }
 
 test "two reviews at once don't mix their reports" with scenarios {
-  with_tool(() => {
+  with_demo(() => {
     write_file("other", "README\n")
     check_concurrent(
-      "review {inputs} --out out",
+      review_command,
       "review --files other --copyright copyright --approved approved --out out",
     )
   })
@@ -111,7 +114,7 @@ test "two reviews at once don't mix their reports" with scenarios {
 const accept_command = "accept {inputs} --accepted record"
 
 test "a release with unapproved files is accepted only on request" with scenarios {
-  with_tool(() => {
+  with_demo(() => {
     expect run_command(accept_command) == CommandResult { stdout: "Accepted demo, with 2 files.\n" }
     first = read_file("record")
     write_file("files", "src/a.c\nREADME\n")
@@ -123,19 +126,19 @@ test "a release with unapproved files is accepted only on request" with scenario
 }
 
 test "accepting replaces nothing but a record of the same package" with scenarios {
-  with_tool(() => {
+  with_demo(() => {
     expect run_command("accept {inputs} --accepted approved")
       == refusal("approved isn't a record of an accepted release, or is damaged")
     expect read_file("approved") == "MIT\n"
 
     expect run_command(accept_command).exit_code == 0
-    write_file("copyright", copyright.replace("demo", "other"))
+    write_file("copyright", demo_copyright.replace("demo", "other"))
     expect run_command(accept_command) == refusal("record is the record of another package, demo")
   })
 }
 
 test "whatever fails, the record is the old one or the new one" with scenarios {
-  with_tool(() => {
+  with_demo(() => {
     expect run_command(accept_command).exit_code == 0
     write_file("files", "src/new.c\n")
     check_all_or_nothing(accept_command)
@@ -143,8 +146,8 @@ test "whatever fails, the record is the old one or the new one" with scenarios {
 }
 
 test "of two packages that are accepted into one record at once, one is refused" with scenarios {
-  with_tool(() => {
-    write_file("other", copyright.replace("demo", "other"))
+  with_demo(() => {
+    write_file("other", demo_copyright.replace("demo", "other"))
     check_concurrent(
       accept_command,
       "accept --files files --copyright other --approved approved --accepted record",
@@ -155,11 +158,11 @@ test "of two packages that are accepted into one record at once, one is refused"
 const compare_command = "review {inputs} --accepted record --out out"
 
 test "changed wording needs review until the release is accepted" with scenarios {
-  with_tool(() => {
+  with_demo(() => {
     expect run_command(accept_command).exit_code == 0
     expect run_command(compare_command).exit_code == 0
 
-    write_file("copyright", copyright.replace("may", "may not"))
+    write_file("copyright", demo_copyright.replace("may", "may not"))
     for _ in 0..2 {
       expect run_command(compare_command) == CommandResult {
         exit_code: 1,
@@ -175,8 +178,8 @@ test "changed wording needs review until the release is accepted" with scenarios
 
 test "what was accepted is what the next review compares with, however it was written"
     with scenarios {
-  with_tool(() => {
-    written = copyright + "\n \"Zoë\" \\u0041 \u{0}\u{1b}\u{2028}\u{1f600}\n"
+  with_demo(() => {
+    written = demo_copyright + "\n \"Zoë\" \\u0041 \u{0}\u{1b}\u{2028}\u{1f600}\n"
     write_file("files", "\u{feff}./src/a\\b.c\r\nsrc/é\t\".c\r\nsrc/é\t\".c")
     write_file(
       "copyright",
@@ -192,7 +195,7 @@ test "what was accepted is what the next review compares with, however it was wr
 }
 
 test "a review never changes the record, even one that has a report's name" with scenarios {
-  with_tool(() => {
+  with_demo(() => {
     name = each("review.txt", "NOTICE.txt", "files.csv")
     expect run_command("accept {inputs} --accepted {name}").exit_code == 0
     first = read_file(name)
@@ -204,7 +207,7 @@ test "a review never changes the record, even one that has a report's name" with
 }
 
 test "accepting a release doesn't approve its files" with scenarios {
-  with_tool(() => {
+  with_demo(() => {
     write_file("files", "src/a.c\nREADME\n")
     expect run_command("{accept_command} --allow-unapproved").exit_code == 0
     expect run_command(compare_command).stdout.starts_with("2 files: 1 not approved, 1 to review.")
@@ -212,7 +215,7 @@ test "accepting a release doesn't approve its files" with scenarios {
 }
 
 test "a missing or damaged record isn't taken for a first release" with scenarios {
-  with_tool(() => {
+  with_demo(() => {
     expect run_command(compare_command) == refusal("\"record\": no such file or folder")
     write_file("record", "\{")
     expect run_command(compare_command)
@@ -222,38 +225,38 @@ test "a missing or damaged record isn't taken for a first release" with scenario
 
 test "a header's unapproved license holds up a release whose files are all approved"
     with scenarios {
-  with_tool(() => {
-    write_file("copyright", "License: Closed\n Pay us.\n" + copyright)
-    expect review_command().exit_code == 1
+  with_demo(() => {
+    write_file("copyright", "License: Closed\n Pay us.\n" + demo_copyright)
+    expect run_command(review_command).exit_code == 1
     expect run_command(accept_command).exit_code == 1
     expect read_file("record") is none
   })
 }
 
 test "a change in the header alone needs review" with scenarios {
-  with_tool(() => {
+  with_demo(() => {
     expect run_command(accept_command).exit_code == 0
     write_file(
       "copyright",
-      copyright.replace("demo", each("demo\nComment: Not for banks", "other")),
+      demo_copyright.replace("demo", each("demo\nComment: Not for banks", "other")),
     )
     expect run_command(compare_command).exit_code == 1
   })
 }
 
 test "a stanza that misses its files needs review, though they're all approved" with scenarios {
-  with_tool(() => {
-    write_file("copyright", copyright + "\n\nFiles: b.c\nLicense: Closed\n Pay us.")
-    expect review_command().exit_code == 1
+  with_demo(() => {
+    write_file("copyright", demo_copyright + "\n\nFiles: b.c\nLicense: Closed\n Pay us.")
+    expect run_command(review_command).exit_code == 1
     expect read_file("out/review.txt") is some(text)
       and text.ends_with("  - Stanza at line 9: the pattern b.c governs no file.\n")
   })
 }
 
 test "a new loose end needs review until the release is accepted" with scenarios {
-  with_tool(() => {
+  with_demo(() => {
     expect run_command(accept_command).exit_code == 0
-    write_file("copyright", copyright + "\n\nFiles: b.c\nLicense: Closed\n Pay us.")
+    write_file("copyright", demo_copyright + "\n\nFiles: b.c\nLicense: Closed\n Pay us.")
     expect run_command(compare_command).exit_code == 1
     expect run_command(accept_command).exit_code == 0
     expect run_command(compare_command).exit_code == 0
@@ -261,10 +264,10 @@ test "a new loose end needs review until the release is accepted" with scenarios
 }
 
 test "the table has a row for every file, and no formula" with scenarios {
-  with_tool(() => {
+  with_demo(() => {
     expect run_command(accept_command).exit_code == 0
     write_file("files", "src/a.c\nsrc/b.c\nsrc/c,d.c\n=1+1\n")
-    write_file("copyright", copyright + "\n\nFiles: src/b.c\nLicense: MIT\n Text")
+    write_file("copyright", demo_copyright + "\n\nFiles: src/b.c\nLicense: MIT\n Text")
     expect run_command(compare_command).exit_code == 1
     expect read_file("out/files.csv") == """
       file,stanza_line,license,approved,terms,needs_review
@@ -278,10 +281,10 @@ test "the table has a row for every file, and no formula" with scenarios {
 }
 
 test "no report passes on a character that could hide or reorder text" with scenarios {
-  with_tool(() => {
+  with_demo(() => {
     write_file("files", "src/a\u{202e}.c\n")
-    write_file("copyright", copyright.replace("GPL-3 or MIT", "Closed\u{1b}[8m"))
-    expect review_command().exit_code == 1
+    write_file("copyright", demo_copyright.replace("GPL-3 or MIT", "Closed\u{1b}[8m"))
+    expect run_command(review_command).exit_code == 1
     for name in ["review.txt", "NOTICE.txt", "files.csv"] {
       report = read_file("out/{name}") else panic("it was written")
       expect report.contains("src/a\u{fffd}.c") and report.contains("Closed\u{fffd}[8m")
@@ -291,22 +294,22 @@ test "no report passes on a character that could hide or reorder text" with scen
 }
 
 test "a byte-order mark from a second list doesn't take a file out of its stanza" with scenarios {
-  with_tool(() => {
+  with_demo(() => {
     write_file("files", "\u{feff}a.c\nlib/b.c\n" + "\u{feff}lib/c.c\n")
     write_file("copyright", "Files: *\nLicense: MIT\n Text\n\nFiles: lib/*\nLicense: Closed\n Pay.")
-    expect review_command().stdout.starts_with("3 files: 2 not approved")
+    expect run_command(review_command).stdout.starts_with("3 files: 2 not approved")
   })
 }
 
 test "a stanza whose Files field is misspelled needs review" with scenarios {
-  with_tool(() => {
-    write_file("copyright", copyright + "\n\nFile: src/b.c\nLicense: MIT and Closed")
-    expect review_command().exit_code == 1
+  with_demo(() => {
+    write_file("copyright", demo_copyright + "\n\nFile: src/b.c\nLicense: MIT and Closed")
+    expect run_command(review_command).exit_code == 1
   })
 }
 
 test "a header's license is held to the list, though it has no Format field" with scenarios {
-  with_tool(() => {
+  with_demo(() => {
     header = "Source: https://example.org\nLicense: MIT and Closed"
     write_file("copyright", header + "\n\nFiles: *\nLicense: MIT\n Text")
     expect run_command(accept_command).exit_code == 1
@@ -315,7 +318,7 @@ test "a header's license is held to the list, though it has no Format field" wit
 
 test "new files come up for review if an accepted pattern that governs nothing was meant for them"
     with scenarios {
-  with_tool(() => {
+  with_demo(() => {
     everything = "Files: *\nLicense: MIT\n Use it.\n\n"
     closed = "Files: PATTERN\nLicense: Proprietary\n Pay us.\n\n"
     (pattern, text) = each(
@@ -354,15 +357,18 @@ const ledger = """
    Pay us.
   """
 
-fn accept_ledger() {
-  write_file("files", "a.c\nvendor/old.c\n")
-  write_file("copyright", ledger)
-  expect run_command(accept_command) == CommandResult { stdout: "Accepted ledger, with 2 files.\n" }
+fn with_accepted_ledger(scene: fn()) {
+  with_demo(() => {
+    write_file("files", "a.c\nvendor/old.c\n")
+    write_file("copyright", ledger)
+    expect run_command(accept_command)
+      == CommandResult { stdout: "Accepted ledger, with 2 files.\n" }
+    scene()
+  })
 }
 
 test "a loose end that comes up again counts once, and names its first new file" with scenarios {
-  with_tool(() => {
-    accept_ledger()
+  with_accepted_ledger(() => {
     write_file("files", "a.c\nvendor/old.c\nvendor/y.c\nvendor/x.c\nplugins/p.c\nextras/e.c\n")
     expect run_command(compare_command) == CommandResult {
       exit_code: 1,
@@ -388,16 +394,16 @@ fn backslash_refusal(line: Int) -> CommandResult {
 }
 
 test "a Windows list is refused" with scenarios {
-  with_tool(() => {
+  with_demo(() => {
     write_file("files", "a.c\r\nvendor\\x.c\r\n")
     write_file("copyright", closed_vendor)
     expect run_command(accept_command) == backslash_refusal(2)
-    expect review_command() == backslash_refusal(2)
+    expect run_command(review_command) == backslash_refusal(2)
     expect read_file("record") is none
 
     write_file("files", "a.c\n./b\\c.txt\n")
     write_file("copyright", "Files: *\nLicense: MIT\n Use it.")
-    expect review_command() == CommandResult {
+    expect run_command(review_command) == CommandResult {
       stdout: "2 files: 0 not approved, 0 to review.\nNot compared with an accepted release.\n",
     }
   })
@@ -421,11 +427,11 @@ test "a list is refused exactly if its only separator is a backslash, but its re
   lines: ListLines,
   has_crlf: Bool,
 ) with scenarios {
-  with_tool(() => {
+  with_demo(() => {
     list = lines.map(line => line.text + if has_crlf { "\r\n" } else { "\n" }).join("") + "a.c"
     write_file("files", list)
     write_file("copyright", closed_vendor)
-    results = [review_command(), run_command(accept_command)]
+    results = [run_command(review_command), run_command(accept_command)]
     if lines.find_where(line => line.has_backslash) is some(first)
         and not lines.any(line => line.has_slash) {
       expect results == [backslash_refusal(first + 1), backslash_refusal(first + 1)]
@@ -442,7 +448,7 @@ test "a list is refused exactly if its only separator is a backslash, but its re
 }
 
 test "wording under a license doesn't pass for a choice" with scenarios {
-  with_tool(() => {
+  with_demo(() => {
     write_file("files", "a.c\nb.c\nc.c\n")
     write_file(
       "copyright",
@@ -464,7 +470,7 @@ test "wording under a license doesn't pass for a choice" with scenarios {
          Use it.
         """,
     )
-    expect review_command() == CommandResult {
+    expect run_command(review_command) == CommandResult {
       exit_code: 1,
       stdout: "3 files: 1 not approved, 1 to review.\nNot compared with an accepted release.\n",
     }
@@ -475,8 +481,7 @@ test "wording under a license doesn't pass for a choice" with scenarios {
 }
 
 test "a Source field that's added to a Files stanza needs review" with scenarios {
-  with_tool(() => {
-    accept_ledger()
+  with_accepted_ledger(() => {
     write_file("copyright", ledger.replace("Ann\n", "Ann\nSource: No commercial use\n"))
     expect run_command(compare_command) == CommandResult {
       exit_code: 1,
@@ -489,8 +494,7 @@ test "a Source field that's added to a Files stanza needs review" with scenarios
 }
 
 test "new years, a new source and files that no pattern points at need no review" with scenarios {
-  with_tool(() => {
-    accept_ledger()
+  with_accepted_ledger(() => {
     write_file("files", "a.c\nvendor/old.c\nvendors.c\nplugins.txt\n")
     years = each("2019/2022", "2019/2021-2022/2027")
     write_file("copyright", ledger.replace("2019/2021", years).replace("ledger-1", "ledger-2"))
@@ -502,11 +506,11 @@ test "new years, a new source and files that no pattern points at need no review
 }
 
 test "a stanza whose folded choice is unreadable still lends its text" with scenarios {
-  with_tool(() => {
+  with_demo(() => {
     text = "Files: *\nLicense: GPL-3 or MIT\n\nFiles: b.c\nLicense: GPL-3\n or MIT\n Use it.\n"
     write_file("files", "a.c\nb.c\n")
     write_file("copyright", text)
-    expect review_command() == CommandResult {
+    expect run_command(review_command) == CommandResult {
       exit_code: 1,
       stdout: "2 files: 1 not approved, 1 to review.\nNot compared with an accepted release.\n",
     }
@@ -528,7 +532,7 @@ test "a stanza whose folded choice is unreadable still lends its text" with scen
 }
 
 // The stanza for tools/* is on line 9.
-const with_tools = """
+const scripts_copyright = """
   Format: https://www.debian.org/doc/packaging-manuals/copyright-format/1.0/
   Upstream-Name: ledger
 
@@ -547,14 +551,14 @@ const with_tools = """
   """
 
 // This has the same number of lines.
-fn with_header_license(title: Str) -> Text {
-  with_tools.replace(with_tools.lines()[0], "License: {title}")
+fn scripts_under_header(title: Str) -> Text {
+  scripts_copyright.replace(scripts_copyright.lines()[0], "License: {title}")
 }
 
 fn with_build_scripts(scene: fn()) {
-  with_tool(() => {
+  with_demo(() => {
     write_file("files", "a.c\ntools/x.sh\ntools/y.sh\n")
-    write_file("copyright", with_tools)
+    write_file("copyright", scripts_copyright)
     scene()
   })
 }
@@ -564,7 +568,7 @@ fn waive_command(stanza: Str = "9", until: Str = "2027-06-30") -> Text {
     + " --reason 'Build scripts, never shipped'"
 }
 
-fn saved_grants() -> List<Grant> {
+fn read_grants() -> List<Grant> {
   contents = read_file("waivers") else panic("it was written")
   waiver_file.decode(contents, document.parse("")).1.map(waiver => copy waiver.grant)
 }
@@ -573,12 +577,12 @@ test "a waiver names the files that its stanza governs, and earlier ones are kep
   with_build_scripts(() => {
     expect run_command(waive_command())
       == CommandResult { stdout: "Waived 2 files under GPL-3, until 2027-06-30.\n" }
-    write_file("copyright", with_header_license("gpl-3.0") + "\nFiles: */y.sh\nLicense: MIT")
+    write_file("copyright", scripts_under_header("gpl-3.0") + "\nFiles: */y.sh\nLicense: MIT")
     expect run_command(waive_command(until: "2020-02-29"))
       == CommandResult { stdout: "Waived 1 file under GPL-3, until 2020-02-29.\n" }
     expect run_command(waive_command("header"))
       == CommandResult { stdout: "Waived the header under gpl-3.0, until 2027-06-30.\n" }
-    expect saved_grants().map(grant => copy grant.scope) is [
+    expect read_grants().map(grant => copy grant.scope) is [
       :files(waiver_file.Files { paths: ["tools/x.sh", "tools/y.sh"], .. }),
       :files(waiver_file.Files { paths: ["tools/x.sh"], .. }),
       :header,
@@ -599,15 +603,15 @@ fn expect_refused(command: Str, copyright_text: Str, exit_code: Int, message: St
 test "only a readable, unapproved license that's in use can be waived" with scenarios {
   with_build_scripts(() => {
     (stanza, text, message) = each(
-      ("4", Text(with_tools), "already approved"),
-      ("9", with_tools.replace("Bo\nLicense: GPL-3", "Bo"), "names no license"),
-      ("9", with_tools.replace("Bo\nLicense: GPL-3", "Bo\nLicense: A or"), "can't be read"),
-      ("9", with_tools.replace("tools/*", "tools"), "governs no file"),
-      ("9", with_tools + "\nFiles: *.sh\nLicense: GPL-3", "governs no file"),
-      ("header", Text(with_tools), "names no license"),
+      ("4", Text(scripts_copyright), "already approved"),
+      ("9", scripts_copyright.replace("Bo\nLicense: GPL-3", "Bo"), "names no license"),
+      ("9", scripts_copyright.replace("Bo\nLicense: GPL-3", "Bo\nLicense: A or"), "can't be read"),
+      ("9", scripts_copyright.replace("tools/*", "tools"), "governs no file"),
+      ("9", scripts_copyright + "\nFiles: *.sh\nLicense: GPL-3", "governs no file"),
+      ("header", Text(scripts_copyright), "names no license"),
       ("header", Text("Files: *\nLicense: GPL-3"), "names no license"),
-      ("header", with_header_license("A or"), "can't be read"),
-      ("header", with_header_license("GPL-3 or MIT"), "already approved"),
+      ("header", scripts_under_header("A or"), "can't be read"),
+      ("header", scripts_under_header("GPL-3 or MIT"), "already approved"),
     )
 
     expect_refused(waive_command(stanza), text, 1, message)
@@ -624,7 +628,7 @@ test "a wrong line, a blank name or reason and an impossible date are bad input"
       (waive_command(until: each("2027-02-29", "2027-13-01", "2027-6-30", "never")), "--until"),
     )
 
-    expect_refused(command, with_tools, 2, message)
+    expect_refused(command, scripts_copyright, 2, message)
   })
 }
 
@@ -642,7 +646,7 @@ test "waiving replaces nothing but the waivers of the same package" with scenari
     expect run_command(command.replace("--waivers waivers", "--waivers .")).exit_code == 2
     expect run_command(waive_command()).exit_code == 0
     before = read_file("waivers")
-    write_file("copyright", with_tools.replace("ledger", "other"))
+    write_file("copyright", scripts_copyright.replace("ledger", "other"))
     expect run_command(command) == refusal("waivers has the waivers of another package, ledger")
     expect read_file("waivers") == before
   })
@@ -669,20 +673,20 @@ test "two waivers that are given at once both land" with scenarios {
   })
 }
 
-fn review_on(today: Str, more: Str = "") -> CommandResult {
+fn run_review_on(today: Str, more: Str = "") -> CommandResult {
   run_command("review {inputs} --waivers waivers --today {today} --out out {more}")
 }
 
 // The exit code, and the summary's first line.
-fn outcome_on(today: Str, more: Str = "") -> (Int, Text) {
-  outcome = review_on(today, more)
+fn review_outcome_on(today: Str, more: Str = "") -> (Int, Text) {
+  outcome = run_review_on(today, more)
   (outcome.exit_code, outcome.stdout.cut('\n').0)
 }
 
 test "a waiver holds through its last day, and only if it's asked for" with scenarios {
   with_build_scripts(() => {
     expect run_command(waive_command()).exit_code == 0
-    expect outcome_on("2027-06-30") == (0, "3 files: 0 not approved, 2 waived, 0 to review.")
+    expect review_outcome_on("2027-06-30") == (0, "3 files: 0 not approved, 2 waived, 0 to review.")
     expect read_file("out/files.csv") == """
       file,stanza_line,license,approved,terms,needs_review
       a.c,4,MIT,yes,,no
@@ -690,7 +694,7 @@ test "a waiver holds through its last day, and only if it's asked for" with scen
       tools/y.sh,9,GPL-3,waived,,no
 
       """
-    expect outcome_on("2027-07-01") == (1, "3 files: 2 not approved, 0 waived, 2 to review.")
+    expect review_outcome_on("2027-07-01") == (1, "3 files: 2 not approved, 0 waived, 2 to review.")
     expect run_command("review {inputs} --today 2027-06-30 --out out") == CommandResult {
       exit_code: 1,
       stdout: "3 files: 2 not approved, 2 to review.\nNot compared with an accepted release.\n",
@@ -712,37 +716,37 @@ test "only the latest waiver counts" with scenarios {
   with_build_scripts(() => {
     expect run_command(waive_command()).exit_code == 0
     expect run_command(waive_command(until: "2020-01-01")).exit_code == 0
-    expect review_on("2027-03-01").exit_code == 1
+    expect run_review_on("2027-03-01").exit_code == 1
     expect run_command(waive_command()).exit_code == 0
-    expect review_on("2027-03-01").exit_code == 0
+    expect run_review_on("2027-03-01").exit_code == 0
 
-    write_file("copyright", with_tools.replace("alike", "alike, and pay us"))
-    expect outcome_on("2027-03-01") == (1, "3 files: 2 not approved, 0 waived, 2 to review.")
+    write_file("copyright", scripts_copyright.replace("alike", "alike, and pay us"))
+    expect review_outcome_on("2027-03-01") == (1, "3 files: 2 not approved, 0 waived, 2 to review.")
     expect run_command(waive_command()).exit_code == 0
-    write_file("copyright", with_tools)
-    expect review_on("2027-03-01").exit_code == 1
+    write_file("copyright", scripts_copyright)
+    expect run_review_on("2027-03-01").exit_code == 1
   })
 }
 
 test "a header's waiver covers no file, and a file's doesn't cover the header" with scenarios {
   with_build_scripts(() => {
-    write_file("copyright", with_header_license("GPL-3"))
+    write_file("copyright", scripts_under_header("GPL-3"))
     (first, second) = each(("9", "header"), ("header", "9"))
     expect run_command(waive_command(first)).exit_code == 0
-    partly = review_on("2027-03-01")
+    partly = run_review_on("2027-03-01")
     expect partly.exit_code == 1
     expect partly.stdout.contains("as a whole needs review") == (first == "9")
     expect partly.stdout.contains("2 waived") == (first == "9")
     expect run_command(waive_command(second)).exit_code == 0
-    expect review_on("2027-03-01").exit_code == 0
+    expect run_review_on("2027-03-01").exit_code == 0
   })
 }
 
 test "a waiver doesn't hide a loose end" with scenarios {
   with_build_scripts(() => {
-    write_file("copyright", with_tools.replace("\n Share it alike.", ""))
+    write_file("copyright", scripts_copyright.replace("\n Share it alike.", ""))
     expect run_command(waive_command()).exit_code == 0
-    expect outcome_on("2027-03-01") == (1, "3 files: 0 not approved, 2 waived, 0 to review.")
+    expect review_outcome_on("2027-03-01") == (1, "3 files: 0 not approved, 2 waived, 0 to review.")
   })
 }
 
@@ -755,24 +759,25 @@ test "a review never changes the waivers, even if they have a report's name" wit
   })
 }
 
-fn accept_on(today: Str) -> CommandResult {
+fn run_accept_on(today: Str) -> CommandResult {
   run_command("{accept_command} --waivers waivers --today {today}")
 }
 
 test "a release that's all approved or waived is accepted, and its record keeps no waivers"
     with scenarios {
   with_build_scripts(() => {
-    write_file("copyright", with_header_license("GPL-3"))
+    write_file("copyright", scripts_under_header("GPL-3"))
     (first, second) = each(("9", "header"), ("header", "9"))
     expect run_command(waive_command(first)).exit_code == 0
-    expect accept_on("2027-06-30").exit_code == 1
+    expect run_accept_on("2027-06-30").exit_code == 1
     expect run_command(waive_command(second)).exit_code == 0
-    expect accept_on("2027-07-01").exit_code == 1
+    expect run_accept_on("2027-07-01").exit_code == 1
     expect run_command(accept_command).exit_code == 1
     expect read_file("record") is none
 
     waivers_before = read_file("waivers")
-    expect accept_on("2027-06-30") == CommandResult { stdout: "Accepted ledger, with 3 files.\n" }
+    expect run_accept_on("2027-06-30")
+      == CommandResult { stdout: "Accepted ledger, with 3 files.\n" }
     expect read_file("waivers") == waivers_before
     expect run_command(compare_command).stdout.starts_with("3 files: 2 not approved, 2 to review.")
     waived_record = read_file("record")
@@ -783,14 +788,13 @@ test "a release that's all approved or waived is accepted, and its record keeps 
 
 test "a review or an acceptance refuses missing, damaged or foreign waivers" with scenarios {
   with_build_scripts(() => {
-    command = each("review {inputs} --out out", "{accept_command} --allow-unapproved")
-      + " --waivers waivers"
+    command = each(review_command, "{accept_command} --allow-unapproved") + " --waivers waivers"
     expect run_command(command) == refusal("\"waivers\": no such file or folder")
     expect run_command(waive_command()).exit_code == 0
     expect run_command("{command} --today 2027-02-29").exit_code == 2
-    write_file("copyright", with_tools.replace("ledger", "other"))
+    write_file("copyright", scripts_copyright.replace("ledger", "other"))
     expect run_command(command) == refusal("waivers has the waivers of another package, ledger")
-    write_file("waivers", Record { file_list: "a.c", copyright: with_tools }.encode())
+    write_file("waivers", Record { file_list: "a.c", copyright: scripts_copyright }.encode())
     expect run_command(command) == refusal("waivers isn't a waivers file, or is damaged")
     expect read_file("record") is none and read_file("out/review.txt") is none
   })
@@ -808,15 +812,15 @@ test "the notice calls only the remaining files unapproved, and tells nothing of
     with scenarios {
   with_build_scripts(() => {
     expect run_command(waive_command()).exit_code == 0
-    expect review_on("2027-03-01").exit_code == 0
+    expect run_review_on("2027-03-01").exit_code == 0
     final = read_file("out/NOTICE.txt")
     write_file("approved", "MIT\nGPL-3\n")
-    expect review_command().exit_code == 0
+    expect run_command(review_command).exit_code == 0
     expect final == read_file("out/NOTICE.txt")
 
     write_file("approved", "MIT\n")
     write_file("files", "a.c\ntools/x.sh\ntools/y.sh\ntools/xx.sh\n")
-    expect review_on("2027-03-01").exit_code == 1
+    expect run_review_on("2027-03-01").exit_code == 1
     draft = read_file("out/NOTICE.txt") else panic("it was written")
     expect draft.contains("DRAFT")
       and not ["Dana", "never", "2027"].any(part => draft.contains(part))
@@ -842,7 +846,7 @@ test "the notice calls only the remaining files unapproved, and tells nothing of
 
 test "the review lists each waiver in use, with the files that it still waives" with scenarios {
   with_build_scripts(() => {
-    write_file("copyright", with_header_license("GPL-3"))
+    write_file("copyright", scripts_under_header("GPL-3"))
     write_file("files", "a.c\ntools/gone.sh\ntools/x.sh\ntools/y.sh\ntools/z.sh\n")
     expect run_command(waive_command(until: "2027-04-01")).exit_code == 0
     expect run_command(waive_command()).exit_code == 0
@@ -851,7 +855,7 @@ test "the review lists each waiver in use, with the files that it still waives" 
     expect run_command(waive_command(until: "2028-01-01").replace("Dana", "Eli")).exit_code == 0
 
     write_file("files", "a.c\ntools/x.sh\ntools/y.sh\ntools/z.sh\n")
-    expect review_on("2027-03-01").exit_code == 0
+    expect run_review_on("2027-03-01").exit_code == 0
     expect read_file("out/review.txt") == """
       License review of ledger
       4 files: 0 not approved, 3 waived, 0 to review.
@@ -884,7 +888,7 @@ test "the review lists each waiver in use, with the files that it still waives" 
 
 test "the review says why a waiver no longer holds" with scenarios {
   with_build_scripts(() => {
-    write_file("copyright", with_header_license("GPL-3"))
+    write_file("copyright", scripts_under_header("GPL-3"))
     for stanza in ["9", "header"] { expect run_command(waive_command(stanza)).exit_code == 0 }
     (today, ending, why) = each(
       ("2027-07-01", "alike", "it expired after 2027-06-30"),
@@ -892,9 +896,9 @@ test "the review says why a waiver no longer holds" with scenarios {
       ("2027-07-01", "for a fee", "it expired after 2027-06-30, and the terms changed"),
     )
 
-    write_file("copyright", with_header_license("GPL-3").replace("alike", ending))
+    write_file("copyright", scripts_under_header("GPL-3").replace("alike", ending))
     write_file("files", "a.c\ntools/x.sh\ntools/y.sh\ntools/z.sh\n")
-    expect review_on(today).exit_code == 1
+    expect run_review_on(today).exit_code == 1
     expect read_file("out/review.txt") is some(text) and text.ends_with("""
       Header: GPL-3
         - Not approved: the list doesn't have GPL-3.
@@ -919,12 +923,12 @@ test "the review says why a waiver no longer holds" with scenarios {
 
     // Once the license is approved, the waivers don't matter.
     write_file("approved", "MIT\nGPL-3\n")
-    expect outcome_on(today) == (0, "4 files: 0 not approved, 0 waived, 0 to review.")
+    expect review_outcome_on(today) == (0, "4 files: 0 not approved, 0 waived, 0 to review.")
     expect read_file("out/review.txt")?.lower_ascii().contains("waiver") == false
   })
 }
 
-const moved_tools = """
+const moved_scripts = """
   Format: https://www.debian.org/doc/packaging-manuals/copyright-format/1.0/
   Upstream-Name: ledger
 
@@ -950,27 +954,28 @@ test "a waiver outlasts new years and a move, but covers no new file and hides n
     with scenarios {
   with_build_scripts(() => {
     expect run_command(waive_command()).exit_code == 0
-    expect accept_on("2027-06-30") == CommandResult { stdout: "Accepted ledger, with 3 files.\n" }
-    expect review_on("2027-06-30", "--accepted record").exit_code == 0
-    expect review_on("2027-07-01", "--accepted record") == compared(
+    expect run_accept_on("2027-06-30")
+      == CommandResult { stdout: "Accepted ledger, with 3 files.\n" }
+    expect run_review_on("2027-06-30", "--accepted record").exit_code == 0
+    expect run_review_on("2027-07-01", "--accepted record") == compared(
       "3 files: 2 not approved, 0 waived, 2 to review.",
       "0 changed terms, 0 new, 0 removed.",
     )
 
     write_file("files", "a.c\n./tools/x.sh\ntools/y.sh\ntools/z.sh\n")
-    write_file("copyright", moved_tools)
-    expect review_on("2027-03-01", "--accepted record") == compared(
+    write_file("copyright", moved_scripts)
+    expect run_review_on("2027-03-01", "--accepted record") == compared(
       "4 files: 1 not approved, 2 waived, 1 to review.",
       "0 changed terms, 1 new, 0 removed.",
     )
 
     write_file("files", "a.c\ntools/x.sh\ntools/y.sh\n")
-    write_file("copyright", with_tools.replace("alike", "alike, and pay us"))
+    write_file("copyright", scripts_copyright.replace("alike", "alike, and pay us"))
     record_before = read_file("record")
     expect run_command(waive_command(until: "2027-12-31"))
       == CommandResult { stdout: "Waived 2 files under GPL-3, until 2027-12-31.\n" }
     expect read_file("record") == record_before
-    expect review_on("2027-07-01", "--accepted record") == compared(
+    expect run_review_on("2027-07-01", "--accepted record") == compared(
       "3 files: 0 not approved, 2 waived, 2 to review.",
       "2 changed terms, 0 new, 0 removed.",
     )
@@ -993,7 +998,7 @@ test "a listing's top folder is dropped only on request" with scenarios {
       stdout: "3 files: 2 not approved, 2 to review.\nNot compared with an accepted release.\n",
     }
 
-    expect review_command() == CommandResult {
+    expect run_command(review_command) == CommandResult {
       exit_code: 1,
       stdout: "3 files: 0 not approved, 0 to review.\nNot compared with an accepted release.\n"
         + "The copyright document has 1 loose end to review.\n",
@@ -1014,19 +1019,19 @@ test "a stripped release can be followed by another top folder, or by a plain li
       "./\n./ledger-2.0/\n./ledger-2.0/a.c\n./ledger-2.0/b.c\n"
         + "./ledger-2.0/tools/x.sh\n./ledger-2.0/tools/y.sh\n",
     )
-    expect review_on("2027-03-01", "--accepted record --strip-top") == CommandResult {
+    expect run_review_on("2027-03-01", "--accepted record --strip-top") == CommandResult {
       stdout: "4 files: 0 not approved, 2 waived, 0 to review.\n"
         + "Since the accepted release: 0 changed terms, 1 new, 0 removed.\n",
     }
 
     write_file("files", "a.c\ntools/x.sh\ntools/y.sh\n")
-    expect review_on("2027-03-01", "--accepted record") == CommandResult {
+    expect run_review_on("2027-03-01", "--accepted record") == CommandResult {
       stdout: "3 files: 0 not approved, 2 waived, 0 to review.\n"
         + "Since the accepted release: 0 changed terms, 0 new, 0 removed.\n",
     }
 
     write_file("files", "tools/a.c\ntools/tools/x.sh\ntools/tools/z.sh\ntools/old/tools/y.sh\n")
-    expect review_on("2027-03-01", "--accepted record --strip-top") == compared(
+    expect run_review_on("2027-03-01", "--accepted record --strip-top") == compared(
       "4 files: 1 not approved, 1 waived, 1 to review.",
       "0 changed terms, 2 new, 1 removed.",
     )
@@ -1036,10 +1041,10 @@ test "a stripped release can be followed by another top folder, or by a plain li
 test "paths that were saved with their top folder keep it" with scenarios {
   with_build_scripts(() => {
     write_file("files", tarball_listing)
-    write_file("copyright", with_tools.replace("tools/*", "*.sh"))
+    write_file("copyright", scripts_copyright.replace("tools/*", "*.sh"))
     expect run_command(waive_command()).exit_code == 0
-    expect accept_on("2027-03-01").exit_code == 0
-    expect review_on("2027-03-01", "--accepted record --strip-top") == compared(
+    expect run_accept_on("2027-03-01").exit_code == 0
+    expect run_review_on("2027-03-01", "--accepted record --strip-top") == compared(
       "3 files: 2 not approved, 0 waived, 2 to review.",
       "0 changed terms, 3 new, 3 removed.",
     )
@@ -1065,7 +1070,7 @@ test "a list that's refused, or would lose a file if stripped, is bad input" wit
     )
 
     write_file("files", list)
-    for command in ["review {inputs} --out out", accept_command, waive_command()] {
+    for command in [review_command, accept_command, waive_command()] {
       expect run_command("{command} --strip-top") == refusal(message)
     }
 
@@ -1096,7 +1101,7 @@ table Top | prefix: Str {
 type PlainLines = List<PlainLine> where it.size <= 5
 
 // Runs every command on the list. Returns their answers, and the files that they leave in `folder`.
-fn outcomes_of(list: Str, folder: Str, more: Str) -> (List<CommandResult>, List<Text?>) {
+fn run_every_command(list: Str, folder: Str, more: Str) -> (List<CommandResult>, List<Text?>) {
   write_file("files", list)
   waivers = "--waivers {folder}/waivers"
   saved = "{waivers} --today 2027-03-01 --accepted {folder}/record"
@@ -1124,15 +1129,17 @@ test "a list in one top folder gets the answers and reports of the list without 
     ending = if has_crlf { "\r\n" } else { "\n" }
     plain = lines.map(line => line.text + ending).join("") + "b.c"
     listing = lines.map(line => top.prefix + line.text + ending).join("") + top.prefix + "b.c"
-    expect outcomes_of(listing, "stripped", "--strip-top") == outcomes_of(plain, "unstripped", "")
+    expect run_every_command(listing, "stripped", "--strip-top")
+      == run_every_command(plain, "unstripped", "")
   })
 }
 
-const with_cafe = "Files: *\nLicense: MIT\n Use it.\n\nFiles: café/*\nLicense: GPL-3\n Share it."
+const cafe_copyright =
+  "Files: *\nLicense: MIT\n Use it.\n\nFiles: café/*\nLicense: GPL-3\n Share it."
 
 test "a name that tar has escaped is governed by its own stanza" with scenarios {
-  with_tool(() => {
-    write_file("copyright", with_cafe)
+  with_demo(() => {
+    write_file("copyright", cafe_copyright)
     write_file("files", "a.c\n")
     expect run_command(accept_command).exit_code == 0
     write_file("files", "l-1/a.c\nl-1/caf\\303\\251/x.c\n")
@@ -1171,7 +1178,7 @@ test "a list with escapes gets the answers and reports of the list with its lett
   has_top: Bool,
 ) with scenarios {
   with_build_scripts(() => {
-    write_file("copyright", with_tools.replace("tools/*", "tools/* café/* *日* ?.c"))
+    write_file("copyright", scripts_copyright.replace("tools/*", "tools/* café/* *日* ?.c"))
     var letters = "\n", escapes = "\n"
     for (piece, is_escaped) in pieces {
       letters.add(piece.text)
@@ -1181,7 +1188,8 @@ test "a list with escapes gets the answers and reports of the list with its lett
     (line_start, option) = if has_top { ("\né-1/", "--strip-top") } else { ("\n", "") }
     letters = "{letters}\né.c".replace("\n", line_start)
     escapes = "{escapes}\n{escaped("é.c")}".replace("\n", escaped(line_start))
-    expect outcomes_of(escapes, "escaped", option) == outcomes_of(letters, "unescaped", option)
+    expect run_every_command(escapes, "escaped", option)
+      == run_every_command(letters, "unescaped", option)
     expect read_file("escaped/record") == read_file("unescaped/record")
   })
 }
@@ -1190,7 +1198,7 @@ test "escapes that aren't UTF-8 are bad input, in any line of a list" with scena
   with_build_scripts(() => {
     line = each(`v2/caf\351/x.c`, `v2/caf\303/`, `v\251/a.c`, `v2/\300\257`, `v2/\355\240\200`)
     write_file("files", "v2/tools/x.sh\r\n\n{line}\nv2/\\251\n")
-    for command in ["review {inputs} --out out", accept_command, waive_command()] {
+    for command in [review_command, accept_command, waive_command()] {
       for option in ["", "--strip-top"] {
         expect run_command("{command} {option}")
           == refusal("files:3: the octal escapes aren't UTF-8")
@@ -1207,33 +1215,36 @@ test "paths that were saved with escapes keep them, and their files still open" 
     expect run_command(waive_command()).exit_code == 0
     saved = read_file("waivers") else panic("it was written")
     write_file("waivers", saved.replace("tools/y.sh", path.replace(`\`, `\\`)))
-    write_file("record", Record { file_list: "tools/x.sh\n{path}", copyright: with_tools }.encode())
+    write_file(
+      "record",
+      Record { file_list: "tools/x.sh\n{path}", copyright: scripts_copyright }.encode(),
+    )
 
     write_file("files", "tools/x.sh\ntools/caf\\303\\251.sh\n")
-    expect review_on("2027-03-01", "--accepted record").stdout.starts_with(
+    expect run_review_on("2027-03-01", "--accepted record").stdout.starts_with(
       "2 files: 1 not approved, 1 waived, 1 to review.\n"
         + "Since the accepted release: 0 changed terms, 1 new, 1 removed.\n"
     )
 
     expect read_file("out/review.txt") is some(text) and text.ends_with("=\n\n    {path}\n")
     expect run_command(waive_command()).exit_code == 0
-    expect saved_grants()[0].scope is :files(files) and files.paths.has(path)
-    expect accept_on("2027-03-01").exit_code == 0
+    expect read_grants()[0].scope is :files(files) and files.paths.has(path)
+    expect run_accept_on("2027-03-01").exit_code == 0
   })
 }
 
 test "a waiver under \"A and/or B\" ends when the text of either license changes" with scenarios {
   with_build_scripts(() => {
-    text = with_tools.replace("Bo\nLicense: GPL-3", "Bo\nLicense: MIT and/or GPL-3")
+    text = scripts_copyright.replace("Bo\nLicense: GPL-3", "Bo\nLicense: MIT and/or GPL-3")
       + "\nFiles: debian/*\nLicense: GPL-3\n\nLicense: MIT\n Keep this notice.\n"
     write_file("copyright", text)
     expect run_command(waive_command())
       == CommandResult { stdout: "Waived 2 files under MIT and/or GPL-3, until 2027-06-30.\n" }
-    expect accept_on("2027-03-01").exit_code == 0
+    expect run_accept_on("2027-03-01").exit_code == 0
 
     write_file("files", "tools/x.sh\ntools/y.sh\n")
     write_file("copyright", text.replace(each("Share", "Keep"), "Never sell"))
-    expect outcome_on("2027-03-01", "--accepted record")
+    expect review_outcome_on("2027-03-01", "--accepted record")
       == (1, "2 files: 2 not approved, 0 waived, 2 to review.")
     expect read_file("out/NOTICE.txt") is some(notice_text)
       and notice_text.contains("License: MIT and/or GPL-3\nText: [1] [2]\n")
@@ -1250,15 +1261,15 @@ test "a waiver that was given while \"and/or\" was a part of a name still opens"
     expect run_command(waive_command()).exit_code == 0
     saved = read_file("waivers") else panic("it was written")
     write_file("waivers", saved.replace(`Bo\nLicense: GPL-3`, `Bo\nLicense: ` + title))
-    write_file("copyright", with_tools.replace("Bo\nLicense: GPL-3", "Bo\nLicense: {title}"))
+    write_file("copyright", scripts_copyright.replace("Bo\nLicense: GPL-3", "Bo\nLicense: {title}"))
 
     // An unreadable license takes in no stand-alone text, so a waiver would outlast any edit of
     // one.
     counts = if is_readable { "0 not approved, 2 waived" } else { "2 not approved, 0 waived" }
-    expect outcome_on("2027-03-01").1.starts_with("3 files: {counts}")
-    write_file("copyright", with_tools)
+    expect review_outcome_on("2027-03-01").1.starts_with("3 files: {counts}")
+    write_file("copyright", scripts_copyright)
     expect run_command(waive_command()).exit_code == 0
-    expect saved_grants().size == 2
+    expect read_grants().size == 2
   })
 }
 
@@ -1301,7 +1312,7 @@ test "an option that takes a value can't be given twice, but a flag can" with sc
 }
 
 test "an accepted pattern that governs nothing comes up again if its terms change" with scenarios {
-  with_tool(() => {
+  with_demo(() => {
     text = "Files: *\nLicense: MIT\n Use it.\n\nFiles: vendor\nLicense: MIT\n You may use it."
     write_file("files", "a.c\nvendor/x.c\n")
     write_file("copyright", text)
@@ -1357,7 +1368,7 @@ const mixed = """
   """
 
 fn with_mixed_release(scene: fn()) {
-  with_tool(() => {
+  with_demo(() => {
     write_file("approved", "MIT\nISC\nZlib\n")
     write_file("files", "a.c\nlib/b.c\nvendor/x.c\n")
     write_file("copyright", mixed)
@@ -1447,11 +1458,11 @@ const tangled = """
   """
 
 test "a header that was accepted unapproved needs review except while it's waived" with scenarios {
-  with_tool(() => {
+  with_demo(() => {
     write_file("approved", "MIT\nISC\n")
     write_file("files", "a.c\nlib/b.c\nlib/c.h\ndoc/x.md\n")
     write_file("copyright", tangled)
-    expect review_command() == CommandResult {
+    expect run_command(review_command) == CommandResult {
       exit_code: 1,
       stdout: "4 files: 2 not approved, 2 to review.\nNot compared with an accepted release.\n"
         + "The package as a whole needs review.\n"
@@ -1472,7 +1483,7 @@ test "a header that was accepted unapproved needs review except while it's waive
     ] {
       expect run_command(waive_command("header", until))
         == CommandResult { stdout: "Waived the header under GPL-3, until {until}.\n" }
-      expect review_on("2027-03-01", "--accepted record") == CommandResult {
+      expect run_review_on("2027-03-01", "--accepted record") == CommandResult {
         exit_code: 1,
         stdout: "4 files: 2 not approved, 0 waived, 2 to review.\n"
           + "Since the accepted release: 0 changed terms, 0 new, 0 removed.\n{more}",
@@ -1483,7 +1494,7 @@ test "a header that was accepted unapproved needs review except while it's waive
 
 test "a list's escapes and top folder are checked before the document is opened, and its paths after"
     with scenarios {
-  with_tool(() => {
+  with_demo(() => {
     (list, option, message) = each(
       (`caf\351`, "", "files:1: the octal escapes aren't UTF-8"),
       ("../a.c", "--strip-top", "files:1: a path can't go through \"..\""),
