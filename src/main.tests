@@ -27,11 +27,19 @@ fn refusal(message: Str) -> CommandResult {
   CommandResult { exit_code: 2, stderr: "license-audit: {message}\n" }
 }
 
+// How a review ends if it has no accepted release. `more` is any further lines.
+fn uncompared(exit_code: Int, counts: Str, more: Str = "") -> CommandResult {
+  CommandResult { exit_code, stdout: "{counts}\nNot compared with an accepted release.\n{more}" }
+}
+
+// How a review ends if it has one.
+fn compared(exit_code: Int, counts: Str, changes: Str, more: Str = "") -> CommandResult {
+  CommandResult { exit_code, stdout: "{counts}\nSince the accepted release: {changes}\n{more}" }
+}
+
 test "a release with nothing to review exits with 0" with scenarios {
   with_demo(() => {
-    expect run_command(review_command) == CommandResult {
-      stdout: "2 files: 0 not approved, 0 to review.\nNot compared with an accepted release.\n",
-    }
+    expect run_command(review_command) == uncompared(0, "2 files: 0 not approved, 0 to review.")
 
     expect read_file("out/NOTICE.txt") is some(notice_text)
       and notice_text.contains("You may use it.")
@@ -164,11 +172,11 @@ test "changed wording needs review until the release is accepted" with scenarios
 
     write_file("copyright", demo_copyright.replace("may", "may not"))
     for _ in 0..2 {
-      expect run_command(compare_command) == CommandResult {
-        exit_code: 1,
-        stdout: "2 files: 0 not approved, 2 to review.\n"
-          + "Since the accepted release: 2 changed terms, 0 new, 0 removed.\n",
-      }
+      expect run_command(compare_command) == compared(
+        1,
+        "2 files: 0 not approved, 2 to review.",
+        "2 changed terms, 0 new, 0 removed.",
+      )
     }
 
     expect run_command(accept_command).exit_code == 0
@@ -187,10 +195,8 @@ test "what was accepted is what the next review compares with, however it was wr
         + "\nLicense: MIT\n Text",
     )
     expect run_command(accept_command).exit_code == 0
-    expect run_command(compare_command) == CommandResult {
-      stdout: "2 files: 0 not approved, 0 to review.\n"
-        + "Since the accepted release: 0 changed terms, 0 new, 0 removed.\n",
-    }
+    expect run_command(compare_command)
+      == compared(0, "2 files: 0 not approved, 0 to review.", "0 changed terms, 0 new, 0 removed.")
   })
 }
 
@@ -370,12 +376,12 @@ fn with_accepted_ledger(scene: fn()) {
 test "a loose end that comes up again counts once, and names its first new file" with scenarios {
   with_accepted_ledger(() => {
     write_file("files", "a.c\nvendor/old.c\nvendor/y.c\nvendor/x.c\nplugins/p.c\nextras/e.c\n")
-    expect run_command(compare_command) == CommandResult {
-      exit_code: 1,
-      stdout: "6 files: 0 not approved, 0 to review.\n"
-        + "Since the accepted release: 0 changed terms, 4 new, 0 removed.\n"
-        + "The copyright document has 3 loose ends to review.\n",
-    }
+    expect run_command(compare_command) == compared(
+      1,
+      "6 files: 0 not approved, 0 to review.",
+      "0 changed terms, 4 new, 0 removed.",
+      "The copyright document has 3 loose ends to review.\n",
+    )
 
     expect read_file("out/review.txt") is some(text) and text.contains("""
         - Stanza at line 5: the pattern extras/* governs no file. It points at 1 new file, extras/e.c
@@ -403,9 +409,7 @@ test "a Windows list is refused" with scenarios {
 
     write_file("files", "a.c\n./b\\c.txt\n")
     write_file("copyright", "Files: *\nLicense: MIT\n Use it.")
-    expect run_command(review_command) == CommandResult {
-      stdout: "2 files: 0 not approved, 0 to review.\nNot compared with an accepted release.\n",
-    }
+    expect run_command(review_command) == uncompared(0, "2 files: 0 not approved, 0 to review.")
   })
 }
 
@@ -470,10 +474,7 @@ test "wording under a license doesn't pass for a choice" with scenarios {
          Use it.
         """,
     )
-    expect run_command(review_command) == CommandResult {
-      exit_code: 1,
-      stdout: "3 files: 1 not approved, 1 to review.\nNot compared with an accepted release.\n",
-    }
+    expect run_command(review_command) == uncompared(1, "3 files: 1 not approved, 1 to review.")
 
     expect read_file("out/review.txt") is some(text)
       and text.contains("title can't be read.\n  1 file:\n    a.c\n")
@@ -483,11 +484,8 @@ test "wording under a license doesn't pass for a choice" with scenarios {
 test "a Source field that's added to a Files stanza needs review" with scenarios {
   with_accepted_ledger(() => {
     write_file("copyright", ledger.replace("Ann\n", "Ann\nSource: No commercial use\n"))
-    expect run_command(compare_command) == CommandResult {
-      exit_code: 1,
-      stdout: "2 files: 0 not approved, 2 to review.\n"
-        + "Since the accepted release: 2 changed terms, 0 new, 0 removed.\n",
-    }
+    expect run_command(compare_command)
+      == compared(1, "2 files: 0 not approved, 2 to review.", "2 changed terms, 0 new, 0 removed.")
 
     expect read_file("out/review.txt") is some(text) and text.contains("source: No commercial use")
   })
@@ -498,10 +496,8 @@ test "new years, a new source and files that no pattern points at need no review
     write_file("files", "a.c\nvendor/old.c\nvendors.c\nplugins.txt\n")
     years = each("2019/2022", "2019/2021-2022/2027")
     write_file("copyright", ledger.replace("2019/2021", years).replace("ledger-1", "ledger-2"))
-    expect run_command(compare_command) == CommandResult {
-      stdout: "4 files: 0 not approved, 0 to review.\n"
-        + "Since the accepted release: 0 changed terms, 2 new, 0 removed.\n",
-    }
+    expect run_command(compare_command)
+      == compared(0, "4 files: 0 not approved, 0 to review.", "0 changed terms, 2 new, 0 removed.")
   })
 }
 
@@ -510,10 +506,7 @@ test "a stanza whose folded choice is unreadable still lends its text" with scen
     text = "Files: *\nLicense: GPL-3 or MIT\n\nFiles: b.c\nLicense: GPL-3\n or MIT\n Use it.\n"
     write_file("files", "a.c\nb.c\n")
     write_file("copyright", text)
-    expect run_command(review_command) == CommandResult {
-      exit_code: 1,
-      stdout: "2 files: 1 not approved, 1 to review.\nNot compared with an accepted release.\n",
-    }
+    expect run_command(review_command) == uncompared(1, "2 files: 1 not approved, 1 to review.")
 
     expect read_file("out/NOTICE.txt")?.count("Use it.") == 1
 
@@ -522,12 +515,12 @@ test "a stanza whose folded choice is unreadable still lends its text" with scen
     expect run_command(accept_command).exit_code == 0
     expect run_command(compare_command).exit_code == 0
     write_file("copyright", text.replace("Use it.", "Pay us."))
-    expect run_command(compare_command) == CommandResult {
-      exit_code: 1,
-      stdout: "1 file: 0 not approved, 1 to review.\n"
-        + "Since the accepted release: 1 changed terms, 0 new, 0 removed.\n"
-        + "The copyright document has 1 loose end to review.\n",
-    }
+    expect run_command(compare_command) == compared(
+      1,
+      "1 file: 0 not approved, 1 to review.",
+      "1 changed terms, 0 new, 0 removed.",
+      "The copyright document has 1 loose end to review.\n",
+    )
   })
 }
 
@@ -695,10 +688,8 @@ test "a waiver holds through its last day, and only if it's asked for" with scen
 
       """
     expect review_outcome_on("2027-07-01") == (1, "3 files: 2 not approved, 0 waived, 2 to review.")
-    expect run_command("review {inputs} --today 2027-06-30 --out out") == CommandResult {
-      exit_code: 1,
-      stdout: "3 files: 2 not approved, 2 to review.\nNot compared with an accepted release.\n",
-    }
+    expect run_command("review {inputs} --today 2027-06-30 --out out")
+      == uncompared(1, "3 files: 2 not approved, 2 to review.")
   })
 }
 
@@ -946,10 +937,6 @@ const moved_scripts = """
   License: gpl-3.0
   """
 
-fn compared(counts: Str, changes: Str) -> CommandResult {
-  CommandResult { exit_code: 1, stdout: "{counts}\nSince the accepted release: {changes}\n" }
-}
-
 test "a waiver outlasts new years and a move, but covers no new file and hides no change"
     with scenarios {
   with_build_scripts(() => {
@@ -958,6 +945,7 @@ test "a waiver outlasts new years and a move, but covers no new file and hides n
       == CommandResult { stdout: "Accepted ledger, with 3 files.\n" }
     expect run_review_on("2027-06-30", "--accepted record").exit_code == 0
     expect run_review_on("2027-07-01", "--accepted record") == compared(
+      1,
       "3 files: 2 not approved, 0 waived, 2 to review.",
       "0 changed terms, 0 new, 0 removed.",
     )
@@ -965,6 +953,7 @@ test "a waiver outlasts new years and a move, but covers no new file and hides n
     write_file("files", "a.c\n./tools/x.sh\ntools/y.sh\ntools/z.sh\n")
     write_file("copyright", moved_scripts)
     expect run_review_on("2027-03-01", "--accepted record") == compared(
+      1,
       "4 files: 1 not approved, 2 waived, 1 to review.",
       "0 changed terms, 1 new, 0 removed.",
     )
@@ -976,6 +965,7 @@ test "a waiver outlasts new years and a move, but covers no new file and hides n
       == CommandResult { stdout: "Waived 2 files under GPL-3, until 2027-12-31.\n" }
     expect read_file("record") == record_before
     expect run_review_on("2027-07-01", "--accepted record") == compared(
+      1,
       "3 files: 0 not approved, 2 waived, 2 to review.",
       "2 changed terms, 0 new, 0 removed.",
     )
@@ -993,16 +983,14 @@ const tarball_listing = "ledger-1.0/\nledger-1.0/a.c\nledger-1.0/tools/\nledger-
 test "a listing's top folder is dropped only on request" with scenarios {
   with_build_scripts(() => {
     write_file("files", tarball_listing)
-    expect run_command("review {inputs} --strip-top --out out") == CommandResult {
-      exit_code: 1,
-      stdout: "3 files: 2 not approved, 2 to review.\nNot compared with an accepted release.\n",
-    }
+    expect run_command("review {inputs} --strip-top --out out")
+      == uncompared(1, "3 files: 2 not approved, 2 to review.")
 
-    expect run_command(review_command) == CommandResult {
-      exit_code: 1,
-      stdout: "3 files: 0 not approved, 0 to review.\nNot compared with an accepted release.\n"
-        + "The copyright document has 1 loose end to review.\n",
-    }
+    expect run_command(review_command) == uncompared(
+      1,
+      "3 files: 0 not approved, 0 to review.",
+      "The copyright document has 1 loose end to review.\n",
+    )
   })
 }
 
@@ -1019,19 +1007,22 @@ test "a stripped release can be followed by another top folder, or by a plain li
       "./\n./ledger-2.0/\n./ledger-2.0/a.c\n./ledger-2.0/b.c\n"
         + "./ledger-2.0/tools/x.sh\n./ledger-2.0/tools/y.sh\n",
     )
-    expect run_review_on("2027-03-01", "--accepted record --strip-top") == CommandResult {
-      stdout: "4 files: 0 not approved, 2 waived, 0 to review.\n"
-        + "Since the accepted release: 0 changed terms, 1 new, 0 removed.\n",
-    }
+    expect run_review_on("2027-03-01", "--accepted record --strip-top") == compared(
+      0,
+      "4 files: 0 not approved, 2 waived, 0 to review.",
+      "0 changed terms, 1 new, 0 removed.",
+    )
 
     write_file("files", "a.c\ntools/x.sh\ntools/y.sh\n")
-    expect run_review_on("2027-03-01", "--accepted record") == CommandResult {
-      stdout: "3 files: 0 not approved, 2 waived, 0 to review.\n"
-        + "Since the accepted release: 0 changed terms, 0 new, 0 removed.\n",
-    }
+    expect run_review_on("2027-03-01", "--accepted record") == compared(
+      0,
+      "3 files: 0 not approved, 2 waived, 0 to review.",
+      "0 changed terms, 0 new, 0 removed.",
+    )
 
     write_file("files", "tools/a.c\ntools/tools/x.sh\ntools/tools/z.sh\ntools/old/tools/y.sh\n")
     expect run_review_on("2027-03-01", "--accepted record --strip-top") == compared(
+      1,
       "4 files: 1 not approved, 1 waived, 1 to review.",
       "0 changed terms, 2 new, 1 removed.",
     )
@@ -1045,6 +1036,7 @@ test "paths that were saved with their top folder keep it" with scenarios {
     expect run_command(waive_command()).exit_code == 0
     expect run_accept_on("2027-03-01").exit_code == 0
     expect run_review_on("2027-03-01", "--accepted record --strip-top") == compared(
+      1,
       "3 files: 2 not approved, 0 waived, 2 to review.",
       "0 changed terms, 3 new, 3 removed.",
     )
@@ -1221,9 +1213,11 @@ test "paths that were saved with escapes keep them, and their files still open" 
     )
 
     write_file("files", "tools/x.sh\ntools/caf\\303\\251.sh\n")
-    expect run_review_on("2027-03-01", "--accepted record").stdout.starts_with(
-      "2 files: 1 not approved, 1 waived, 1 to review.\n"
-        + "Since the accepted release: 0 changed terms, 1 new, 1 removed.\n"
+    expect run_review_on("2027-03-01", "--accepted record") == compared(
+      1,
+      "2 files: 1 not approved, 1 waived, 1 to review.",
+      "0 changed terms, 1 new, 1 removed.",
+      "The copyright document has 1 loose end to review.\n",
     )
 
     expect read_file("out/review.txt") is some(text) and text.ends_with("=\n\n    {path}\n")
@@ -1382,7 +1376,7 @@ test "a release is held up by an escaped name, or by one side of an \"and/or\"" 
   with_mixed_release(() => {
     write_file("approved", "MIT\nISC\n")
     expect run_command(compare_command)
-      == compared("3 files: 1 not approved, 1 to review.", "0 changed terms, 0 new, 0 removed.")
+      == compared(1, "3 files: 1 not approved, 1 to review.", "0 changed terms, 0 new, 0 removed.")
 
     write_file("approved", "MIT\nISC\nZlib\n")
     write_file(
@@ -1390,7 +1384,7 @@ test "a release is held up by an escaped name, or by one side of an \"and/or\"" 
       "l-1/\nl-1/a.c\nl-1/caf\\303\\251/\nl-1/caf\\303\\251/x.c\nl-1/lib/b.c\nl-1/vendor/x.c\n",
     )
     expect run_command("{compare_command} --strip-top")
-      == compared("4 files: 1 not approved, 1 to review.", "0 changed terms, 1 new, 0 removed.")
+      == compared(1, "4 files: 1 not approved, 1 to review.", "0 changed terms, 1 new, 0 removed.")
   })
 }
 
@@ -1418,11 +1412,12 @@ test "new wording is shown for a file or an idle pattern, and a new year isn't" 
     )
 
     write_file("copyright", text)
-    expect run_command(compare_command) == CommandResult {
-      exit_code: 1,
-      stdout: "3 files: 0 not approved, {files} to review.\n"
-        + "Since the accepted release: {files} changed terms, 0 new, 0 removed.\n{more}",
-    }
+    expect run_command(compare_command) == compared(
+      1,
+      "3 files: 0 not approved, {files} to review.",
+      "{files} changed terms, 0 new, 0 removed.",
+      more,
+    )
 
     expect read_file("out/review.txt")?.count(words) == 1
     expect run_command(accept_command).exit_code == 0
@@ -1462,12 +1457,11 @@ test "a header that was accepted unapproved needs review except while it's waive
     write_file("approved", "MIT\nISC\n")
     write_file("files", "a.c\nlib/b.c\nlib/c.h\ndoc/x.md\n")
     write_file("copyright", tangled)
-    expect run_command(review_command) == CommandResult {
-      exit_code: 1,
-      stdout: "4 files: 2 not approved, 2 to review.\nNot compared with an accepted release.\n"
-        + "The package as a whole needs review.\n"
-        + "The copyright document has 3 loose ends to review.\n",
-    }
+    expect run_command(review_command) == uncompared(
+      1,
+      "4 files: 2 not approved, 2 to review.",
+      "The package as a whole needs review.\nThe copyright document has 3 loose ends to review.\n",
+    )
 
     expect run_command(accept_command) == CommandResult {
       exit_code: 1,
@@ -1483,11 +1477,12 @@ test "a header that was accepted unapproved needs review except while it's waive
     ] {
       expect run_command(waive_command("header", until))
         == CommandResult { stdout: "Waived the header under GPL-3, until {until}.\n" }
-      expect run_review_on("2027-03-01", "--accepted record") == CommandResult {
-        exit_code: 1,
-        stdout: "4 files: 2 not approved, 0 waived, 2 to review.\n"
-          + "Since the accepted release: 0 changed terms, 0 new, 0 removed.\n{more}",
-      }
+      expect run_review_on("2027-03-01", "--accepted record") == compared(
+        1,
+        "4 files: 2 not approved, 0 waived, 2 to review.",
+        "0 changed terms, 0 new, 0 removed.",
+        more,
+      )
     }
   })
 }
