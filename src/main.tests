@@ -1,12 +1,57 @@
-// These tests run the real main on a simulated machine.
+// What the tests in commands/ share, and the tests of the command line itself. They all run the
+// real main on a simulated machine. Each `with_` function sets up that machine's files for a scene.
 import server/scenarios {
   CommandResult, check_all_or_nothing, check_concurrent, read_file, run_command, write_file,
 }
 import tasks
 
-const inputs = "--files files --copyright copyright --approved approved"
+pub const inputs = "--files files --copyright copyright --approved approved"
 
-const demo_copyright = """
+pub const review_command = "review {inputs} --out out"
+
+pub const accept_command = "accept {inputs} --accepted record"
+
+pub const compare_command = "review {inputs} --accepted record --out out"
+
+pub fn waive_command(stanza: Str = "9", until: Str = "2027-06-30") -> Text {
+  "waive {inputs} --waivers waivers --stanza {stanza} --by Dana --until {until}"
+    + " --reason 'Build scripts, never shipped'"
+}
+
+pub fn run_review_on(today: Str, more: Str = "") -> CommandResult {
+  run_command("review {inputs} --waivers waivers --today {today} --out out {more}")
+}
+
+// The exit code, and the summary's first line.
+pub fn review_outcome_on(today: Str, more: Str = "") -> (Int, Text) {
+  outcome = run_review_on(today, more)
+  (outcome.exit_code, outcome.stdout.cut('\n').0)
+}
+
+pub fn run_accept_on(today: Str) -> CommandResult {
+  run_command("{accept_command} --waivers waivers --today {today}")
+}
+
+pub fn read_grants() -> List<Grant> {
+  contents = read_file("waivers") else panic("it was written")
+  waiver_file.decode(contents, document.parse("")).1.map(waiver => copy waiver.grant)
+}
+
+pub fn refusal(message: Str) -> CommandResult {
+  CommandResult { exit_code: 2, stderr: "license-audit: {message}\n" }
+}
+
+// How a review ends if it has no accepted release. `more` is any further lines.
+pub fn uncompared(exit_code: Int, counts: Str, more: Str = "") -> CommandResult {
+  CommandResult { exit_code, stdout: "{counts}\nNot compared with an accepted release.\n{more}" }
+}
+
+// How a review ends if it has one.
+pub fn compared(exit_code: Int, counts: Str, changes: Str, more: Str = "") -> CommandResult {
+  CommandResult { exit_code, stdout: "{counts}\nSince the accepted release: {changes}\n{more}" }
+}
+
+pub const demo_copyright = """
   Format: https://www.debian.org/doc/packaging-manuals/copyright-format/1.0/
   Upstream-Name: demo
 
@@ -16,25 +61,116 @@ const demo_copyright = """
    You may use it.
   """
 
-fn with_demo(scene: fn()) {
+pub fn with_demo(scene: fn()) {
   files = [("files", "src/a.c\nsrc/b.c\n"), ("copyright", demo_copyright), ("approved", "MIT\n")]
   scenarios.run(main, autostart: false, files: files.map(x => (x.0, x.1.bytes)), scene)
 }
 
-const review_command = "review {inputs} --out out"
+// The stanza for tools/* is on line 9.
+pub const scripts_copyright = """
+  Format: https://www.debian.org/doc/packaging-manuals/copyright-format/1.0/
+  Upstream-Name: ledger
 
-fn refusal(message: Str) -> CommandResult {
-  CommandResult { exit_code: 2, stderr: "license-audit: {message}\n" }
+  Files: *
+  Copyright: 2020 Ann
+  License: MIT
+   Use it.
+
+  Files: tools/*
+  Copyright: 2020 Bo
+  License: GPL-3
+
+  License: GPL-3
+   Share it alike.
+
+  """
+
+// This has the same number of lines.
+pub fn scripts_under_header(title: Str) -> Text {
+  scripts_copyright.replace(scripts_copyright.lines()[0], "License: {title}")
 }
 
-// How a review ends if it has no accepted release. `more` is any further lines.
-fn uncompared(exit_code: Int, counts: Str, more: Str = "") -> CommandResult {
-  CommandResult { exit_code, stdout: "{counts}\nNot compared with an accepted release.\n{more}" }
+pub const tarball_listing = "ledger-1.0/\nledger-1.0/a.c\nledger-1.0/tools/\nledger-1.0/tools/x.sh\n./ledger-1.0//tools/y.sh\n"
+
+pub fn with_build_scripts(scene: fn()) {
+  with_demo(() => {
+    write_file("files", "a.c\ntools/x.sh\ntools/y.sh\n")
+    write_file("copyright", scripts_copyright)
+    scene()
+  })
 }
 
-// How a review ends if it has one.
-fn compared(exit_code: Int, counts: Str, changes: Str, more: Str = "") -> CommandResult {
-  CommandResult { exit_code, stdout: "{counts}\nSince the accepted release: {changes}\n{more}" }
+pub const ledger = """
+  Format: https://www.debian.org/doc/packaging-manuals/copyright-format/1.0/
+  Upstream-Name: ledger
+  Source: https://example.org/ledger-1
+
+  Files: extras/*
+  Copyright: 2020 Cy
+  License: Proprietary
+   Pay us.
+
+  Files: *
+  Copyright: 2019/2021 Ann
+  License: MIT
+   Use it.
+
+  Files: vendor/ plugins
+  Copyright: 2020 Bo
+  License: Proprietary
+   Pay us.
+  """
+
+pub fn with_accepted_ledger(scene: fn()) {
+  with_demo(() => {
+    write_file("files", "a.c\nvendor/old.c\n")
+    write_file("copyright", ledger)
+    expect run_command(accept_command)
+      == CommandResult { stdout: "Accepted ledger, with 2 files.\n" }
+    scene()
+  })
+}
+
+pub const mixed = """
+  Format: https://www.debian.org/doc/packaging-manuals/copyright-format/1.0/
+  Upstream-Name: ledger
+
+  Files: *
+  Copyright: 2020 Ann
+  License: MIT or GPL-3
+   You may use it.
+
+  Files: lib/*
+  Copyright: 2020 Ann
+  License: ISC and/or Zlib
+
+  Files: vendor
+  Copyright: 2020 Bo
+  License: MIT
+   Anyone may use it.
+
+  Files: café/*
+  Copyright: 2020 Cy
+  License: GPL-3
+   Share it alike.
+
+  License: ISC
+   Keep this notice.
+
+  License: Zlib
+   You may freely use it.
+
+  """
+
+pub fn with_mixed_release(scene: fn()) {
+  with_demo(() => {
+    write_file("approved", "MIT\nISC\nZlib\n")
+    write_file("files", "a.c\nlib/b.c\nvendor/x.c\n")
+    write_file("copyright", mixed)
+    expect run_command(accept_command)
+      == CommandResult { stdout: "Accepted ledger, with 3 files.\n" }
+    scene()
+  })
 }
 
 test "a release with nothing to review exits with 0" with scenarios {
@@ -119,8 +255,6 @@ test "two reviews at once don't mix their reports" with scenarios {
   })
 }
 
-const accept_command = "accept {inputs} --accepted record"
-
 test "a release with unapproved files is accepted only on request" with scenarios {
   with_demo(() => {
     expect run_command(accept_command) == CommandResult { stdout: "Accepted demo, with 2 files.\n" }
@@ -162,8 +296,6 @@ test "of two packages that are accepted into one record at once, one is refused"
     )
   })
 }
-
-const compare_command = "review {inputs} --accepted record --out out"
 
 test "changed wording needs review until the release is accepted" with scenarios {
   with_demo(() => {
@@ -342,37 +474,6 @@ test "new files come up for review if an accepted pattern that governs nothing w
   })
 }
 
-const ledger = """
-  Format: https://www.debian.org/doc/packaging-manuals/copyright-format/1.0/
-  Upstream-Name: ledger
-  Source: https://example.org/ledger-1
-
-  Files: extras/*
-  Copyright: 2020 Cy
-  License: Proprietary
-   Pay us.
-
-  Files: *
-  Copyright: 2019/2021 Ann
-  License: MIT
-   Use it.
-
-  Files: vendor/ plugins
-  Copyright: 2020 Bo
-  License: Proprietary
-   Pay us.
-  """
-
-fn with_accepted_ledger(scene: fn()) {
-  with_demo(() => {
-    write_file("files", "a.c\nvendor/old.c\n")
-    write_file("copyright", ledger)
-    expect run_command(accept_command)
-      == CommandResult { stdout: "Accepted ledger, with 2 files.\n" }
-    scene()
-  })
-}
-
 test "a loose end that comes up again counts once, and names its first new file" with scenarios {
   with_accepted_ledger(() => {
     write_file("files", "a.c\nvendor/old.c\nvendor/y.c\nvendor/x.c\nplugins/p.c\nextras/e.c\n")
@@ -524,48 +625,6 @@ test "a stanza whose folded choice is unreadable still lends its text" with scen
   })
 }
 
-// The stanza for tools/* is on line 9.
-const scripts_copyright = """
-  Format: https://www.debian.org/doc/packaging-manuals/copyright-format/1.0/
-  Upstream-Name: ledger
-
-  Files: *
-  Copyright: 2020 Ann
-  License: MIT
-   Use it.
-
-  Files: tools/*
-  Copyright: 2020 Bo
-  License: GPL-3
-
-  License: GPL-3
-   Share it alike.
-
-  """
-
-// This has the same number of lines.
-fn scripts_under_header(title: Str) -> Text {
-  scripts_copyright.replace(scripts_copyright.lines()[0], "License: {title}")
-}
-
-fn with_build_scripts(scene: fn()) {
-  with_demo(() => {
-    write_file("files", "a.c\ntools/x.sh\ntools/y.sh\n")
-    write_file("copyright", scripts_copyright)
-    scene()
-  })
-}
-
-fn waive_command(stanza: Str = "9", until: Str = "2027-06-30") -> Text {
-  "waive {inputs} --waivers waivers --stanza {stanza} --by Dana --until {until}"
-    + " --reason 'Build scripts, never shipped'"
-}
-
-fn read_grants() -> List<Grant> {
-  contents = read_file("waivers") else panic("it was written")
-  waiver_file.decode(contents, document.parse("")).1.map(waiver => copy waiver.grant)
-}
-
 test "a waiver names the files that its stanza governs, and earlier ones are kept" with scenarios {
   with_build_scripts(() => {
     expect run_command(waive_command())
@@ -666,16 +725,6 @@ test "two waivers that are given at once both land" with scenarios {
   })
 }
 
-fn run_review_on(today: Str, more: Str = "") -> CommandResult {
-  run_command("review {inputs} --waivers waivers --today {today} --out out {more}")
-}
-
-// The exit code, and the summary's first line.
-fn review_outcome_on(today: Str, more: Str = "") -> (Int, Text) {
-  outcome = run_review_on(today, more)
-  (outcome.exit_code, outcome.stdout.cut('\n').0)
-}
-
 test "a waiver holds through its last day, and only if it's asked for" with scenarios {
   with_build_scripts(() => {
     expect run_command(waive_command()).exit_code == 0
@@ -748,10 +797,6 @@ test "a review never changes the waivers, even if they have a report's name" wit
     expect run_command("review {inputs} {option} --out .").exit_code == 2
     expect run_command("review {inputs} {option} --today 2027-03-01 --out out").exit_code == 0
   })
-}
-
-fn run_accept_on(today: Str) -> CommandResult {
-  run_command("{accept_command} --waivers waivers --today {today}")
 }
 
 test "a release that's all approved or waived is accepted, and its record keeps no waivers"
@@ -977,8 +1022,6 @@ test "a waiver outlasts new years and a move, but covers no new file and hides n
       """)
   })
 }
-
-const tarball_listing = "ledger-1.0/\nledger-1.0/a.c\nledger-1.0/tools/\nledger-1.0/tools/x.sh\n./ledger-1.0//tools/y.sh\n"
 
 test "a listing's top folder is dropped only on request" with scenarios {
   with_build_scripts(() => {
@@ -1327,48 +1370,6 @@ test "an accepted pattern that governs nothing comes up again if its terms chang
 
     expect run_command(accept_command).exit_code == 0
     expect run_command(compare_command).exit_code == 0
-  })
-}
-
-const mixed = """
-  Format: https://www.debian.org/doc/packaging-manuals/copyright-format/1.0/
-  Upstream-Name: ledger
-
-  Files: *
-  Copyright: 2020 Ann
-  License: MIT or GPL-3
-   You may use it.
-
-  Files: lib/*
-  Copyright: 2020 Ann
-  License: ISC and/or Zlib
-
-  Files: vendor
-  Copyright: 2020 Bo
-  License: MIT
-   Anyone may use it.
-
-  Files: café/*
-  Copyright: 2020 Cy
-  License: GPL-3
-   Share it alike.
-
-  License: ISC
-   Keep this notice.
-
-  License: Zlib
-   You may freely use it.
-
-  """
-
-fn with_mixed_release(scene: fn()) {
-  with_demo(() => {
-    write_file("approved", "MIT\nISC\nZlib\n")
-    write_file("files", "a.c\nlib/b.c\nvendor/x.c\n")
-    write_file("copyright", mixed)
-    expect run_command(accept_command)
-      == CommandResult { stdout: "Accepted ledger, with 3 files.\n" }
-    scene()
   })
 }
 
