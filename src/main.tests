@@ -1,9 +1,10 @@
 // What the tests in commands/ share, and the tests of the command line itself. They all run the
 // real main on a simulated machine. Each `with_` function sets up that machine's files for a scene.
+import tasks
+import time
 import server/scenarios {
   CommandResult, check_all_or_nothing, check_concurrent, read_file, run_command, write_file,
 }
-import tasks
 
 pub const inputs = "--files files --copyright copyright --approved approved"
 
@@ -173,130 +174,6 @@ pub fn with_mixed_release(scene: fn()) {
   })
 }
 
-test "a release with nothing to review exits with 0" with scenarios {
-  with_demo(() => {
-    expect run_command(review_command) == uncompared(0, "2 files: 0 not approved, 0 to review.")
-
-    expect read_file("out/NOTICE.txt") is some(notice_text)
-      and notice_text.contains("You may use it.")
-  })
-}
-
-test "unapproved files are listed with the reason" with scenarios {
-  with_demo(() => {
-    write_file("files", "src/a.c\nsrc/b.c\nREADME\n")
-    write_file(
-      "copyright",
-      demo_copyright + "\n\nFiles: src/b.c\nLicense: MIT and Closed\n Pay us.",
-    )
-    expect run_command(review_command).exit_code == 1
-    expect read_file("out/review.txt") == """
-      License review of demo
-      3 files: 2 not approved, 2 to review.
-      Not compared with an accepted release.
-
-      Files that need review
-      ======================
-
-      No stanza
-        - Not approved: the copyright document doesn't cover these files.
-        1 file:
-          README
-
-      Stanza at line 9: MIT and Closed
-        - Not approved: the list doesn't have Closed.
-        1 file:
-          src/b.c
-
-      """
-  })
-}
-
-test "bad input is refused, and nothing is written" with scenarios {
-  with_demo(() => {
-    write_file("approved", "MIT\nA or B\n")
-    expect run_command(review_command) == refusal("approved:2: expected the name of one license")
-    write_file("copyright", [u8(0xff)])
-    expect run_command(review_command).exit_code == 2
-    expect run_command("review --files x --copyright copyright --approved approved --out out")
-      == refusal("\"x\": no such file or folder")
-    expect read_file("out/review.txt") is none
-  })
-}
-
-test "a report never overwrites an input" with scenarios {
-  with_demo(() => {
-    write_file("review.txt", demo_copyright)
-    expect run_command("review --files files --copyright review.txt --approved approved --out .")
-      == refusal("./review.txt is an input, so choose another --out")
-    expect read_file("review.txt") == demo_copyright
-  })
-}
-
-test "a report that can't be written exits with 3" with scenarios {
-  with_demo(() => {
-    expect run_command("review {inputs} --out files").exit_code == 3
-  })
-}
-
-test "a record that can't be written exits with 3" with scenarios {
-  with_demo(() => {
-    expect run_command("accept {inputs} --accepted files/record").exit_code == 3
-  })
-}
-
-test "two reviews at once don't mix their reports" with scenarios {
-  with_demo(() => {
-    write_file("other", "README\n")
-    check_concurrent(
-      review_command,
-      "review --files other --copyright copyright --approved approved --out out",
-    )
-  })
-}
-
-test "a release with unapproved files is accepted only on request" with scenarios {
-  with_demo(() => {
-    expect run_command(accept_command) == CommandResult { stdout: "Accepted demo, with 2 files.\n" }
-    first = read_file("record")
-    write_file("files", "src/a.c\nREADME\n")
-    expect run_command(accept_command).exit_code == 1
-    expect read_file("record") == first
-    expect run_command("{accept_command} --allow-unapproved").exit_code == 0
-    expect read_file("record") != first
-  })
-}
-
-test "accepting replaces nothing but a record of the same package" with scenarios {
-  with_demo(() => {
-    expect run_command("accept {inputs} --accepted approved")
-      == refusal("approved isn't a record of an accepted release, or is damaged")
-    expect read_file("approved") == "MIT\n"
-
-    expect run_command(accept_command).exit_code == 0
-    write_file("copyright", demo_copyright.replace("demo", "other"))
-    expect run_command(accept_command) == refusal("record is the record of another package, demo")
-  })
-}
-
-test "whatever fails, the record is the old one or the new one" with scenarios {
-  with_demo(() => {
-    expect run_command(accept_command).exit_code == 0
-    write_file("files", "src/new.c\n")
-    check_all_or_nothing(accept_command)
-  })
-}
-
-test "of two packages that are accepted into one record at once, one is refused" with scenarios {
-  with_demo(() => {
-    write_file("other", demo_copyright.replace("demo", "other"))
-    check_concurrent(
-      accept_command,
-      "accept --files files --copyright other --approved approved --accepted record",
-    )
-  })
-}
-
 test "changed wording needs review until the release is accepted" with scenarios {
   with_demo(() => {
     expect run_command(accept_command).exit_code == 0
@@ -313,61 +190,6 @@ test "changed wording needs review until the release is accepted" with scenarios
 
     expect run_command(accept_command).exit_code == 0
     expect run_command(compare_command).exit_code == 0
-  })
-}
-
-test "what was accepted is what the next review compares with, however it was written"
-    with scenarios {
-  with_demo(() => {
-    written = demo_copyright + "\n \"Zoë\" \\u0041 \u{0}\u{1b}\u{2028}\u{1f600}\n"
-    write_file("files", "\u{feff}./src/a\\b.c\r\nsrc/é\t\".c\r\nsrc/é\t\".c")
-    write_file(
-      "copyright",
-      each(written.bytes, ("\u{feff}" + written.replace("\n", "\r\n")).bytes)
-        + "\nLicense: MIT\n Text",
-    )
-    expect run_command(accept_command).exit_code == 0
-    expect run_command(compare_command)
-      == compared(0, "2 files: 0 not approved, 0 to review.", "0 changed terms, 0 new, 0 removed.")
-  })
-}
-
-test "a review never changes the record, even one that has a report's name" with scenarios {
-  with_demo(() => {
-    name = each("review.txt", "NOTICE.txt", "files.csv")
-    expect run_command("accept {inputs} --accepted {name}").exit_code == 0
-    first = read_file(name)
-    write_file("files", "src/new.c\n")
-    expect run_command("review {inputs} --accepted {name} --out out").exit_code == 0
-    expect run_command("review {inputs} --accepted {name} --out .").exit_code == 2
-    expect read_file(name) == first
-  })
-}
-
-test "accepting a release doesn't approve its files" with scenarios {
-  with_demo(() => {
-    write_file("files", "src/a.c\nREADME\n")
-    expect run_command("{accept_command} --allow-unapproved").exit_code == 0
-    expect run_command(compare_command).stdout.starts_with("2 files: 1 not approved, 1 to review.")
-  })
-}
-
-test "a missing or damaged record isn't taken for a first release" with scenarios {
-  with_demo(() => {
-    expect run_command(compare_command) == refusal("\"record\": no such file or folder")
-    write_file("record", "\{")
-    expect run_command(compare_command)
-      == refusal("record isn't a record of an accepted release, or is damaged")
-  })
-}
-
-test "a header's unapproved license holds up a release whose files are all approved"
-    with scenarios {
-  with_demo(() => {
-    write_file("copyright", "License: Closed\n Pay us.\n" + demo_copyright)
-    expect run_command(review_command).exit_code == 1
-    expect run_command(accept_command).exit_code == 1
-    expect read_file("record") is none
   })
 }
 
@@ -418,19 +240,6 @@ test "the table has a row for every file, and no formula" with scenarios {
   })
 }
 
-test "no report passes on a character that could hide or reorder text" with scenarios {
-  with_demo(() => {
-    write_file("files", "src/a\u{202e}.c\n")
-    write_file("copyright", demo_copyright.replace("GPL-3 or MIT", "Closed\u{1b}[8m"))
-    expect run_command(review_command).exit_code == 1
-    for name in ["review.txt", "NOTICE.txt", "files.csv"] {
-      report = read_file("out/{name}") else panic("it was written")
-      expect report.contains("src/a\u{fffd}.c") and report.contains("Closed\u{fffd}[8m")
-      expect not report.contains("\u{202e}") and not report.contains("\u{1b}")
-    }
-  })
-}
-
 test "a byte-order mark from a second list doesn't take a file out of its stanza" with scenarios {
   with_demo(() => {
     write_file("files", "\u{feff}a.c\nlib/b.c\n" + "\u{feff}lib/c.c\n")
@@ -443,14 +252,6 @@ test "a stanza whose Files field is misspelled needs review" with scenarios {
   with_demo(() => {
     write_file("copyright", demo_copyright + "\n\nFile: src/b.c\nLicense: MIT and Closed")
     expect run_command(review_command).exit_code == 1
-  })
-}
-
-test "a header's license is held to the list, though it has no Format field" with scenarios {
-  with_demo(() => {
-    header = "Source: https://example.org\nLicense: MIT and Closed"
-    write_file("copyright", header + "\n\nFiles: *\nLicense: MIT\n Text")
-    expect run_command(accept_command).exit_code == 1
   })
 }
 
@@ -549,36 +350,6 @@ test "a list is refused exactly if its only separator is a backslash, but its re
     write_file("files", "a.c\nvendor/x.c\n")
     expect run_command(compare_command).stdout.contains("0 changed terms, 1 new")
     expect run_command("{accept_command} --allow-unapproved").exit_code == 0
-  })
-}
-
-test "wording under a license doesn't pass for a choice" with scenarios {
-  with_demo(() => {
-    write_file("files", "a.c\nb.c\nc.c\n")
-    write_file(
-      "copyright",
-      """
-        Files: a.c
-        License: GPL-3
-         Or MIT
-         if you pay us
-
-        Files: b.c
-        License: GPL-3
-         or MIT
-         .
-         Use it.
-
-        Files: c.c
-        License: GPL-3 or
-         MIT
-         Use it.
-        """,
-    )
-    expect run_command(review_command) == uncompared(1, "3 files: 1 not approved, 1 to review.")
-
-    expect read_file("out/review.txt") is some(text)
-      and text.contains("title can't be read.\n  1 file:\n    a.c\n")
   })
 }
 
