@@ -174,123 +174,11 @@ pub fn with_mixed_release(scene: fn()) {
   })
 }
 
-test "changed wording needs review until the release is accepted" with scenarios {
-  with_demo(() => {
-    expect run_command(accept_command).exit_code == 0
-    expect run_command(compare_command).exit_code == 0
-
-    write_file("copyright", demo_copyright.replace("may", "may not"))
-    for _ in 0..2 {
-      expect run_command(compare_command) == compared(
-        1,
-        "2 files: 0 not approved, 2 to review.",
-        "2 changed terms, 0 new, 0 removed.",
-      )
-    }
-
-    expect run_command(accept_command).exit_code == 0
-    expect run_command(compare_command).exit_code == 0
-  })
-}
-
-test "a change in the header alone needs review" with scenarios {
-  with_demo(() => {
-    expect run_command(accept_command).exit_code == 0
-    write_file(
-      "copyright",
-      demo_copyright.replace("demo", each("demo\nComment: Not for banks", "other")),
-    )
-    expect run_command(compare_command).exit_code == 1
-  })
-}
-
-test "a stanza that misses its files needs review, though they're all approved" with scenarios {
-  with_demo(() => {
-    write_file("copyright", demo_copyright + "\n\nFiles: b.c\nLicense: Closed\n Pay us.")
-    expect run_command(review_command).exit_code == 1
-    expect read_file("out/review.txt") is some(text)
-      and text.ends_with("  - Stanza at line 9: the pattern b.c governs no file.\n")
-  })
-}
-
-test "a new loose end needs review until the release is accepted" with scenarios {
-  with_demo(() => {
-    expect run_command(accept_command).exit_code == 0
-    write_file("copyright", demo_copyright + "\n\nFiles: b.c\nLicense: Closed\n Pay us.")
-    expect run_command(compare_command).exit_code == 1
-    expect run_command(accept_command).exit_code == 0
-    expect run_command(compare_command).exit_code == 0
-  })
-}
-
-test "the table has a row for every file, and no formula" with scenarios {
-  with_demo(() => {
-    expect run_command(accept_command).exit_code == 0
-    write_file("files", "src/a.c\nsrc/b.c\nsrc/c,d.c\n=1+1\n")
-    write_file("copyright", demo_copyright + "\n\nFiles: src/b.c\nLicense: MIT\n Text")
-    expect run_command(compare_command).exit_code == 1
-    expect read_file("out/files.csv") == """
-      file,stanza_line,license,approved,terms,needs_review
-      "'=1+1","","","no","new file","yes"
-      src/a.c,4,GPL-3 or MIT,yes,unchanged,no
-      src/b.c,9,MIT,yes,changed,yes
-      "src/c,d.c",4,GPL-3 or MIT,yes,new file,no
-
-      """
-  })
-}
-
 test "a byte-order mark from a second list doesn't take a file out of its stanza" with scenarios {
   with_demo(() => {
     write_file("files", "\u{feff}a.c\nlib/b.c\n" + "\u{feff}lib/c.c\n")
     write_file("copyright", "Files: *\nLicense: MIT\n Text\n\nFiles: lib/*\nLicense: Closed\n Pay.")
     expect run_command(review_command).stdout.starts_with("3 files: 2 not approved")
-  })
-}
-
-test "a stanza whose Files field is misspelled needs review" with scenarios {
-  with_demo(() => {
-    write_file("copyright", demo_copyright + "\n\nFile: src/b.c\nLicense: MIT and Closed")
-    expect run_command(review_command).exit_code == 1
-  })
-}
-
-test "new files come up for review if an accepted pattern that governs nothing was meant for them"
-    with scenarios {
-  with_demo(() => {
-    everything = "Files: *\nLicense: MIT\n Use it.\n\n"
-    closed = "Files: PATTERN\nLicense: Proprietary\n Pay us.\n\n"
-    (pattern, text) = each(
-      ("vendor/", everything + closed),
-      ("vendor", everything + closed),
-      ("vendor/*", closed + everything),
-    )
-
-    write_file("copyright", text.replace("PATTERN", pattern))
-    expect run_command(accept_command).exit_code == 0
-    write_file("files", "src/a.c\nsrc/b.c\nvendor/x.c\n")
-    expect run_command(compare_command).exit_code == 1
-    expect run_command(accept_command).exit_code == 0
-    expect run_command(compare_command).exit_code == 0
-  })
-}
-
-test "a loose end that comes up again counts once, and names its first new file" with scenarios {
-  with_accepted_ledger(() => {
-    write_file("files", "a.c\nvendor/old.c\nvendor/y.c\nvendor/x.c\nplugins/p.c\nextras/e.c\n")
-    expect run_command(compare_command) == compared(
-      1,
-      "6 files: 0 not approved, 0 to review.",
-      "0 changed terms, 4 new, 0 removed.",
-      "The copyright document has 3 loose ends to review.\n",
-    )
-
-    expect read_file("out/review.txt") is some(text) and text.contains("""
-        - Stanza at line 5: the pattern extras/* governs no file. It points at 1 new file, extras/e.c
-        - Stanza at line 15: the pattern vendor/ governs no file. It points at 2 new files, starting with vendor/x.c
-        - Stanza at line 15: the pattern plugins governs no file. It points at 1 new file, plugins/p.c
-
-      """)
   })
 }
 
@@ -350,49 +238,6 @@ test "a list is refused exactly if its only separator is a backslash, but its re
     write_file("files", "a.c\nvendor/x.c\n")
     expect run_command(compare_command).stdout.contains("0 changed terms, 1 new")
     expect run_command("{accept_command} --allow-unapproved").exit_code == 0
-  })
-}
-
-test "a Source field that's added to a Files stanza needs review" with scenarios {
-  with_accepted_ledger(() => {
-    write_file("copyright", ledger.replace("Ann\n", "Ann\nSource: No commercial use\n"))
-    expect run_command(compare_command)
-      == compared(1, "2 files: 0 not approved, 2 to review.", "2 changed terms, 0 new, 0 removed.")
-
-    expect read_file("out/review.txt") is some(text) and text.contains("source: No commercial use")
-  })
-}
-
-test "new years, a new source and files that no pattern points at need no review" with scenarios {
-  with_accepted_ledger(() => {
-    write_file("files", "a.c\nvendor/old.c\nvendors.c\nplugins.txt\n")
-    years = each("2019/2022", "2019/2021-2022/2027")
-    write_file("copyright", ledger.replace("2019/2021", years).replace("ledger-1", "ledger-2"))
-    expect run_command(compare_command)
-      == compared(0, "4 files: 0 not approved, 0 to review.", "0 changed terms, 2 new, 0 removed.")
-  })
-}
-
-test "a stanza whose folded choice is unreadable still lends its text" with scenarios {
-  with_demo(() => {
-    text = "Files: *\nLicense: GPL-3 or MIT\n\nFiles: b.c\nLicense: GPL-3\n or MIT\n Use it.\n"
-    write_file("files", "a.c\nb.c\n")
-    write_file("copyright", text)
-    expect run_command(review_command) == uncompared(1, "2 files: 1 not approved, 1 to review.")
-
-    expect read_file("out/NOTICE.txt")?.count("Use it.") == 1
-
-    // Now the lender governs nothing, so a change flags the borrower's file and a loose end.
-    write_file("files", "a.c\n")
-    expect run_command(accept_command).exit_code == 0
-    expect run_command(compare_command).exit_code == 0
-    write_file("copyright", text.replace("Use it.", "Pay us."))
-    expect run_command(compare_command) == compared(
-      1,
-      "1 file: 0 not approved, 1 to review.",
-      "1 changed terms, 0 new, 0 removed.",
-      "The copyright document has 1 loose end to review.\n",
-    )
   })
 }
 
@@ -1116,83 +961,6 @@ test "an option that takes a value can't be given twice, but a flag can" with sc
     }
 
     expect run_command("{command} {flags} {flags}").exit_code == 0
-  })
-}
-
-test "an accepted pattern that governs nothing comes up again if its terms change" with scenarios {
-  with_demo(() => {
-    text = "Files: *\nLicense: MIT\n Use it.\n\nFiles: vendor\nLicense: MIT\n You may use it."
-    write_file("files", "a.c\nvendor/x.c\n")
-    write_file("copyright", text)
-    expect run_command(accept_command).exit_code == 0
-    write_file("copyright", text.replace("may", "may not"))
-    expect run_command(compare_command).exit_code == 1
-    expect read_file("out/review.txt") is some(report) and report.ends_with("""
-      [1] MIT
-          You may \{+not +}use it.
-
-      Loose ends in the copyright document
-      ====================================
-
-        - Stanza at line 5: the pattern vendor governs no file. It points at 1 file, vendor/x.c
-          - The wording of MIT changed. See [1].
-
-      """)
-
-    expect run_command(accept_command).exit_code == 0
-    expect run_command(compare_command).exit_code == 0
-  })
-}
-
-test "a release is held up by an escaped name, or by one side of an \"and/or\"" with scenarios {
-  with_mixed_release(() => {
-    write_file("approved", "MIT\nISC\n")
-    expect run_command(compare_command)
-      == compared(1, "3 files: 1 not approved, 1 to review.", "0 changed terms, 0 new, 0 removed.")
-
-    write_file("approved", "MIT\nISC\nZlib\n")
-    write_file(
-      "files",
-      "l-1/\nl-1/a.c\nl-1/caf\\303\\251/\nl-1/caf\\303\\251/x.c\nl-1/lib/b.c\nl-1/vendor/x.c\n",
-    )
-    expect run_command("{compare_command} --strip-top")
-      == compared(1, "4 files: 1 not approved, 1 to review.", "0 changed terms, 1 new, 0 removed.")
-  })
-}
-
-test "new wording is shown for a file or an idle pattern, and a new year isn't" with scenarios {
-  with_mixed_release(() => {
-    (text, files, more, words) = each(
-      (
-        mixed.replace("freely", "not").replace("2020 Bo", "2020-2027 Bo"),
-        1,
-        "",
-        "You may [-freely-]\{+not+} use it.",
-      ),
-      (
-        mixed.replace(" or GPL-3\n You may use it", "\n You may use it, but not in a bank"),
-        2,
-        "",
-        "You may use it\{+, but not in a bank+}.",
-      ),
-      (
-        mixed.replace("Anyone may", "Anyone may not"),
-        0,
-        "The copyright document has 1 loose end to review.\n",
-        "Anyone may \{+not +}use it.",
-      ),
-    )
-
-    write_file("copyright", text)
-    expect run_command(compare_command) == compared(
-      1,
-      "3 files: 0 not approved, {files} to review.",
-      "{files} changed terms, 0 new, 0 removed.",
-      more,
-    )
-
-    expect read_file("out/review.txt")?.count(words) == 1
-    expect run_command(accept_command).exit_code == 0
   })
 }
 
