@@ -3,11 +3,8 @@
 import server/scenarios { CommandResult, read_file, run_command, write_file }
 
 pub const inputs = "--files files --copyright copyright --approved approved"
-
 pub const review_command = "review {inputs} --out out"
-
 pub const accept_command = "accept {inputs} --accepted record"
-
 pub const compare_command = "review {inputs} --accepted record --out out"
 
 pub fn waive_command(stanza: Str = "9", until: Str = "2027-06-30") -> Text {
@@ -124,48 +121,6 @@ pub fn with_accepted_ledger(scene: fn()) {
     write_file("copyright", ledger)
     expect run_command(accept_command)
       == CommandResult { stdout: "Accepted ledger, with 2 files.\n" }
-    scene()
-  })
-}
-
-pub const mixed = """
-  Format: https://www.debian.org/doc/packaging-manuals/copyright-format/1.0/
-  Upstream-Name: ledger
-
-  Files: *
-  Copyright: 2020 Ann
-  License: MIT or GPL-3
-   You may use it.
-
-  Files: lib/*
-  Copyright: 2020 Ann
-  License: ISC and/or Zlib
-
-  Files: vendor
-  Copyright: 2020 Bo
-  License: MIT
-   Anyone may use it.
-
-  Files: café/*
-  Copyright: 2020 Cy
-  License: GPL-3
-   Share it alike.
-
-  License: ISC
-   Keep this notice.
-
-  License: Zlib
-   You may freely use it.
-
-  """
-
-pub fn with_mixed_release(scene: fn()) {
-  with_demo(() => {
-    write_file("approved", "MIT\nISC\nZlib\n")
-    write_file("files", "a.c\nlib/b.c\nvendor/x.c\n")
-    write_file("copyright", mixed)
-    expect run_command(accept_command)
-      == CommandResult { stdout: "Accepted ledger, with 3 files.\n" }
     scene()
   })
 }

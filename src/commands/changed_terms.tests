@@ -1,8 +1,50 @@
 // `review` against an accepted release: which changes of terms it flags, and how it shows them.
-import server/scenarios { read_file, run_command, write_file }
+import server/scenarios { CommandResult, read_file, run_command, write_file }
 import ../main {
-  accept_command, compare_command, compared, demo_copyright, ledger, mixed, review_command,
-  uncompared, with_accepted_ledger, with_demo, with_mixed_release,
+  accept_command, compare_command, compared, demo_copyright, ledger, review_command, uncompared,
+  with_accepted_ledger, with_demo,
+}
+
+const mixed = """
+  Format: https://www.debian.org/doc/packaging-manuals/copyright-format/1.0/
+  Upstream-Name: ledger
+
+  Files: *
+  Copyright: 2020 Ann
+  License: MIT or GPL-3
+   You may use it.
+
+  Files: lib/*
+  Copyright: 2020 Ann
+  License: ISC and/or Zlib
+
+  Files: vendor
+  Copyright: 2020 Bo
+  License: MIT
+   Anyone may use it.
+
+  Files: café/*
+  Copyright: 2020 Cy
+  License: GPL-3
+   Share it alike.
+
+  License: ISC
+   Keep this notice.
+
+  License: Zlib
+   You may freely use it.
+
+  """
+
+fn with_mixed_release(scene: fn()) {
+  with_demo(() => {
+    write_file("approved", "MIT\nISC\nZlib\n")
+    write_file("files", "a.c\nlib/b.c\nvendor/x.c\n")
+    write_file("copyright", mixed)
+    expect run_command(accept_command)
+      == CommandResult { stdout: "Accepted ledger, with 3 files.\n" }
+    scene()
+  })
 }
 
 test "changed wording needs review until the release is accepted" with scenarios {

@@ -98,6 +98,8 @@ table Piece | text: Str {
 
 type Pieces = List<(Piece, Bool)> where it.size <= 8
 
+// Plain lists, and Windows lists.
+
 test "a byte-order mark from a second list doesn't take a file out of its stanza" with scenarios {
   with_demo(() => {
     write_file("files", "\u{feff}a.c\nlib/b.c\n" + "\u{feff}lib/c.c\n")
@@ -143,6 +145,8 @@ test "a list is refused exactly if its only separator is a backslash, but its re
     expect run_command("{accept_command} --allow-unapproved").exit_code == 0
   })
 }
+
+// Escapes.
 
 test "a name that tar has escaped is governed by its own stanza" with scenarios {
   with_demo(() => {
@@ -216,6 +220,8 @@ test "paths that were saved with escapes keep them, and their files still open" 
     expect run_accept_on("2027-03-01").exit_code == 0
   })
 }
+
+// Top folders.
 
 test "a listing's top folder is dropped only on request" with scenarios {
   with_build_scripts(() => {
