@@ -1,5 +1,4 @@
-import ./helpers { release_of }
-import ./policy
+import ./helpers { compare, release_of }
 
 const accepted = """
   Files: a b
@@ -14,8 +13,7 @@ const accepted = """
 
 // The accepted release has the files a and b, and the uncovered file u.
 fn change_of(path: Str, copyright: Str) -> Change? {
-  baseline = Baseline.new(release_of("a b u", accepted))
-  audit.audit(release_of(path, copyright), policy.parse("MIT\nISC"), baseline).groups[0].change
+  compare(release_of("a b u", accepted), release_of(path, copyright)).checked.groups[0].change
 }
 
 test "moving a file to another stanza with the same terms changes nothing" {
@@ -79,10 +77,13 @@ test "any note in any stanza needs review, except for the package's origin in th
     var before = copy stanzas, now = copy stanzas
     before[at].add(each("", "\n{note.field}: Any use"))
     now[at].add("\n{note.field}: No commercial use")
-    baseline = Baseline.new(release_of("a b", before.join("\n\n")))
-    result = audit.audit(release_of("a b", now.join("\n\n")), policy.parse("MIT"), baseline)
-    has_changed_terms = result.package.has_changed_terms
-      or result.groups.any(group => group.change is some(:changed(_)))
+    checked = compare(
+      release_of("a b", before.join("\n\n")),
+      release_of("a b", now.join("\n\n")),
+      "MIT",
+    ).checked
+    has_changed_terms = checked.package.has_changed_terms
+      or checked.groups.any(group => group.change is some(:changed(_)))
     expect (at, has_changed_terms) == (at, at > 0 or not note.is_origin)
   }
 }

@@ -1,6 +1,5 @@
 import ./audit
-import ./changes { Baseline }
-import ./helpers { release_of }
+import ./helpers { compare, release_of }
 import ./policy
 import ./terms { Fingerprint }
 
@@ -49,10 +48,8 @@ test "a reworded text is flagged on a file that takes it from elsewhere" {
     "Files: a\nLicense: A with X exception\n\nFiles: b\nLicense: X\n You may\n\nLicense: A\n Other",
   )
 
-  baseline = Baseline.new(release_of("a", copyright))
-  result =
-    audit.audit(release_of("a", copyright.replace("may", "may not")), policy.parse(""), baseline)
-  expect result.groups[0].change == :changed(0)
+  (before, now) = (release_of("a", copyright), release_of("a", copyright.replace("may", "may not")))
+  expect compare(before, now, "").checked.groups[0].change == :changed(0)
 }
 
 test "mending a lender's folded choice changes nothing for the stanzas that borrow its text" {

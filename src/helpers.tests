@@ -1,10 +1,22 @@
-import ./audit { Release }
+import ./audit { Audit, Release }
+import ./changes { Baseline }
 import ./document
 import ./file_names
+import ./policy
+import ./review_list
 
 // `files` are separated by spaces.
 pub fn release_of(files: Str, copyright: Str) -> Release {
   Release(file_names.parse_list(files.replace(" ", "\n")), document.parse(copyright))
+}
+
+// An audit of one release against another, and its review.txt.
+pub data Comparison { checked: Audit, report: Text }
+
+pub fn compare(before: Release, now: Release, approved: Str = "MIT\nISC") -> Comparison {
+  baseline = Baseline.new(before)
+  checked = audit.audit(now, policy.parse(approved), baseline)
+  Comparison { report: review_list.render(now, checked, baseline), checked }
 }
 
 // A slow model of a pattern that has no escapes.

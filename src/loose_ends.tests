@@ -1,6 +1,6 @@
 import ./audit
 import ./changes { Baseline }
-import ./helpers { glob_matches, release_of }
+import ./helpers { Comparison, compare, glob_matches, release_of }
 import ./policy
 import ./review_list
 
@@ -63,10 +63,9 @@ test "an accepted stray stanza comes up again if its holders or notes change" {
 
 // What review.txt says after its summary, if the only file is a.
 fn report_after(before: Str, now: Str) -> Text {
-  (baseline, release) = (Baseline.new(release_of("a", before)), release_of("a", now))
-  result = audit.audit(release, policy.parse("MIT"), baseline)
-  expect result.groups.all(group => not group.needs_review())
-  review_list.render(release, result, baseline).cut_text("\n\n").1 else ""
+  Comparison { checked, report } = compare(release_of("a", before), release_of("a", now), "MIT")
+  expect checked.groups.all(group => not group.needs_review())
+  report.cut_text("\n\n").1 else ""
 }
 
 test "any change to an idle pattern's terms is shown, wherever they're written" {

@@ -1,11 +1,8 @@
-import ./helpers { release_of }
+import ./helpers { Comparison, compare, release_of }
 import ./notice
 import ./policy
 
-fn review_of(before: Release, now: Release) -> Text {
-  baseline = Baseline.new(before)
-  render(now, audit.audit(now, policy.parse("MIT\nISC"), baseline), baseline)
-}
+fn review_of(before: Release, now: Release) -> Text { compare(before, now).report }
 
 test "the list says what changed, and shows each edit of a wording once" {
   before = """
@@ -183,15 +180,13 @@ test "a damaged document is refused, or each file is still accounted for" (
   }
 
   release = release_of("lib/a.c new.c top.c", damaged.utf8_lossy()) catch _ { return }
-  baseline = Baseline.new(release_of("lib/a.c top.c", sample))
-  result = audit.audit(release, policy.parse("MIT\nISC"), baseline)
-  review_text = render(release, result, baseline)
-  notice_text = notice.render(release, result)
-  expect result.count_files(_ => true) == 3
-  for group in result.groups {
+  Comparison { checked, report } = compare(release_of("lib/a.c top.c", sample), release)
+  notice_text = notice.render(release, checked)
+  expect checked.count_files(_ => true) == 3
+  for group in checked.groups {
     for path in group.paths {
       expect notice_text.contains("\n    {path}\n")
-      if group.needs_review() { expect review_text.contains("\n    {path}\n") }
+      if group.needs_review() { expect report.contains("\n    {path}\n") }
     }
   }
 }
