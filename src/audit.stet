@@ -2,7 +2,7 @@
 // review.
 import ./changes { Baseline, Change, Past }
 import ./document { Document }
-import ./file_names { is_listed_once, is_sorted_set }
+import ./file_list { is_listed_once, is_sorted_set }
 import ./licenses { Name }
 import ./loose_ends { LooseEnd, is_every_idle_pattern_known, is_nothing_missed }
 import ./policy { Policy }

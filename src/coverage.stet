@@ -1,6 +1,6 @@
 // The patterns of all the Files stanzas, indexed so that a path is tried against only a few.
-import ./file_names { Pattern }
 import ./pattern_index { PatternIndex }
+import ./patterns { Pattern }
 
 // A pattern, and the position of its stanza among the Files stanzas.
 pub data Entry { stanza: Size, pattern: Pattern }

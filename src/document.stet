@@ -1,10 +1,10 @@
 // A copyright document, and the stanza in it that governs a file.
 import ./coverage { Coverage, Entry }
-import ./file_names { Pattern }
 import ./glossary { Glossary }
 import ./stanzas { Malformed, Stanza }
 import ./terms { Terms, collapse_spaces, is_header }
 import ./wording_rules { is_all_worded, same_texts_apply }
+import ./patterns { Pattern }
 
 pub data Document {
   package_name: Text? = none,

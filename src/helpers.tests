@@ -1,13 +1,13 @@
 import ./audit { Audit, Release }
 import ./changes { Baseline }
 import ./document
-import ./file_names
+import ./file_list
 import ./policy
 import ./review_list
 
 // `files` are separated by spaces.
 pub fn release_of(files: Str, copyright: Str) -> Release {
-  Release(file_names.parse_list(files.replace(" ", "\n")), document.parse(copyright))
+  Release(file_list.parse_list(files.replace(" ", "\n")), document.parse(copyright))
 }
 
 // An audit of one release against another, and its review.txt.

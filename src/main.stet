@@ -6,7 +6,7 @@ import time { Date }
 import ./audit { Release }
 import ./changes { Baseline }
 import ./document
-import ./file_names
+import ./file_list
 import ./file_table
 import ./layout
 import ./notice
@@ -93,13 +93,13 @@ fn Input.parse<T: Owned>(self, parser: fn(Str) -> T fails Malformed) -> T {
 // The rest of a command sees only this list, so a record holds the rewritten paths too.
 fn read_file_list(path: Path, strip_top: Bool) -> Input {
   given = read_input(path)
-  list = Input { name: given.name, text: given.parse(file_names.unescape) }
+  list = Input { name: given.name, text: given.parse(file_list.unescape) }
   if not strip_top { return list }
-  Input { name: list.name, text: list.parse(file_names.strip_top) }
+  Input { name: list.name, text: list.parse(file_list.strip_top) }
 }
 
-fn parse_release(file_list: Input, copyright: Input) -> Release {
-  Release(file_list.parse(file_names.parse_list), copyright.parse(document.parse))
+fn parse_release(list: Input, copyright: Input) -> Release {
+  Release(list.parse(file_list.parse_list), copyright.parse(document.parse))
 }
 
 // A missing record is an error, or a mistyped path would hide every change.
@@ -145,8 +145,8 @@ fn review(options: Review) -> u8 {
   claim audit.audit.calls.size <= 1
   claim never uses files except [files.read, save_reports]
 
-  file_list = read_file_list(options.files.path(), options.strip_top)
-  release = parse_release(file_list, read_input(options.copyright.path()))
+  list = read_file_list(options.files.path(), options.strip_top)
+  release = parse_release(list, read_input(options.copyright.path()))
   approved = read_input(options.approved.path()).parse(policy.parse)
   record_path = options.accepted?.path()
   baseline = record_path.map(path => read_baseline(path))
@@ -217,9 +217,9 @@ fn accept(options: Accept) -> u8 {
 
   claim never uses files except [files.read, save_record]
 
-  file_list = read_file_list(options.files.path(), options.strip_top)
+  list = read_file_list(options.files.path(), options.strip_top)
   copyright = read_input(options.copyright.path())
-  release = parse_release(file_list, copyright)
+  release = parse_release(list, copyright)
   approved = read_input(options.approved.path()).parse(policy.parse)
   waivers_path = options.waivers?.path()
   waivers = waivers_path.map(path => waivers_on(options.today, path, release))
@@ -228,7 +228,7 @@ fn accept(options: Accept) -> u8 {
     fail Failure.refused("this release isn't all approved. Review it, or add --allow-unapproved")
   }
 
-  saved = Record { file_list: file_list.text, copyright: copyright.text }
+  saved = Record { file_list: list.text, copyright: copyright.text }
   save_record(options.accepted.path(), saved, release) catch io.Error(e) {
     fail Failure.write_failed("{e}")
   }
@@ -272,9 +272,9 @@ fn waive(options: Waive) -> u8 {
 
   claim never uses files except [files.read, save_waiver]
 
-  file_list = read_file_list(options.files.path(), options.strip_top)
+  list = read_file_list(options.files.path(), options.strip_top)
   copyright = read_input(options.copyright.path())
-  release = parse_release(file_list, copyright)
+  release = parse_release(list, copyright)
   approved = read_input(options.approved.path()).parse(policy.parse)
   stanza: Size? = match options.stanza {
     :header => none

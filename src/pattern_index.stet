@@ -1,5 +1,5 @@
 // Narrows many patterns down to the few that could match a path.
-import ./file_names { Pattern, names_in }
+import ./patterns { Pattern, names_in }
 
 // The caller keeps the patterns, and gives each a number. Several may share one.
 pub type PatternIndex {

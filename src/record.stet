@@ -2,7 +2,7 @@
 import json { Json }
 import ./audit { Release }
 import ./document
-import ./file_names
+import ./file_list
 
 // Keeps the vendor's two inputs whole, so that both sides of a comparison are read by the same
 // code. The list is kept with tar's escapes read, and with --strip-top, without its top folder.
@@ -21,7 +21,7 @@ pub fn decode_release(saved: [u8]) -> Release? {
   record = json.decode_saved<Record>(saved) catch _ { return none }
 
   // An old record may hold a Windows list or escapes. It has to open, with its paths as they were.
-  paths = file_names.parse_paths(record.file_list) catch _ { return none }
+  paths = file_list.parse_paths(record.file_list) catch _ { return none }
   Release(paths, document.parse(record.copyright) catch _ { return none })
 }
 

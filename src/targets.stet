@@ -1,8 +1,8 @@
 // Counts the files that a pattern points at, though it governs none: those that it seems meant for.
 import ./coverage { Entry }
 import ./document { Document }
-import ./file_names { Pattern }
 import ./pattern_index { PatternIndex }
+import ./patterns { Pattern }
 
 // Files that a pattern points at. `first` is in path order.
 pub data Targets { count: Int, first: Text }
