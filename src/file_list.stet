@@ -1,6 +1,66 @@
-// The vendor's file list.
+// Reads a list of files. A vendor's goes through `to_plain`, which gives the text that a record
+// keeps, and then through `parse_from_vendor`. A record's goes only through `parse_from_record`.
 import ./blanks
 import ./stanzas { Malformed }
+
+// Reads tar's escapes first, so that all that follows sees the real names. A list that's to lose
+// its top folder is also checked before that, since the part that goes may be what's wrong, as in
+// "../a.c". Each line keeps its number, for the messages.
+pub fn to_plain(given: Str, strip_top: Bool) -> Text {
+  list = unescape(given)
+  if not strip_top { return list }
+  _ = parse_from_vendor(list)
+  short_lines(list.lines()).join("\n")
+}
+
+// Refuses a Windows list, whose files would all miss their stanzas. Any other gets the paths that
+// its record will give back.
+pub fn parse_from_vendor(list: Str) -> List<Text> {
+  claim if succeeds { is_sorted_set(result) }
+  claim if succeeds { has_every_file(result, list) }
+
+  if not list.has('/') and list.lines().find_where(line => line.has('\\')) is some(index) {
+    message = "expected slashes between folders, but the list has only backslashes"
+    fail Malformed { line: index + 1, message }
+  }
+
+  parse_from_record(list)
+}
+
+// Reads one path from each line. It takes a Windows list, since an old record may hold one.
+pub fn parse_from_record(list: Str) -> List<Text> {
+  claim if succeeds { is_sorted_set(result) }
+  claim if succeeds { has_every_file(result, list) }
+
+  var paths = List<Text>()
+  lines = list.lines()
+  for index, line in lines {
+    invariant every seen in lines[..index] {
+      blanks.trim(seen).ends_with("/")
+        or normalized(blanks.trim(seen)).is_empty()
+        or paths.has(normalized(blanks.trim(seen)))
+    }
+
+    if flaw(blanks.trim(line)) is some(message) { fail Malformed { line: index + 1, message } }
+    if file_on(line) is some(path) { paths.push(path) }
+  }
+
+  // An empty list would pass every check, and is more likely a failed export.
+  if paths.is_empty() {
+    fail Malformed { line: 1, message: "the list names no files" }
+  }
+
+  paths.sort()
+  paths.dedup()
+  paths
+}
+
+// Returns the file that a line names, or none if the line is blank or a folder's.
+fn file_on(line: Str) -> Text? {
+  written = blanks.trim(line)
+  path = normalized(written)
+  if path.is_empty() or written.ends_with("/") { none } else { path }
+}
 
 // Gives a path one spelling, so that "./lib//a.c" can't slip past the stanza for "lib/*".
 pub fn normalized(path: Str) -> Text {
@@ -21,74 +81,9 @@ fn flaw(line: Str) -> Str? {
   none
 }
 
-// The paths are in order, and none is repeated.
-pub spec fn is_sorted_set(paths: [Text]) -> Bool {
-  every i in 0..paths.size {
-    every j in i + 1..paths.size { paths[i] < paths[j] }
-  }
-}
-
-pub proof fn is_listed_once(paths: [Text], path: Text) {
-  require is_sorted_set(paths)
-
-  claim paths.count_of(path) == if paths.has(path) { 1 } else { 0 }
-}
-
-// No line that names a file is passed over.
-spec fn has_every_file(paths: [Text], list: Str) -> Bool {
-  every line in list.lines() {
-    blanks.trim(line).ends_with("/")
-      or normalized(blanks.trim(line)).is_empty()
-      or paths.has(normalized(blanks.trim(line)))
-  }
-}
-
-// Reads a list that a vendor has sent. The files of a Windows list would all miss their stanzas.
-pub fn parse_list(list: Str) -> List<Text> {
-  claim if succeeds { is_sorted_set(result) }
-  claim if succeeds { has_every_file(result, list) }
-
-  if not list.has('/') and list.lines().find_where(line => line.has('\\')) is some(index) {
-    message = "expected slashes between folders, but the list has only backslashes"
-    fail Malformed { line: index + 1, message }
-  }
-
-  parse_paths(list)
-}
-
-// Reads one path from each line. Folders are left out.
-pub fn parse_paths(list: Str) -> List<Text> {
-  claim if succeeds { is_sorted_set(result) }
-  claim if succeeds { has_every_file(result, list) }
-
-  var paths = List<Text>()
-  lines = list.lines()
-  for index, line in lines {
-    invariant every seen in lines[..index] {
-      blanks.trim(seen).ends_with("/")
-        or normalized(blanks.trim(seen)).is_empty()
-        or paths.has(normalized(blanks.trim(seen)))
-    }
-
-    written = blanks.trim(line)
-    if flaw(written) is some(message) { fail Malformed { line: index + 1, message } }
-    path = normalized(written)
-    if not path.is_empty() and not written.ends_with("/") { paths.push(path) }
-  }
-
-  // An empty list would pass every check, and is more likely a failed export.
-  if paths.is_empty() {
-    fail Malformed { line: 1, message: "the list names no files" }
-  }
-
-  paths.sort()
-  paths.dedup()
-  paths
-}
-
 // In the C locale, tar writes each byte of "é" as an escape, as in caf\303\251. Other backslashes
 // stay, even one that's right before an escape.
-pub fn unescape(list: Str) -> Text {
+fn unescape(list: Str) -> Text {
   if not list.has('\\') { return list }
   var output = ""
   for index, line in list.split('\n').list() {
@@ -126,17 +121,6 @@ fn cut_top(line: Str) -> (Str, Str?) {
   }
 }
 
-// Writes a tarball's listing as a plain list. Each line keeps its number, for the messages.
-pub fn strip_top(list: Str) -> Text {
-  _ = parse_list(list)  // The part that goes may be what's wrong, as in "../a.c".
-  short_lines(list.lines()).join("\n")
-}
-
-// What's left of a line is a file's, and it has this path.
-spec fn is_short_for(short: Str, path: Text) -> Bool {
-  not short.ends_with("/") and not path.is_empty() and normalized(blanks.trim(short)) == path
-}
-
 // Where tar would skip a file or overwrite one, this fails, since no file may drop out of an audit.
 fn short_lines(lines: [Str]) -> List<Str> {
   // Every line loses its first part, and none is left out.
@@ -169,8 +153,7 @@ fn short_lines(lines: [Str]) -> List<Str> {
       message: "{top} isn't in a folder, so --strip-top would leave it out",
     }
 
-    path = normalized(blanks.trim(short))
-    if not path.is_empty() and not short.ends_with("/") {
+    if file_on(short) is some(path) {
       first_top = top_of.get_or_insert(path, top)
       if first_top != top {
         message = "--strip-top would make one file of {first_top}/{path} and {top}/{path}"
@@ -182,4 +165,33 @@ fn short_lines(lines: [Str]) -> List<Str> {
   }
 
   output
+}
+
+// What's left of a line is a file's, and it has this path.
+spec fn is_short_for(short: Str, path: Text) -> Bool {
+  not blanks.trim(short).ends_with("/")
+    and not path.is_empty()
+    and normalized(blanks.trim(short)) == path
+}
+
+// The paths are in order, and none is repeated.
+pub spec fn is_sorted_set(paths: [Text]) -> Bool {
+  every i in 0..paths.size {
+    every j in i + 1..paths.size { paths[i] < paths[j] }
+  }
+}
+
+pub proof fn is_listed_once(paths: [Text], path: Text) {
+  require is_sorted_set(paths)
+
+  claim paths.count_of(path) == if paths.has(path) { 1 } else { 0 }
+}
+
+// No line that names a file is passed over.
+spec fn has_every_file(paths: [Text], list: Str) -> Bool {
+  every line in list.lines() {
+    blanks.trim(line).ends_with("/")
+      or normalized(blanks.trim(line)).is_empty()
+      or paths.has(normalized(blanks.trim(line)))
+  }
 }

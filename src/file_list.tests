@@ -1,21 +1,21 @@
 test "a list is sorted, and has each file once, in one spelling" {
-  expect parse_list(".\n./\nsrc/\n./src/b.c\r\n\n/src//b.c \nsrc/./a b.c\n.hidden")
+  expect parse_from_vendor(".\n./\nsrc/\n./src/b.c\r\n\n/src//b.c \nsrc/./a b.c\n.hidden")
     == [".hidden", "src/a b.c", "src/b.c"]
 }
 
 test "a list that's empty or climbs out of a folder is refused" {
-  expect parse_list(each("", "\n\n", "src/\n")) fails Malformed { .. }
-  expect parse_list("a..b\nsrc/../vendor/a.c") fails Malformed { line: 2, .. }
+  expect parse_from_vendor(each("", "\n\n", "src/\n")) fails Malformed { .. }
+  expect parse_from_vendor("a..b\nsrc/../vendor/a.c") fails Malformed { line: 2, .. }
 }
 
 test "a list that's quoted, or isn't split into lines, is refused" {
-  expect parse_list(
+  expect parse_from_vendor(
     each(`"lib/caf\303\251.c"`, "a\u{0}lib/b\u{0}", "a\rlib/b", "a\u{feff}lib/b")
   ) fails Malformed { .. }
 }
 
 test "a path may have a quote at one end" {
-  expect parse_list("\"a\" b\nc 5\"") == ["\"a\" b", "c 5\""]
+  expect parse_from_vendor("\"a\" b\nc 5\"") == ["\"a\" b", "c 5\""]
 }
 
 test "only the escapes of bytes beyond ASCII are read" {
@@ -28,7 +28,8 @@ test "only the escapes of bytes beyond ASCII are read" {
   }
 }
 
-fn short_paths(list: Str) -> List<Text> { parse_list(strip_top(list)) }
+fn strip_top(list: Str) -> Text { to_plain(list, strip_top: true) }
+fn short_paths(list: Str) -> List<Text> { parse_from_vendor(strip_top(list)) }
 
 test "just the first part of a path is stripped, whatever its name" {
   expect short_paths("./\nv2/\nv2/.\n./v2//a.c\r\n\n /v2/./a.c\nv2/v2/\nv2/v2/b.c\n.git/c.c")
@@ -74,7 +75,7 @@ table Step | text: Str {
 
 test "stripping keeps every file apart, and refuses only a list where it can't" (paths: Paths) {
   list = paths.map(steps => steps.map(step => step.text).join("/") + "/a").join("\n") + "\nb/b"
-  long = parse_list(list)
+  long = parse_from_vendor(list)
   short = long.filter_map(path => path.cut('/').1.map(rest => Text(rest)))
   if Set.of(short).size == long.size {
     expect short_paths(list) == short.sorted()

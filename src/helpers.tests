@@ -7,7 +7,7 @@ import ./review_list
 
 // `files` are separated by spaces.
 pub fn release_of(files: Str, copyright: Str) -> Release {
-  Release(file_list.parse_list(files.replace(" ", "\n")), document.parse(copyright))
+  Release(file_list.parse_from_vendor(files.replace(" ", "\n")), document.parse(copyright))
 }
 
 // An audit of one release against another, and its review.txt.

@@ -93,13 +93,11 @@ fn Input.parse<T: Owned>(self, parser: fn(Str) -> T fails Malformed) -> T {
 // The rest of a command sees only this list, so a record holds the rewritten paths too.
 fn read_file_list(path: Path, strip_top: Bool) -> Input {
   given = read_input(path)
-  list = Input { name: given.name, text: given.parse(file_list.unescape) }
-  if not strip_top { return list }
-  Input { name: list.name, text: list.parse(file_list.strip_top) }
+  Input { name: given.name, text: given.parse(text => file_list.to_plain(text, strip_top)) }
 }
 
 fn parse_release(list: Input, copyright: Input) -> Release {
-  Release(list.parse(file_list.parse_list), copyright.parse(document.parse))
+  Release(list.parse(file_list.parse_from_vendor), copyright.parse(document.parse))
 }
 
 // A missing record is an error, or a mistyped path would hide every change.

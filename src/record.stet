@@ -21,7 +21,7 @@ pub fn decode_release(saved: [u8]) -> Release? {
   record = json.decode_saved<Record>(saved) catch _ { return none }
 
   // An old record may hold a Windows list or escapes. It has to open, with its paths as they were.
-  paths = file_list.parse_paths(record.file_list) catch _ { return none }
+  paths = file_list.parse_from_record(record.file_list) catch _ { return none }
   Release(paths, document.parse(record.copyright) catch _ { return none })
 }
 
