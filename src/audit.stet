@@ -125,7 +125,7 @@ spec fn Release.terms_of(self, path: Text) -> Terms? {
   @document.stanzas.get(try @document.governor(path))
 }
 
-spec fn Release.standing(self, path: Text) -> Past {
+spec fn Release.past(self, path: Text) -> Past {
   if @paths.has(path) { :present(@document.governor(path)) } else { :absent }
 }
 
@@ -228,12 +228,12 @@ pub fn audit(
   for done, batch in all {
     invariant groups.size == done
     invariant every i, group in groups {
-      group.paths == all[i].paths and group.stanza == all[i].stanza
+      group.paths == all[i].paths and group.stanza == all[i].key.stanza
     }
 
     invariant if baseline is some(accepted) {
       every i, group in groups {
-        all[i].past is some(was)
+        all[i].key.past is some(was)
           and group.change == accepted.change(was, release.document.terms(group.stanza))
       }
     }
@@ -243,7 +243,7 @@ pub fn audit(
 
   prove if baseline is some(accepted) {
     every batch in all {
-      every path in batch.paths { batch.past == accepted.past(path) }
+      every path in batch.paths { batch.key.past == accepted.past(path) }
     }
   }
 
@@ -256,19 +256,26 @@ pub fn audit(
   }
 }
 
-// The files of a group, before they're judged. `past` is none if there's no accepted release.
-data Batch { stanza: Size?, past: Past?, waiver: Size?, paths: List<Text> }
+// The files of a group, before they're judged.
+data Batch { key: BatchKey, paths: List<Text> }
+
+// All that a file's answer depends on.
+data BatchKey {
+  stanza: Size?,
+  past: Past?,    // none if there's no accepted release
+  waiver: Size?,  // the latest one, if the file isn't approved
+}
 
 spec fn Batch.is_uniform(self, release: Release, baseline: Baseline?) -> Bool {
-  (@past is none) == (baseline is none) and every path in @paths {
-    release.document.governor(path) == @stanza
-      and if baseline is some(accepted) { @past == accepted.release.standing(path) }
+  (@key.past is none) == (baseline is none) and every path in @paths {
+    release.document.governor(path) == @key.stanza
+      and if baseline is some(accepted) { @key.past == accepted.release.past(path) }
   }
 }
 
 // Each of its files has this for its latest waiver, or else is approved and so has none.
 spec fn Batch.shares_waiver(self, release: Release, policy: Policy, waivers: Waivers?) -> Bool {
-  every path in @paths { @waiver == waiver_for(path, release, policy, waivers) }
+  every path in @paths { @key.waiver == waiver_for(path, release, policy, waivers) }
 }
 
 spec fn waiver_for(path: Text, release: Release, policy: Policy, waivers: Waivers?) -> Size? {
@@ -301,46 +308,36 @@ fn batches(
   }
 
   are_approved = release.document.stanzas.map(terms => judge(terms, policy) is :approved(_))
-  by_standing = release.paths.group_by(path => {
+  by_key = release.paths.group_by(path => {
     stanza = release.document.governor(path)
     is_approved = stanza is some(index) and are_approved.get(index) == true
-    (stanza, baseline?.past(path), if is_approved { none } else { waivers?.latest(path) })
+    waiver = if is_approved { none } else { waivers?.latest(path) }
+    BatchKey { stanza, past: baseline?.past(path), waiver }
   })
 
   prove if baseline is some(accepted) {
-    every path in release.paths { accepted.past(path) == accepted.release.standing(path) }
+    every path in release.paths { accepted.past(path) == accepted.release.past(path) }
   }
 
-  prove every standing, paths in by_standing {
-    every path in paths { standing.0 == release.document.governor(path) }
+  prove every key, paths in by_key {
+    every path in paths { key.stanza == release.document.governor(path) }
   }
 
   prove if baseline is some(accepted) {
-    every standing, paths in by_standing {
-      every path in paths { standing.1 == accepted.past(path) }
+    every key, paths in by_key {
+      every path in paths { key.past == accepted.past(path) }
     }
   }
 
-  prove every standing, paths in by_standing {
-    every path in paths { standing.2 == waiver_for(path, release, policy, waivers) }
+  prove every key, paths in by_key {
+    every path in paths { key.waiver == waiver_for(path, release, policy, waivers) }
   }
 
-  prove every standing, paths in by_standing {
-    paths.size > 0 and (standing.1 is none) == (baseline is none)
-  }
+  prove every key, paths in by_key { paths.size > 0 and (key.past is none) == (baseline is none) }
 
-  prove every standing, paths in by_standing {
-    Batch { stanza: standing.0, past: standing.1, waiver: standing.2, paths }.is_uniform(
-      release, baseline,
-    )
-  }
+  prove every key, paths in by_key { Batch { key, paths }.is_uniform(release, baseline) }
 
-  by_standing.map((standing, paths) => Batch {
-    stanza: standing.0,
-    past: standing.1,
-    waiver: standing.2,
-    paths,
-  })
+  by_key.map((key, paths) => Batch { key, paths })
 }
 
 fn audit_group(
@@ -352,14 +349,15 @@ fn audit_group(
 ) -> Group {
   proved require batch.is_uniform(release, baseline), batch.shares_waiver(release, policy, waivers)
 
-  claim result.paths == batch.paths and result.stanza == batch.stanza
-  claim if baseline is some(accepted) and batch.past is some(was) {
-    result.change == accepted.change(was, release.document.terms(batch.stanza))
+  claim result.paths == batch.paths and result.stanza == batch.key.stanza
+  claim if baseline is some(accepted) and batch.key.past is some(was) {
+    result.change == accepted.change(was, release.document.terms(batch.key.stanza))
   }
 
-  claim if batch.stanza is some(index) { index < release.document.stanzas.size }
+  claim if batch.key.stanza is some(index) { index < release.document.stanzas.size }
   claim result.is_approved()
-    == (batch.stanza is some(index) and release.document.stanzas[index].license.is_allowed(policy))
+    == (batch.key.stanza is some(index)
+      and release.document.stanzas[index].license.is_allowed(policy))
   claim every path in batch.paths {
     result.needs_review() == not is_cleared(path, release, policy, baseline, waivers)
   }
@@ -368,7 +366,7 @@ fn audit_group(
     result.is_waived() == is_waived(path, release, policy, waivers)
   }
 
-  Batch { stanza, past, waiver, paths } = batch
+  BatchKey { stanza, past, waiver } = batch.key
   terms = release.document.terms(stanza)
   verdict = if terms is some(governing) { judge(governing, policy) } else { Verdict.uncovered }
   change = if baseline is some(accepted) and past is some(was) {
@@ -377,7 +375,7 @@ fn audit_group(
     none
   }
 
-  Group { stanza, paths, verdict, change, waiver: standing_of(waiver, terms, waivers) }
+  Group { stanza, paths: batch.paths, verdict, change, waiver: standing_of(waiver, terms, waivers) }
 }
 
 fn audit_package(
