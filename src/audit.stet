@@ -28,22 +28,26 @@ pub type Verdict =
   | unreadable_license
   | unapproved(unlisted: List<Name>)
 
+// Whether the bank may use some files, or the header.
+pub data Ruling {
+  verdict: Verdict,
+  waiver: Standing?,  // the latest one, if the verdict isn't an approval
+}
+
+pub fn Ruling.is_approved(self) -> Bool { @verdict is :approved(_) }
+pub fn Ruling.is_waived(self) -> Bool { @waiver is some(latest) and latest.holds() }
+pub fn Ruling.is_usable(self) -> Bool { @is_approved() or @is_waived() }
+
 // Files that have the same stanza, the same past and the same waiver, and so get the same answer.
 pub data Group {
   stanza: Size?,
   paths: List<Text>,
-  verdict: Verdict,
-  change: Change?,    // none if there's no accepted release to compare with
-  waiver: Standing?,  // the latest one, if the files aren't approved
+  ruling: Ruling,
+  change: Change?,  // none if there's no accepted release to compare with
 }
 
 // What the header says about the package as a whole.
-pub data Package {
-  verdict: Verdict?,  // none if the header names no license, as it needn't
-  waiver: Standing?,  // the latest one, if the header isn't approved
-  has_changed_terms: Bool,
-  is_renamed: Bool,
-}
+pub data Package { ruling: Ruling, has_changed_terms: Bool, is_renamed: Bool }
 
 pub data Audit {
   groups: List<Group>,
@@ -53,33 +57,26 @@ pub data Audit {
   has_waivers: Bool,  // whether a waivers file was given
 }
 
-pub fn Package.is_approved(self) -> Bool { @verdict is none | some(:approved(_)) }
-
-pub fn Package.is_waived(self) -> Bool { @waiver is some(latest) and latest.holds() }
-pub fn Package.is_usable(self) -> Bool { @is_approved() or @is_waived() }
-
-pub fn Package.needs_review(self) -> Bool { not @is_usable() or @has_changed_terms or @is_renamed }
-
-pub fn Group.is_approved(self) -> Bool { @verdict is :approved(_) }
-pub fn Group.is_waived(self) -> Bool { @waiver is some(latest) and latest.holds() }
-pub fn Group.is_usable(self) -> Bool { @is_approved() or @is_waived() }
+pub fn Package.needs_review(self) -> Bool {
+  not @ruling.is_usable() or @has_changed_terms or @is_renamed
+}
 
 pub fn Group.needs_review(self) -> Bool {
   claim result
-    == not ((@verdict is :approved(_) or @is_waived())
+    == not ((@ruling.verdict is :approved(_) or @ruling.is_waived())
       and @change is none | some(:unchanged | :added))
 
-  not @is_usable() or @change is some(change) and change.needs_review()
+  not @ruling.is_usable() or @change is some(change) and change.needs_review()
 }
 
 // Whether everything is approved or waived.
 pub fn Audit.is_usable(self) -> Bool {
-  @package.is_usable() and @groups.all(group => group.is_usable())
+  @package.ruling.is_usable() and @groups.all(group => group.ruling.is_usable())
 }
 
 pub fn Audit.needs_review(self) -> Bool {
   claim result
-    == not ((@package.verdict is none | some(:approved(_)) or @package.is_waived())
+    == not ((@package.ruling.verdict is :approved(_) or @package.ruling.is_waived())
       and not @package.has_changed_terms
       and not @package.is_renamed
       and @loose_ends.is_empty()
@@ -159,7 +156,7 @@ pub fn audit(
 
   // A file is approved exactly if it's covered, and the list allows its stanza's license.
   claim every group in result.groups {
-    group.is_approved()
+    group.ruling.is_approved()
       == (group.stanza is some(index)
         and release.document.stanzas[index].license is :stated(expression)
         and policy.allows(expression))
@@ -168,14 +165,14 @@ pub fn audit(
   // Any other is waived exactly if its latest waiver has its present terms, and hasn't expired.
   claim every group in result.groups {
     every path in group.paths {
-      group.is_waived() == is_waived(path, release, policy, waivers)
+      group.ruling.is_waived() == is_waived(path, release, policy, waivers)
     }
   }
 
   // Whatever "latest" means, nothing is waived but a covered file that a reviewer named.
   claim every group in result.groups {
     every path in group.paths {
-      if group.is_waived() {
+      if group.ruling.is_waived() {
         waivers is some(given) and release.terms_of(path) is some(now) and any waiver in given.all {
           waiver.grant.scope is :files(files)
             and files.paths.has(path)
@@ -203,11 +200,11 @@ pub fn audit(
   }
 
   // The header's license is held to the same list, and its terms to the accepted ones.
-  claim result.package.is_approved()
+  claim result.package.ruling.is_approved()
     == (release.document.header.license is :unstated
       or release.document.header.license.is_allowed(policy))
-  claim result.package.is_waived()
-    == (not result.package.is_approved()
+  claim result.package.ruling.is_waived()
+    == (not result.package.ruling.is_approved()
       and waivers is some(given)
       and given.waive_header(release.document.header))
   claim result.package.has_changed_terms
@@ -355,7 +352,7 @@ fn audit_group(
   }
 
   claim if batch.key.stanza is some(index) { index < release.document.stanzas.size }
-  claim result.is_approved()
+  claim result.ruling.is_approved()
     == (batch.key.stanza is some(index)
       and release.document.stanzas[index].license.is_allowed(policy))
   claim every path in batch.paths {
@@ -363,7 +360,7 @@ fn audit_group(
   }
 
   claim every path in batch.paths {
-    result.is_waived() == is_waived(path, release, policy, waivers)
+    result.ruling.is_waived() == is_waived(path, release, policy, waivers)
   }
 
   BatchKey { stanza, past, waiver } = batch.key
@@ -375,7 +372,8 @@ fn audit_group(
     none
   }
 
-  Group { stanza, paths: batch.paths, verdict, change, waiver: standing_of(waiver, terms, waivers) }
+  ruling = Ruling { verdict, waiver: standing_of(waiver, terms, waivers) }
+  Group { stanza, paths: batch.paths, ruling, change }
 }
 
 fn audit_package(
@@ -385,11 +383,12 @@ fn audit_package(
   waivers: Waivers?,
 ) -> Package {
   header = document.header
-  verdict: Verdict? = if header.license is :unstated { none } else { judge(header, policy) }
-  waiver = if verdict is none | some(:approved(_)) { none } else { waivers?.latest_for_header() }
+
+  // The header needn't name a license, and then there's none to elect.
+  verdict = if header.license is :unstated { Verdict.approved([]) } else { judge(header, policy) }
+  waiver = if verdict is :approved(_) { none } else { waivers?.latest_for_header() }
   Package {
-    verdict,
-    waiver: standing_of(waiver, header, waivers),
+    ruling: Ruling { verdict, waiver: standing_of(waiver, header, waivers) },
     has_changed_terms: baseline is some(accepted)
       and not accepted.release.document.header.is_same(header),
     is_renamed: baseline is some(accepted) and accepted.release.document.is_other_package(document),

@@ -1,14 +1,15 @@
 import ./helpers { release_of }
 
 fn verdict_of(copyright: Str) -> Verdict {
-  audit(release_of("a.c", copyright), policy.parse("MIT")).groups[0].verdict
+  audit(release_of("a.c", copyright), policy.parse("MIT")).groups[0].ruling.verdict
 }
 
 test "files are grouped by the stanza that governs them" {
   release = release_of("z lib/a lib/b doc/c", "Files: lib/*\nLicense: MIT\n\nFiles: z\nLicense: X")
   result = audit(release, policy.parse("MIT"))
-  expect result.groups.map(group => (group.stanza, group.paths.join(" "), group.is_approved()))
-    == [(none, "doc/c", false), (0, "lib/a lib/b", true), (1, "z", false)]
+  expect result.groups.map(
+    group => (group.stanza, group.paths.join(" "), group.ruling.is_approved())
+  ) == [(none, "doc/c", false), (0, "lib/a lib/b", true), (1, "z", false)]
   expect result.needs_review()
 }
 

@@ -11,7 +11,7 @@ pub fn render(release: Release, result: Audit) -> Text {
     answers: List<Text> = [
       terms.map(governing => "{governing.line}") else "",
       terms.map(governing => printable(governing.license_title)) else "",
-      if group.is_waived() { "waived" } else { yes_or_no(group.is_approved()) },
+      if group.ruling.is_waived() { "waived" } else { yes_or_no(group.ruling.is_approved()) },
       change_word(group.change),
       yes_or_no(group.needs_review()),
     ]

@@ -192,8 +192,10 @@ fn accept(options: Accept) -> u8 {
   claim before save_record(_, _, recorded) {
     last audit.audit(release: recorded) returned checked
       and (options.allow_unapproved
-        or ((checked.package.verdict is none | some(:approved(_)) or checked.package.is_waived())
-          and every group in checked.groups { group.verdict is :approved(_) or group.is_waived() }))
+        or ((checked.package.ruling.verdict is :approved(_) or checked.package.ruling.is_waived())
+          and every group in checked.groups {
+            group.ruling.verdict is :approved(_) or group.ruling.is_waived()
+          }))
   }
 
   claim before audit.audit(_, _, _, given) { is_as_asked(given, options.waivers, options.today) }

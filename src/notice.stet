@@ -34,10 +34,10 @@ fn describe_files(release: Release, groups: [Group], edit appendix: Appendix) ->
   }
 
   var output = ""
-  entries = groups.group_by(group => (group.stanza, group.is_waived()))
+  entries = groups.group_by(group => (group.stanza, group.ruling.is_waived()))
   for _, alike in entries {
     invariant every group in groups {
-      _rest.has((group.stanza, group.is_waived()))
+      _rest.has((group.stanza, group.ruling.is_waived()))
         or every path in group.paths { lists(output, path) }
     }
 
@@ -66,8 +66,8 @@ fn describe_group(release: Release, group: Group, edit appendix: Appendix) -> Te
   terms = release.document.terms(group.stanza)
     else return "The vendor declares no copyright or license for these files.\n"
   var output = describe(terms, edit appendix)
-  if group.is_waived() { return output }
-  :approved(elected) = group.verdict else return output + "These files aren't approved.\n"
+  if group.ruling.is_waived() { return output }
+  :approved(elected) = group.ruling.verdict else return output + "These files aren't approved.\n"
   if elected.size < terms.names().size {
     output.add("Used under: {elected.map(name => name.written).join(" and ")}\n")
   }

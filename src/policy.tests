@@ -159,7 +159,8 @@ test "a License field is approved as the model says, however it's spelled and fo
       approved = name_tokens.filter(name => ((bits >> Int(name)) & 1) == 1)
       expected = is_readable and model_allows(tokens, approved) == true
       result = audit.audit(release, policy_of(approved))
-      expect (result.groups[0].is_approved(), result.package.is_approved()) == (expected, expected)
+      expect (result.groups[0].ruling.is_approved(), result.package.ruling.is_approved())
+        == (expected, expected)
     }
   }
 }
@@ -168,7 +169,7 @@ test "parentheses may nest 199 deep, and deeper ones are never approved" {
   depth = each(199, 200)
   release =
     release_of("a.c", "Files: *\nLicense: {"A-1 and (".repeat(depth)}A-1{")".repeat(depth)}")
-  verdict = audit.audit(release, policy_of([:a])).groups[0].verdict
+  verdict = audit.audit(release, policy_of([:a])).groups[0].ruling.verdict
   expect if depth < 200 { verdict is :approved(_) } else { verdict is :unreadable_license }
 }
 
@@ -221,7 +222,7 @@ test "no wording that's right under a license that's off the list gets it approv
   ] {
     field = "License: Closed\n {opening}{middle}\n if you\n pay us"
     result = audit.audit(release_of("a.c", "Format: 1.0\n{field}\n\nFiles: *\n{field}"), list)
-    expect not result.groups[0].is_approved() and not result.package.is_approved()
+    expect not result.groups[0].ruling.is_approved() and not result.package.ruling.is_approved()
   }
 }
 

@@ -1,5 +1,5 @@
 // Writes the list that a reviewer works through.
-import ./audit { Audit, Group, Release, Verdict }
+import ./audit { Audit, Group, Release, Ruling, Verdict }
 import ./changes { Baseline, Change }
 import ./coverage { Entry }
 import ./layout { heading, indented, joining_keeps_paths, lists, path_lines, printable }
@@ -64,8 +64,8 @@ fn Review.compose(self) -> Text {
 
 pub fn summary(checked: Audit) -> Text {
   total = checked.count_files(_ => true)
-  unapproved = checked.count_files(group => not group.is_usable()).with_commas()
-  waived = checked.count_files(group => group.is_waived()).with_commas()
+  unapproved = checked.count_files(group => not group.ruling.is_usable()).with_commas()
+  waived = checked.count_files(group => group.ruling.is_waived()).with_commas()
   flagged = checked.count_files(group => group.needs_review()).with_commas()
   changed = checked.count_files(group => group.change is some(:changed(_))).with_commas()
   added =
@@ -97,7 +97,7 @@ fn Review.package_section(self, edit appendix: Appendix) -> Text {
   package = @checked.package
   if not package.needs_review() { return "" }
   header = @release.document.header
-  var reasons = package.verdict.map(verdict => @explain_verdict(verdict, package.waiver)) else []
+  var reasons = @explain_ruling(package.ruling)
   if @baseline is some(accepted) {
     earlier = accepted.release.document
     if package.is_renamed {
@@ -138,7 +138,7 @@ fn Review.describe_group(self, group: Group, edit appendix: Appendix) -> Text {
 
   terms = @release.document.terms(group.stanza)
   title = terms.map(now => "Stanza at line {now.line}: {now.label()}") else "No stanza"
-  var reasons = @explain_verdict(group.verdict, group.waiver)
+  var reasons = @explain_ruling(group.ruling)
   if @baseline is some(accepted) and group.change is some(change) {
     reasons.append(explain_change(change, terms, accepted, edit appendix))
   }
@@ -175,11 +175,12 @@ fn Review.loose_ends_section(self, edit appendix: Appendix) -> Text {
 fn Review.waivers_section(self) -> Text {
   given = @waivers else return ""
   var output = ""
-  if @checked.package.waiver is some(standing) and standing.holds() {
+  if @checked.package.ruling.waiver is some(standing) and standing.holds() {
     output.add(describe_waiver(standing, given) + "  It waives the header.\n")
   }
 
-  waived = @checked.groups.filter(group => group.is_waived()).group_by(group => group.waiver)
+  waived =
+    @checked.groups.filter(group => group.ruling.is_waived()).group_by(group => group.ruling.waiver)
   for latest, groups in waived {
     standing = latest else panic("a waived file has a waiver")
     output.add(describe_waiver(standing, given))
@@ -200,11 +201,10 @@ fn routine_additions(checked: Audit) -> List<Text> {
   routine.flat_map(group => group.paths).sorted()
 }
 
-fn Review.explain_verdict(self, verdict: Verdict, latest: Standing?) -> List<Reason> {
+fn Review.explain_ruling(self, ruling: Ruling) -> List<Reason> {
   var reasons = List<Reason>()
-  is_waived = latest is some(standing) and standing.holds()
-  if not is_waived and problem(verdict) is some(line) { reasons.push(Reason(line)) }
-  if latest is some(standing) and @waivers is some(given) {
+  if not ruling.is_waived() and problem(ruling.verdict) is some(line) { reasons.push(Reason(line)) }
+  if ruling.waiver is some(standing) and @waivers is some(given) {
     reasons.push(Reason(explain_waiver(standing, given.all[standing.waiver].grant)))
   }
 
