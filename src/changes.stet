@@ -89,25 +89,14 @@ pub fn Baseline.past(self, path: Text) -> Past {
 pub fn Baseline.change(self, past: Past, now: Terms?) -> Change {
   // A covered file that was there before is flagged, unless it had the same terms then.
   claim if past is :present(stanza) and now is some(terms) {
-    result.needs_review() == not (stanza is some(before) and @terms(before).is_same(terms))
-  }
-
-  // No terms get past review that no accepted file had.
-  claim if past is :absent and now is some(terms) and not result.needs_review() {
-    any path in @release.paths {
-      @release.document.governor(path) is some(index)
-        and @release.document.stanzas.get(index) is some(known)
-        and known.is_same(terms)
+    match stanza {
+      none => result.needs_review()
+      some(before) => before < @release.document.stanzas.size
+        and result.needs_review() == not @release.document.stanzas[before].agrees_with(terms)
     }
   }
 
-  // The first claim again, with no call that could panic, so that the audit's rule can use it.
-  claim if past is :present(some(before)) and now is some(terms) {
-    before < @release.document.stanzas.size
-      and result.needs_review() == not @release.document.stanzas[before].agrees_with(terms)
-  }
-
-  // And a new file under terms that an accepted file had isn't held up.
+  // A new one is flagged, unless some accepted file had its terms.
   claim if past is :absent and now is some(terms) {
     result.needs_review() == not any path in @release.paths { @release.gave(path, terms) }
   }

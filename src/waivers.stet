@@ -15,7 +15,7 @@ pub spec fn latest_in(waivers: [Waiver], path: Text) -> Size? {
   waivers.find_last_where(waiver => waiver.grant.scope is :files(files) and files.paths.has(path))
 }
 
-// The rule, in the ticket's words.
+// Only the latest waiver for a path counts, and it has to hold for the file's present terms.
 pub spec fn Waivers.waive_file(self, path: Text, now: Terms) -> Bool {
   latest_in(@all, path) is some(at) and @hold(at, now)
 }
