@@ -41,8 +41,9 @@ pub fn parse_from_record(list: Str) -> List<Text> {
         or paths.has(normalized(blanks.trim(seen)))
     }
 
-    if flaw(blanks.trim(line)) is some(message) { fail Malformed { line: index + 1, message } }
-    if file_on(line) is some(path) { paths.push(path) }
+    written = blanks.trim(line)
+    if flaw(written) is some(message) { fail Malformed { line: index + 1, message } }
+    if file_on(written) is some(path) { paths.push(path) }
   }
 
   // An empty list would pass every check, and is more likely a failed export.
@@ -55,11 +56,10 @@ pub fn parse_from_record(list: Str) -> List<Text> {
   paths
 }
 
-// Returns the file that a line names, or none if the line is blank or a folder's.
+// Returns the file that a trimmed line names, or none if the line is empty or a folder's.
 fn file_on(line: Str) -> Text? {
-  written = blanks.trim(line)
-  path = normalized(written)
-  if path.is_empty() or written.ends_with("/") { none } else { path }
+  path = normalized(line)
+  if path.is_empty() or line.ends_with("/") { none } else { path }
 }
 
 // Gives a path one spelling, so that "./lib//a.c" can't slip past the stanza for "lib/*".
@@ -153,7 +153,7 @@ fn short_lines(lines: [Str]) -> List<Str> {
       message: "{top} isn't in a folder, so --strip-top would leave it out",
     }
 
-    if file_on(short) is some(path) {
+    if file_on(blanks.trim(short)) is some(path) {
       first_top = top_of.get_or_insert(path, top)
       if first_top != top {
         message = "--strip-top would make one file of {first_top}/{path} and {top}/{path}"
