@@ -53,7 +53,17 @@ pub fn histories(
   now = identify(idle, document, accepted)
   seen = identities(before)
   var predecessors = Predecessors(before, now), all = List<Recalled>()
+  prove every found in now {
+    if found.identity is some(known) and seen.has(known) {
+      was_idle(found.entry, document, accepted.release)
+    }
+  }
+
   for Identified { entry, identity } in now {
+    invariant every recalled in all {
+      if recalled.history is :on_same_terms { was_idle(recalled.entry, document, accepted.release) }
+    }
+
     history: History = if identity is some(known) and seen.has(known) {
       :on_same_terms
     } else if predecessors.next(entry.pattern.text) is some(stanza) {
@@ -91,6 +101,12 @@ fn identify(entries: [Entry], document: Document, accepted: Baseline) -> List<Id
 }
 
 fn identities(patterns: [Identified]) -> Set<Identity> {
+  claim every identity: Identity {
+    if result.has(identity) {
+      any found in patterns { found.identity == identity }
+    }
+  }
+
   Set.of(patterns.filter_map(found => found.identity))
 }
 

@@ -16,21 +16,6 @@ pub spec fn points_at(entry: Entry, path: Text, document: Document) -> Bool {
     and (entry.pattern.matches(path) or entry.pattern.as_folder().matches(path))
 }
 
-// A pattern, and its targets so far.
-data Tally { entry: Entry, as_folder: Pattern, targets: Targets? = none }
-
-fn Tally.matches(self, path: Str) -> Bool {
-  @entry.pattern.matches(path) or @as_folder.matches(path)
-}
-
-fn Tally.add(edit self, path: Text) {
-  if edit @targets is some(found) {
-    found.count += 1
-  } else {
-    @targets = Targets { count: 1, first: path }
-  }
-}
-
 // Leaves out the patterns that point at none of the paths.
 pub fn find(entries: [Entry], paths: [Text], document: Document) -> Map<Entry, Targets> {
   claim every entry in entries {
@@ -40,38 +25,96 @@ pub fn find(entries: [Entry], paths: [Text], document: Document) -> Map<Entry, T
   }
 
   if entries.is_empty() { return Map() }
-  var tallies = entries.map(entry => Tally { entry, as_folder: entry.pattern.as_folder() })
-  index = index_of(tallies)
-  for path in paths {
-    var matched = index.candidates(path)
-    matched.sort()
-    matched.dedup()
-    matched.retain(at => tallies[at].matches(path))
-    if matched.is_empty() { continue }
-    governor = document.governor(path)
-    for at in matched {
-      if tallies[at].entry.stanza != governor { tallies[at].add(path) }
+  finder = Finder(entries)
+  var by_number = List<Targets?>.filled(entries.size, none)
+  for done, path in paths {
+    invariant every number, entry in entries {
+      every seen in paths[..done] {
+        if points_at(entry, seen, document) { by_number[number] is not none }
+      }
+    }
+
+    pointing = finder.pointing_at(path, document)
+    spec before = by_number
+    for count, number in pointing {
+      invariant every i in 0..entries.size {
+        if before[i] is not none or pointing[..count].has(i) { by_number[i] is not none }
+      }
+
+      if edit by_number[number] is some(targets) {
+        targets.count += 1
+      } else {
+        by_number[number] = Targets { count: 1, first: path }
+      }
     }
   }
 
   var found = Map<Entry, Targets>()
-  for tally in tallies {
-    if tally.targets is some(counted) { found[tally.entry] = counted }
+  for number, entry in entries {
+    invariant every i in 0..number { by_number[i] is none or found.has(entries[i]) }
+
+    if by_number[number] is some(targets) { found[entry] = targets }
   }
 
   found
 }
 
-fn index_of(tallies: [Tally]) -> PatternIndex {
-  claim every at, tally in tallies {
-    result.has(at, tally.entry.pattern) and result.has(at, tally.as_folder)
+// A pattern, as it's written and with "/*" added.
+data Reach { entry: Entry, as_folder: Pattern }
+
+fn Reach.matches(self, path: Str) -> Bool {
+  @entry.pattern.matches(path) or @as_folder.matches(path)
+}
+
+// A pattern's number is its position in `reaches`, and the index has it in both forms.
+type Finder { reaches: List<Reach> = [], index: PatternIndex = PatternIndex() }
+
+spec fn Finder.is_for(self, entries: [Entry]) -> Bool {
+  @reaches.size == entries.size and every number, entry in entries {
+    @reaches[number].entry == entry
+      and @reaches[number].as_folder == entry.pattern.as_folder()
+      and @index.has(number, entry.pattern)
+      and @index.has(number, @reaches[number].as_folder)
+  }
+}
+
+fn Finder.new(entries: [Entry]) -> Finder {
+  claim result.is_for(entries)
+
+  var finder = Finder {}
+  for number, entry in entries {
+    invariant finder.is_for(entries[..number])
+
+    as_folder = entry.pattern.as_folder()
+    finder.index.add(number, entry.pattern)
+    finder.index.add(number, as_folder)
+    finder.reaches.push(Reach { entry, as_folder })
   }
 
-  var index = PatternIndex()
-  for at, tally in tallies {
-    index.add(at, tally.entry.pattern)
-    index.add(at, tally.as_folder)
+  finder
+}
+
+// Returns the number of each pattern that points at the path, once.
+fn Finder.pointing_at(self, path: Text, document: Document) -> List<Size> {
+  claim every number, reach in @reaches {
+    if @index.has(number, reach.entry.pattern)
+        and @index.has(number, reach.as_folder)
+        and reach.matches(path)
+        and document.governor(path) != reach.entry.stanza {
+      result.has(number)
+    }
   }
 
-  index
+  var numbers = @index.candidates(path)
+  numbers.sort()
+  numbers.dedup()
+  matched = numbers.filter(number => @reaches[number].matches(path))
+  prove every number, reach in @reaches {
+    if numbers.has(number) and reach.matches(path) { matched.has(number) }
+  }
+
+  // Most paths match nothing, and needn't be looked up in the document.
+  if matched.is_empty() { return [] }
+  governor = document.governor(path)
+  matched.filter(number => @reaches[number].entry.stanza != governor)
 }
