@@ -224,6 +224,8 @@ pub fn audit(
   var groups = List<Group>()
   for done, batch in all {
     invariant groups.size == done
+
+    // This is how the batches' claims, that each file is in exactly one, carry over to the groups.
     invariant every i, group in groups {
       group.paths == all[i].paths and group.stanza == all[i].key.stanza
     }

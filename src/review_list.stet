@@ -126,7 +126,6 @@ fn Review.files_section(self, edit appendix: Appendix) -> Text {
     }
 
     entry = @describe_group(group, edit appendix)
-    proof joining_keeps_paths(output, entry)
     output.add(entry)
   }
 

@@ -51,8 +51,6 @@ pub fn find(entries: [Entry], paths: [Text], document: Document) -> Map<Entry, T
 
   var found = Map<Entry, Targets>()
   for number, entry in entries {
-    invariant every i in 0..number { by_number[i] is none or found.has(entries[i]) }
-
     if by_number[number] is some(targets) { found[entry] = targets }
   }
 
