@@ -57,62 +57,69 @@ pub fn find(entries: [Entry], paths: [Text], document: Document) -> Map<Entry, T
   found
 }
 
-// A pattern, as it's written and with "/*" added.
-data Reach { entry: Entry, as_folder: Pattern }
+// A pattern as it's written, or with "/*" added. Its two forms have the same `number`, which is its
+// position among the patterns that are counted.
+data Form { number: Size, stanza: Size, pattern: Pattern }
 
-fn Reach.matches(self, path: Str) -> Bool {
-  @entry.pattern.matches(path) or @as_folder.matches(path)
+type Finder { forms: List<Form> = [], index: PatternIndex = PatternIndex() }
+  claim every at, form in @forms { @index.has(at, form.pattern) }
+
+spec fn Finder.has_forms(self, number: Size, entry: Entry) -> Bool {
+  @has_form(number, entry.stanza, entry.pattern)
+    and @has_form(number, entry.stanza, entry.pattern.as_folder())
 }
 
-// A pattern's number is its position in `reaches`, and the index has it in both forms.
-type Finder { reaches: List<Reach> = [], index: PatternIndex = PatternIndex() }
-
-spec fn Finder.is_for(self, entries: [Entry]) -> Bool {
-  @reaches.size == entries.size and every number, entry in entries {
-    @reaches[number].entry == entry
-      and @reaches[number].as_folder == entry.pattern.as_folder()
-      and @index.has(number, entry.pattern)
-      and @index.has(number, @reaches[number].as_folder)
+spec fn Finder.has_form(self, number: Size, stanza: Size, pattern: Pattern) -> Bool {
+  any form in @forms {
+    form.number == number and form.stanza == stanza and form.pattern == pattern
   }
 }
 
 fn Finder.new(entries: [Entry]) -> Finder {
-  claim result.is_for(entries)
+  claim every number, entry in entries { result.has_forms(number, entry) }
 
   var finder = Finder {}
   for number, entry in entries {
-    invariant finder.is_for(entries[..number])
+    invariant every i, earlier in entries[..number] { finder.has_forms(i, earlier) }
 
-    as_folder = entry.pattern.as_folder()
-    finder.index.add(number, entry.pattern)
-    finder.index.add(number, as_folder)
-    finder.reaches.push(Reach { entry, as_folder })
+    finder.add(Form { number, stanza: entry.stanza, pattern: entry.pattern })
+    finder.add(Form { number, stanza: entry.stanza, pattern: entry.pattern.as_folder() })
   }
 
   finder
 }
 
+fn Finder.add(edit self, take form: Form) {
+  claim @forms == old @forms + [old form]
+
+  @index.add(@forms.size, form.pattern)
+  @forms.push(form)
+}
+
 // Returns the number of each pattern that points at the path, once.
 fn Finder.pointing_at(self, path: Text, document: Document) -> List<Size> {
-  claim every number, reach in @reaches {
-    if @index.has(number, reach.entry.pattern)
-        and @index.has(number, reach.as_folder)
-        and reach.matches(path)
-        and document.governor(path) != reach.entry.stanza {
-      result.has(number)
+  claim every form in @forms {
+    if form.pattern.matches(path) and document.governor(path) != form.stanza {
+      result.has(form.number)
     }
   }
 
-  var numbers = @index.candidates(path)
-  numbers.sort()
-  numbers.dedup()
-  matched = numbers.filter(number => @reaches[number].matches(path))
-  prove every number, reach in @reaches {
-    if numbers.has(number) and reach.matches(path) { matched.has(number) }
-  }
+  matched = @index.candidates(path).filter(at => @forms[at].pattern.matches(path))
 
   // Most paths match nothing, and needn't be looked up in the document.
   if matched.is_empty() { return [] }
   governor = document.governor(path)
-  matched.filter(number => @reaches[number].entry.stanza != governor)
+  var numbers = matched.filter_map(at => if @forms[at].stanza == governor {
+    none
+  } else {
+    some(@forms[at].number)
+  })
+
+  prove every at, form in @forms {
+    if matched.has(at) and form.stanza != governor { numbers.has(form.number) }
+  }
+
+  numbers.sort()
+  numbers.dedup()
+  numbers
 }
