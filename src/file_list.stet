@@ -57,13 +57,13 @@ pub fn parse_from_record(list: Str) -> List<Text> {
 }
 
 // Returns the file that a trimmed line names, or none if the line is empty or a folder's.
-fn file_on(line: Str) -> Text? {
+inline fn file_on(line: Str) -> Text? {
   path = normalized(line)
   if path.is_empty() or line.ends_with("/") { none } else { path }
 }
 
 // Gives a path one spelling, so that "./lib//a.c" can't slip past the stanza for "lib/*".
-pub fn normalized(path: Str) -> Text {
+pub inline fn normalized(path: Str) -> Text {
   path.split('/').filter(part => part is not "" | ".").join("/")
 }
 
